@@ -1,0 +1,82 @@
+// Cuts a paragraph into words, and keeps the punctuation and the spaces with the words around them.
+import unicode
+
+// One word where it stands in a text. Its four parts, in order, are what was written.
+pub data Token {
+  // Spaces, and anything that stands between spaces and isn't a word, such as a number or a dash.
+  gap: Text = "",
+  // The punctuation that touches the word, and has to stay on the same line as it.
+  opening: Text = "",
+  spelling: Text,
+  closing: Text = "",
+  // The spelling as it's compared: in lower case, and with a plain apostrophe.
+  form: Text,
+}
+
+// `ending` is whatever follows the last word, which is all of a paragraph that has no words.
+pub data Line { tokens: List<Token> = [], ending: Text = "" }
+
+pub fn Token.written(self) -> Text { "{@gap}{@opening}{@spelling}{@closing}" }
+
+pub fn Line.written(self) -> Text { @tokens.map(token => token.written()).join("") + @ending }
+
+pub fn form_of(spelling: Str) -> Text {
+  if spelling.is_ascii() { return spelling.lower_ascii() }
+
+  unicode.nfkc(unicode.lower(spelling.replace("’", "'").replace("´", "'")))
+}
+
+pub fn read(paragraph: Str) -> Line {
+  var line = Line {}, rest = paragraph
+  while not rest.is_empty() {
+    (between, from_run) = unicode.split_prefix_where(rest, c => not is_in_run(c))
+    run = first_run(from_run)
+    rest = from_run[run.size..]
+    line.ending.add(between)
+    if is_word(run) { line.add_word(run) } else { line.ending.add(run) }
+  }
+
+  line.close_last_word()
+  line
+}
+
+fn Line.add_word(edit self, spelling: Str) {
+  @close_last_word()
+  (gap, opening) = unicode.split_suffix_where(@ending, c => c != ' ')
+  @tokens.push(Token { gap, opening, spelling, form: form_of(spelling) })
+  @ending = ""
+}
+
+fn Line.close_last_word(edit self) {
+  if @tokens.is_empty() { return }
+
+  (closing, rest) = unicode.split_prefix_where(@ending, c => c != ' ')
+  @tokens[@tokens.size - 1].closing = closing
+  @ending = Text(rest)
+}
+
+// Returns the letters and digits at the start of `text`, with any apostrophes that are between
+// them.
+fn first_run(text: Str) -> Str {
+  var rest = unicode.split_prefix_where(text, is_in_run).1
+  loop {
+    after =
+      rest.strip_prefix("'") else rest.strip_prefix("’") else rest.strip_prefix("´") else break
+    (more, remainder) = unicode.split_prefix_where(after, is_in_run)
+    if more.is_empty() { break }
+    rest = remainder
+  }
+
+  text[..text.size - rest.size]
+}
+
+fn is_in_run(c: Char) -> Bool {
+  if c <= '\u{7f}' { return c is 'a'..='z' | 'A'..='Z' | '0'..='9' }
+
+  unicode.is_letter(c) or c is '\u{300}'..='\u{36f}'  // Those are accents that follow their letter.
+}
+
+// "1999", "3rd" and "MP3" aren't words to learn.
+fn is_word(run: Str) -> Bool {
+  run.chars.any(unicode.is_letter) and not run.bytes.any(byte => byte.is_digit())
+}

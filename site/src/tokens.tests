@@ -1,0 +1,20 @@
+fn forms(text: Str) -> List<Text> { read(text).tokens.map(token => token.form) }
+
+expect forms("Don’t STOP, María's well-known dogs' friend!")
+  == ["don't", "stop", "maría's", "well", "known", "dogs", "friend"]
+
+expect forms("In 1999 the 3rd MP3 cost $4.50") == ["in", "the", "cost"]
+expect forms("'Yes,' she said—'no.'") == ["yes", "she", "said", "no"]
+expect forms("* * * 12") == []
+
+// Text from a PDF may have ligatures, and accents that are separate from their letters.
+expect forms("ﬁsh cafe\u{301}") == ["fish", "café"]
+
+test "punctuation stays with the word that it touches" {
+  line = read(`He said - "Go!" 12`)
+  expect line.tokens[2]
+    == Token { gap: " - ", opening: `"`, spelling: "Go", closing: `!"`, form: "go" }
+  expect line.ending == " 12"
+}
+
+test "nothing that was written is lost" (text: Text) { expect read(text).written() == text }
