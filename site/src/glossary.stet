@@ -1,0 +1,36 @@
+// An index of the reader's words, for looking up every word of a text quickly.
+import ./grouping { Word }
+import ./words { Standing, Words }
+
+pub type Glossary { marked: Set<Word>, known: Set<Word>, meanings: Map<Word, Text> }
+
+pub fn Glossary.new(words: Words) -> Glossary {
+  claim every form: Text {
+    result.standing(words.grouping.word(form)) == words.standing(form)
+  }
+
+  Glossary {
+    marked: Set.of(words.marked.map(form => words.grouping.word(form))),
+    known: Set.of(words.known.map(form => words.grouping.word(form))),
+    meanings: meanings_by_word(words),
+  }
+}
+
+pub fn Glossary.standing(self, word: Word) -> Standing {
+  if @marked.has(word) { :marked } else if @known.has(word) { :known } else { :new }
+}
+
+pub fn Glossary.meaning(self, word: Word) -> Str { @meanings.get(word) else "" }
+
+pub fn Glossary.known_count(self) -> Int { @known.count(word => not @marked.has(word)) }
+
+// A word has several meanings only if a backup brought one for another of its forms.
+fn meanings_by_word(words: Words) -> Map<Word, Text> {
+  var meanings = Map<Word, Text>()
+  for form, meaning in words.meanings {
+    edit joined = meanings.get_or_insert(words.grouping.word(form), "")
+    joined.add(if joined.is_empty() { meaning } else { "; {meaning}" })
+  }
+
+  meanings
+}

@@ -1,0 +1,111 @@
+// What the reader has said about single words.
+//
+// Each fact is kept on the form that she was looking at, and a word's standing is worked out from
+// all of its forms. So when she separates "mean" from "meaning", each side keeps just what it
+// earned.
+import json { Json }
+import ./grouping { Grouping }
+
+pub type Standing = new | marked | known
+
+pub type Words {
+  pub readonly grouping: Grouping = Grouping(),
+  // The forms that she said she knows, or left unmarked on a page that she finished.
+  pub readonly known: Set<Text> = Set(),
+  pub readonly marked: Set<Text> = Set(),
+  pub readonly meanings: Map<Text, Text> = Map(),
+}
+
+pub Words is Json
+
+pub fn Words.new() -> Words { Words {} }
+
+// A mark on any form outweighs the others, since it's her latest word on the matter. This is slow,
+// so pages ask a Glossary, which gives the same answers.
+pub fn Words.standing(self, form: Text) -> Standing {
+  if @marked.any(other => @grouping.are_grouped(other, form)) { return :marked }
+  if @known.any(other => @grouping.are_grouped(other, form)) { return :known }
+
+  :new
+}
+
+// Gives `form`'s word this standing because she chose it. Choosing :new forgets what she had said.
+pub fn Words.set_standing(edit self, form: Text, standing: Standing) {
+  claim identical(@grouping, old @grouping) and identical(@meanings, old @meanings)
+  claim every other: Text {
+    @standing(other)
+      == if @grouping.are_grouped(other, form) { standing } else { (old self).standing(other) }
+  }
+
+  claim every other in @known {
+    (old @known).has(other) or (other == form and standing == :known)
+  }
+
+  match standing {
+    :marked => {
+      @known.swap_remove(form)
+      @marked.add(form)
+    }
+    :known => {
+      @marked.retain(other => not @grouping.are_grouped(other, form))
+      @known.add(form)
+    }
+    :new => {
+      @marked.retain(other => not @grouping.are_grouped(other, form))
+      @known.retain(other => not @grouping.are_grouped(other, form))
+    }
+  }
+}
+
+// Counts these forms as known, apart from any whose word is marked. Returns the ones that it added.
+pub fn Words.read_past(edit self, forms: [Text]) -> Set<Text> {
+  claim identical(self, Words { ..old self, known: @known })
+  claim every form: Text {
+    @known.has(form)
+      == ((old @known).has(form) or (forms.has(form) and (old self).standing(form) != :marked))
+  }
+
+  claim every form: Text {
+    result.has(form) == (@known.has(form) and not (old @known).has(form))
+  }
+
+  marked_words = Set.of(@marked.map(form => @grouping.word(form)))
+  added = Set.of(
+    forms.filter(form => not @known.has(form) and not marked_words.has(@grouping.word(form)))
+  )
+  @known.add_all(added)
+  added
+}
+
+// Undoes `read_past`, given what that returned.
+pub fn Words.take_back(edit self, forms: Set<Text>) {
+  claim identical(self, Words { ..old self, known: @known })
+  claim every form: Text {
+    @known.has(form) == ((old @known).has(form) and not forms.has(form))
+  }
+
+  @known.remove_all(forms)
+}
+
+// An empty meaning erases the one that was there. A meaning stays on the form that it was first
+// written for, even if she edits it from another.
+pub fn Words.write_meaning(edit self, form: Text, meaning: Text) {
+  claim identical(self, Words { ..old self, meanings: @meanings })
+  claim every other, text in old @meanings {
+    @grouping.are_grouped(other, form) or @meanings.get(other) == text
+  }
+
+  owner = @meanings.keys().first_where(other => @grouping.are_grouped(other, form)) else form
+  @meanings.retain((other, _) => not @grouping.are_grouped(other, form))
+  if not meaning.is_empty() { @meanings[owner] = meaning }
+}
+
+pub fn Words.separate(edit self, forms: List<Text>) {
+  claim identical(self, Words { ..old self, grouping: @grouping })
+  claim every a: Text, b: Text {
+    @grouping.are_separated(a, b)
+      == ((old @grouping).are_separated(a, b) or forms.has(a) != forms.has(b))
+  }
+
+  @grouping.separate(forms)
+}

@@ -1,0 +1,46 @@
+import ./glossary { Glossary }
+
+fn meaning(words: Words, form: Text) -> Text { Glossary(words).meaning(words.grouping.word(form)) }
+
+test "a mark and a meaning show on every form of the word" {
+  var words = Words()
+  words.set_standing("carried", :marked)
+  words.write_meaning("carried", "llevar")
+  expect words.standing("carries") == :marked and meaning(words, "carrying") == "llevar"
+  expect words.standing("car") == :new and meaning(words, "car") == ""
+
+  words.set_standing("carry", :known)
+  expect words.standing("carried") == :known and meaning(words, "carried") == "llevar"
+}
+
+test "reading past a marked word doesn't make it known, in any form" {
+  var words = Words()
+  words.set_standing("goat", :marked)
+  added = words.read_past(["the", "goats", "jump", "jumped"])
+  expect added == Set.of(["the", "jump", "jumped"]) and words.standing("goats") == :marked
+  expect Glossary(words).known_count() == 2
+
+  words.take_back(added)
+  expect Glossary(words).known_count() == 0
+}
+
+test "a form that was known only through its group is new again once it's separated" {
+  var words = Words()
+  _ = words.read_past(["mean", "means"])
+  expect words.standing("meaning") == :known
+  words.separate(["meaning"])
+  expect words.standing("meaning") == :new and words.standing("mean") == :known
+}
+
+test "a mark and a meaning leave with the form that they were made on" {
+  var words = Words()
+  _ = words.read_past(["park"])
+  words.set_standing("parking", :marked)
+  words.write_meaning("parking", "estacion")
+  words.write_meaning("park", "estacionamiento")
+  expect words.standing("park") == :marked and Glossary(words).known_count() == 0
+
+  words.separate(["parking"])
+  expect words.standing("parking") == :marked and meaning(words, "parking") == "estacionamiento"
+  expect words.standing("park") == :known and meaning(words, "park") == ""
+}
