@@ -1,0 +1,87 @@
+// The phrases that the reader has linked, such as "pick … up".
+//
+// A phrase has a standing of its own. Nothing here looks at which words she knows, and only
+// `set_known` can make a phrase known.
+import json { Json }
+import ./grouping { Grouping, Word }
+
+// This is room for "pick the heavy basket up".
+const usual_reach = 3
+
+const particles = ["up", "down", "out", "off", "on", "in", "away", "back", "over", "around"]
+
+// The forms that she linked, in order. They're also the phrase's name.
+pub type Pieces = List<Text>
+
+pub data Phrase {
+  // The most words that stood between two pieces, in the places where she linked them.
+  widest_gap: Size = 0,
+  is_separable: Bool = false,
+  is_known: Bool = false,
+  meaning: Text = "",
+}
+
+pub type Phrases { pub readonly all: Map<Pieces, Phrase> = Map() }
+pub Phrases is Json
+
+pub fn Phrases.new() -> Phrases { Phrases {} }
+
+// How many other words may stand between two pieces.
+pub fn Phrase.reach(self) -> Size {
+  claim result >= @widest_gap
+
+  if @is_separable or @widest_gap > 0 { max(@widest_gap, usual_reach) } else { 0 }
+}
+
+pub fn Phrases.is_known(self, pieces: Pieces) -> Bool {
+  @all.get(pieces) is some(phrase) and phrase.is_known
+}
+
+pub fn words_of(pieces: Pieces, grouping: Grouping) -> List<Word> {
+  pieces.map(form => grouping.word(form))
+}
+
+// Marks a phrase, and returns its name. If she has "pick up" already, "picked … up" is that phrase.
+pub fn Phrases.link(edit self, pieces: Pieces, gap: Size, grouping: Grouping) -> Pieces {
+  claim @all.get(result) is some(phrase) and not phrase.is_known and phrase.widest_gap >= gap
+  claim words_of(result, grouping) == words_of(pieces, grouping)
+  claim every other: Pieces { other == result or @all.get(other) == (old @all).get(other) }
+
+  words = words_of(pieces, grouping)
+  name = @all.keys().first_where(other => words_of(other, grouping) == words) else pieces
+  edit phrase = @all.get_or_insert(name, Phrase { is_separable: looks_separable(pieces) })
+  phrase.widest_gap = max(phrase.widest_gap, gap)
+  phrase.is_known = false
+  name
+}
+
+// "Pick up" may come back as "pick it up", but "of course" shouldn't be found in "of the course".
+fn looks_separable(pieces: Pieces) -> Bool { pieces.size == 2 and particles.has(pieces[1]) }
+
+pub fn Phrases.set_known(edit self, pieces: Pieces, is_known: Bool) {
+  claim @is_known(pieces) == (is_known and (old @all).has(pieces))
+  claim every other: Pieces {
+    other == pieces or @is_known(other) == (old self).is_known(other)
+  }
+
+  if edit @all.get(pieces) is some(phrase) { phrase.is_known = is_known }
+}
+
+pub fn Phrases.write_meaning(edit self, pieces: Pieces, meaning: Text) {
+  claim every other: Pieces { @is_known(other) == (old self).is_known(other) }
+
+  if edit @all.get(pieces) is some(phrase) { phrase.meaning = meaning }
+}
+
+pub fn Phrases.set_separable(edit self, pieces: Pieces, is_separable: Bool) {
+  claim every other: Pieces { @is_known(other) == (old self).is_known(other) }
+
+  if edit @all.get(pieces) is some(phrase) { phrase.is_separable = is_separable }
+}
+
+pub fn Phrases.remove(edit self, pieces: Pieces) {
+  claim not @all.has(pieces)
+  claim every other: Pieces { other == pieces or @all.get(other) == (old @all).get(other) }
+
+  @all.swap_remove(pieces)
+}

@@ -1,0 +1,16 @@
+test "linking another form of a phrase marks the same phrase again" {
+  var phrases = Phrases()
+  name = phrases.link(["pick", "up"], 0, Grouping())
+  phrases.write_meaning(name, "recoger")
+  phrases.set_known(name, true)
+
+  expect phrases.link(["picked", "up"], 5, Grouping()) == name
+  expect phrases.all.values() == [Phrase { widest_gap: 5, is_separable: true, meaning: "recoger" }]
+}
+
+test "a phrase with a separated form is another phrase" {
+  var phrases = Phrases(), grouping = Grouping()
+  grouping.separate(["building"])
+  _ = phrases.link(["build", "up"], 0, grouping)
+  expect phrases.link(["building", "up"], 0, grouping) == ["building", "up"]
+}
