@@ -7,6 +7,9 @@ data Pattern { pieces: Pieces, words: List<Word>, reach: Size, is_known: Bool }
 // `positions` has the place of each piece among the sentence's words.
 pub data Occurrence { pieces: Pieces, positions: List<Int>, is_known: Bool }
 
+// Whether the word at this place is part of a phrase that she's still learning.
+pub fn Occurrence.holds_back(self, at: Int) -> Bool { not @is_known and @positions.has(at) }
+
 pub type Finder { by_first_word: Map<Word, List<Pattern>> = Map() }
 
 pub fn Finder.new(all: Phrases, grouping: Grouping) -> Finder {

@@ -17,6 +17,12 @@ pub fn Sentence.written(self) -> Text { Line { tokens: @tokens, ending: @ending 
 
 pub fn Page.word_count(self) -> Int { @sentences.sum(sentence => sentence.tokens.size) }
 
+pub spec fn Page.has_form(self, form: Text) -> Bool {
+  any sentence in @sentences {
+    any token in sentence.tokens { token.form == form }
+  }
+}
+
 // Every page has a word on it, so a text with no words has no pages.
 pub fn paginate(text: Str) -> List<Page> {
   var pages = List<Page>(), page = Page {}

@@ -1,0 +1,72 @@
+// All that the reader has learned, and which pages she has finished. It's saved as one value, so a
+// page is never finished without its words, or the other way round.
+import json { Json }
+import ./finder { Finder }
+import ./pages { Page }
+import ./phrases { Phrases }
+import ./words { Words }
+
+pub data Notebook {
+  words: Words = Words(),
+  phrases: Phrases = Phrases(),
+  // For each text's id, the positions of its finished pages.
+  finished: Map<Text, Set<Int>> = Map(),
+}
+
+pub Notebook is Json
+
+// What finishing a page changed, for undoing it.
+pub data Receipt { text_id: Text, position: Int, was_finished: Bool, added: Set<Text> }
+
+pub fn Notebook.finished_pages(self, text_id: Text) -> Set<Int> {
+  @finished.get(text_id) else Set()
+}
+
+pub fn Notebook.finish_page(edit self, text_id: Text, position: Int, page: Page) -> Receipt {
+  spec before = old self
+  spec left_unmarked =
+    before.forms_outside_phrases(page).filter(form => before.words.standing(form) != :marked)
+  claim every form: Text {
+    @words.known.has(form) == (before.words.known.has(form) or left_unmarked.has(form))
+  }
+
+  claim every form in left_unmarked { page.has_form(form) and @words.standing(form) == :known }
+
+  // She loses nothing by turning a page, and no phrase becomes known by it.
+  claim every form: Text {
+    before.words.standing(form) == :new or @words.standing(form) == before.words.standing(form)
+  }
+
+  claim identical(@phrases, before.phrases) and identical(@words.meanings, before.words.meanings)
+  claim identical(@words.grouping, before.words.grouping)
+
+  added = @words.read_past(@forms_outside_phrases(page))
+  was_finished = not @finished.get_or_insert(text_id, Set()).add(position)
+  Receipt { text_id, position, was_finished, added }
+}
+
+// She may have marked "give up" without knowing "give", so a marked phrase holds its words back.
+fn Notebook.forms_outside_phrases(self, page: Page) -> List<Text> {
+  claim every form in result { page.has_form(form) }
+
+  finder = Finder(@phrases, @words.grouping)
+  var forms = List<Text>()
+  for sentence in page.sentences {
+    found = finder.find(sentence.tokens.map(token => @words.grouping.word(token.form)))
+    for at, token in sentence.tokens {
+      if not found.any(phrase => phrase.holds_back(at)) { forms.push(token.form) }
+    }
+  }
+
+  forms
+}
+
+pub fn Notebook.undo_finish(edit self, receipt: Receipt) {
+  claim (old @words.known).has_all(@words.known)
+  claim identical(@phrases, old @phrases) and identical(@words.grouping, old @words.grouping)
+
+  @words.take_back(receipt.added)
+  if not receipt.was_finished and edit @finished.get(receipt.text_id) is some(positions) {
+    positions.swap_remove(receipt.position)
+  }
+}
