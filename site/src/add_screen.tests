@@ -1,0 +1,46 @@
+import test_tabs { css, open_tab, role }
+import ./helpers { paste }
+
+with test_tabs
+
+fn titles(tab: test_tabs.BrowserTab) -> List<Text> {
+  tab.visit("/")
+  tab.texts(css("h3"))
+}
+
+test "a pasted text is kept, and pasting it again doesn't make a second" {
+  tab = open_tab("/")
+  paste(tab, "", "The rain stops.")
+  paste(tab, "Again", "The rain stops.\n")
+  tab.reload()
+  expect titles(tab) == ["The rain stops"]
+}
+
+test "a text with no words is refused, and a half-filled form waits for her" {
+  tab = open_tab("/")
+  paste(tab, "Sums", "1 + 2")
+  expect tab.is_visible("There are no words to read yet. Paste some English first.")
+  tab.click("My texts")
+  tab.click(css("nav a", text: "Add a text"))
+  expect tab.value("Title (optional)") == "Sums" and tab.value("English text") == "1 + 2"
+}
+
+test "a text file fills the form, and another kind of file is explained" {
+  tab = open_tab("/add")
+  tab.add_file("Fox.txt", "text/plain", "\u{feff}A fox ran.".bytes)
+  tab.add_file("book.pdf", "application/pdf", "%PDF-1.7".bytes)
+  tab.type(css("input[type=file]"), "Fox.txt")
+  tab.type(css("input[type=file]"), "book.pdf")
+  expect tab.has_text(css(".alert"), "That file isn't plain text.")
+  expect tab.value("Title (optional)") == "Fox" and tab.value("English text") == "A fox ran."
+}
+
+test "the stories can be added, and a text is deleted only once she's sure" {
+  tab = open_tab("/")
+  tab.click("Try four short stories")
+  tab.click("Delete Market Day")
+  tab.click("Cancel")
+  tab.click("Delete The Lost Llama")
+  tab.click("Delete")
+  expect titles(tab).sorted() == ["Catching the Fog", "Market Day", "The Grass Bridge"]
+}

@@ -1,0 +1,38 @@
+// A saved text, and the same text once it's been cut into pages.
+import json { Json }
+import unicode
+import ./pages { Page }
+
+const max_title_chars = 80
+
+pub data SavedText { title: Text, body: Text }
+pub SavedText is Json
+
+pub data Book { key id: Text, title: Text, pages: List<Page> }
+
+pub fn Book.new(id: Text, saved: SavedText) -> Book {
+  Book { id, title: saved.title, pages: pages.paginate(saved.body) }
+}
+
+// Returns none if there's no word to read. A text with no title is named by its first words.
+pub fn prepare(title: Str, body: Str) -> SavedText? {
+  first_page = try pages.paginate(body).first()
+  given = unicode.trim(title)
+  name = if given.is_empty() { opening_words(first_page) } else { Text(given) }
+  SavedText { title: name.first_chars(max_title_chars), body: unicode.trim(body) }
+}
+
+fn opening_words(page: Page) -> Text {
+  sentence =
+    page.sentences.first_where(it => not it.tokens.is_empty()) else panic("a page has words")
+  shown = sentence.tokens[..min(sentence.tokens.size, 6)]
+  more = if shown.size < sentence.tokens.size { "…" } else { "" }
+  shown.map(token => token.spelling).join(" ") + more
+}
+
+// Reads a text file. Returns none for an empty one, or one of another kind, such as a PDF.
+pub fn decode(bytes: [u8]) -> Text? {
+  if bytes.is_empty() or bytes.has(0) or bytes.starts_with("%PDF") { return none }
+
+  Text(try bytes.utf8()).trim_prefix("\u{feff}")
+}

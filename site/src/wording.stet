@@ -1,0 +1,29 @@
+// Everything that the page says. It's kept to easy English, and catalogs/es.json has it in Spanish.
+import messages
+
+pub table Say                  | text: Literal? {
+  app_name                     | `Words I Know`
+  my_texts                     | `My texts`
+  add_text                     | `Add a text`
+  not_found                    | `That page isn't here.`
+  cancel                       | `Cancel`
+  welcome_title                | `Read English, and keep every word you learn.`
+  welcome_text                 | `Paste any text. Tap the words you don't know, and write what they mean. Your notes come back wherever those words do.`
+  welcome_privacy              | `Everything stays on this device, and works without the internet.`
+  try_stories                  | `Try four short stories`
+  word_count(count: Int)       | `{count, plural, one {# word} other {# words}}`
+  delete                       | `Delete`
+  delete_named(title: Text)    | `Delete {title}`
+  delete_question(title: Text) | `Delete “{title}”?`
+  delete_detail                | `You will keep your words and your meanings.`
+  add_hint                     | `A story, a song, the news, a lesson: anything in English.`
+  title_field                  | `Title (optional)`
+  body_field                   | `English text`
+  body_placeholder             | `Paste it here`
+  open_file                    | `Open a .txt file`
+  unreadable_file              | `That file isn't plain text. Open it, copy its words, and paste them here.`
+  no_words                     | `There are no words to read yet. Paste some English first.`
+  save_text                    | `Save the text`
+}
+
+pub Say is translated
