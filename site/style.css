@@ -8,3 +8,35 @@
   --font-size: 1rem;
   --radius: 0.7rem;
 }
+
+/* Each standing has one color, wherever it's shown. */
+:root {
+  --paper: light-dark(#faf5ec, #171412);
+  --new-ink: light-dark(#274f8c, #a3c6f7);
+  --new-wash: light-dark(#dbe8fa, #24395a);
+  --marked-wash: light-dark(#ffe38a, #5c4710);
+  --marked-edge: light-dark(#e9b21f, #a9821c);
+  --marked-ink: light-dark(#9a3a17, #f5c26b);
+  --known-ink: light-dark(#1f6b3a, #86d6a0);
+  --known-wash: light-dark(#dcf1e0, #1a3824);
+}
+
+h2, h3 { font-family: var(--font-heading); }
+
+body, .shell { background: var(--paper); }
+
+.sheet {
+  border: 1px solid var(--border);
+  border-radius: var(--radius);
+  background: var(--card);
+  box-shadow: 0 1px 3px rgb(60 30 0 / 0.06);
+}
+
+.word.new {
+  color: var(--new-ink);
+  text-decoration: underline 0.16em var(--new-wash);
+  text-decoration-skip-ink: none;
+  text-underline-offset: 0.24em;
+}
+
+.word.marked { background: var(--marked-wash); }

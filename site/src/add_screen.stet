@@ -20,9 +20,9 @@ view AddScreen() at "/add" in Layout {
       return
     }
 
-    _ = shelf.add(saved)
+    id = shelf.add(saved)
     (@title, @body) = ("", "")
-    router.replace("/")
+    router.replace("/read/{id}/1")
   }
 
   action open(file: File) {

@@ -6,6 +6,7 @@ import widgets/dialog
 import widgets/toasts
 import ./add_screen
 import ./library_screen
+import ./reader_screen
 import ./wording { say }
 
 pub view Layout(children: view()) {

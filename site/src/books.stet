@@ -14,6 +14,12 @@ pub fn Book.new(id: Text, saved: SavedText) -> Book {
   Book { id, title: saved.title, pages: pages.paginate(saved.body) }
 }
 
+// The first unfinished page from `position` on, or else one that she skipped before it.
+pub fn Book.next_unfinished(self, finished: Set<Int>, position: Int = 0) -> Int? {
+  unfinished = List.filled_by(@pages.size, at => at).filter(at => not finished.has(at))
+  unfinished.first_where(at => at >= position) else try unfinished.first()
+}
+
 // Returns none if there's no word to read. A text with no title is named by its first words.
 pub fn prepare(title: Str, body: Str) -> SavedText? {
   first_page = try pages.paginate(body).first()

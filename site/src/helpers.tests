@@ -1,5 +1,5 @@
 // Steps that the page tests share.
-import test_tabs { BrowserTab }
+import test_tabs { BrowserTab, css }
 
 pub fn paste(tab: BrowserTab, title: Str, body: Str) {
   tab.visit("/add")
@@ -7,3 +7,13 @@ pub fn paste(tab: BrowserTab, title: Str, body: Str) {
   tab.type("Title (optional)", title)
   tab.click("Save the text")
 }
+
+// Taps the word at this place on the page, counting from 0.
+pub fn tap(tab: BrowserTab, index: Int) { tab.click(css("#word-{index}")) }
+
+// The words on the page that are drawn with this class.
+pub fn drawn(tab: BrowserTab, class: Str) -> Text {
+  tab.texts(css(".passage .word.{class}")).join(" ")
+}
+
+pub fn notes(tab: BrowserTab) -> List<Text> { tab.texts(css(".passage .note")) }

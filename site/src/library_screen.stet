@@ -20,7 +20,7 @@ view LibraryScreen() at "/" in Layout {
     <ul class="list">
       for book in shelf.all {
         <li>
-          <h3>{book.title}</h3>
+          <h3><a href="/read/{book.id}/1">{book.title}</a></h3>
           <small>{say(:word_count(book.pages.sum(page => page.word_count())))}</small>
           <DeleteButton book={book}/>
         </li>

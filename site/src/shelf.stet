@@ -9,6 +9,8 @@ live texts = storage.records<SavedText>("texts")
 pub live is_loading = @texts.is_loading
 pub live all = @texts.all.map((id, saved) => Book(id, saved)).sorted_by(book => book.title)
 
+pub fn find(id: Str) -> Book? { @all.first_where(book => book.id == id) }
+
 // Returns the text's id. Pasting the same text again leads to the one that's already there.
 pub fn add(saved: SavedText) -> Text {
   for id, other in @texts.all {

@@ -1,0 +1,43 @@
+// The parts that a word's card and a phrase's card share.
+import icons { Icon }
+import ./wording { Say, say }
+import ./words { Standing }
+
+pub table standing_name(standing: Standing) -> Say {
+  :new    => :standing_new
+  :marked => :standing_marked
+  :known  => :standing_known
+}
+
+pub view StandingBadge(standing: Standing) {
+  <span class="badge standing-{standing.name}">{say(standing_name(standing))}</span>
+}
+
+pub view CardHeader(name: Str, standing: Standing, on.close) {
+  <div class="card-header">
+    <h2 lang="en" translate="no">{name}</h2>
+    <StandingBadge standing={standing}/>
+    <button class="ghost icon" aria-label={say(:close)} on.click={on.close()}>
+      <Icon name={icons.x}/>
+    </button>
+  </div>
+}
+
+// Every key is saved, so nothing is lost however the card is left.
+pub view MeaningField(meaning: Text, takes_focus: Bool, on.write: Text, on.done) {
+  <form on.submit={on.done()}>
+    <label>
+      {say(:my_meaning)}
+      <input
+        value={meaning}
+        placeholder={say(:meaning_placeholder)}
+        autofocus={takes_focus}
+        autocomplete="off"
+        autocapitalize="none"
+        spellcheck="false"
+        enterkeyhint="done"
+        on.input={on.write(value)}
+      />
+    </label>
+  </form>
+}

@@ -1,0 +1,127 @@
+// The screen where she reads one page of a text.
+import icons { Icon }
+import storage
+import ./app { Layout, Missing }
+import ./books { Book }
+import ./page_footer { Finish, PageFooter }
+import ./passage { Passage }
+import ./passage_view { PassageView, word_id }
+import ./shelf
+import ./study
+import ./word_card { WordCard }
+import ./wording { say }
+
+// `is_fresh` says that the tap which opened the card also marked the word.
+data Selection { index: Int, is_fresh: Bool }
+
+live shows_meanings = storage.slot("shows-meanings", true)
+
+view ReaderScreen(id: Text, number: Int) at "/read/{id}/{number}" in Layout {
+  if shelf.find(id) is some(book) and 1 <= number <= book.pages.size {
+    <Reader book={book} position={number - 1}/>
+  } else if not shelf.is_loading {
+    <Missing/>
+  }
+}
+
+view Reader(book: Book, position: Int) {
+  var selection: Selection? = none
+  var finish: Finish? = none
+  live passage = Passage(book.pages[position], study.grouping, study.glossary, study.finder)
+
+  // A new word is marked by the tap itself, so it can't become known if she writes nothing.
+  fn tap(index: Int) {
+    is_fresh = @passage.words[index].standing == :new
+    if is_fresh {
+      study.set_standing(@passage.words[index].token.form, :marked)
+    }
+
+    (@selection, @finish) = (Selection { index, is_fresh }, none)
+    Window.scroll_into_view(word_id(index))
+  }
+
+  fn close() {
+    closed = @selection.take() else return
+    Window.focus(word_id(closed.index))
+  }
+
+  <title>{book.title}</title>
+  <main class="reader" class.has-panel={@selection is not none} on.keydown.escape={close()}>
+    <article class="sheet">
+      <PageHeader book={book} position={position}/>
+      <PassageView
+        passage={@passage}
+        chosen={if @selection is some(it) { [it.index] } else { [] }}
+        shows_meanings={@shows_meanings.value}
+        on.tap={tap(value)}
+      />
+      <PageFooter
+        book={book}
+        position={position}
+        new_words={@passage.new_word_count()}
+        finish={edit @finish}
+        on.finish={@selection = none}
+      />
+    </article>
+    if @selection is some(selection) {
+      <aside class="panel">
+        <WordCard
+          key={selection.index}
+          form={@passage.words[selection.index].token.form}
+          takes_focus={selection.is_fresh}
+          on.close={close()}
+        />
+      </aside>
+    }
+    <Legend/>
+  </main>
+}
+
+view PageHeader(book: Book, position: Int) {
+  live number = position + 1
+
+  <header>
+    <h1 lang="en">{book.title}</h1>
+    <div class="pager">
+      if @number > 1 {
+        <a
+          class="button ghost icon"
+          href="/read/{book.id}/{@number - 1}"
+          aria-label={say(:previous_page)}
+        >
+          <Icon name={icons.chevron_left}/>
+        </a>
+      }
+      <span>{say(:page_of(@number, book.pages.size))}</span>
+      if @number < book.pages.size {
+        <a
+          class="button ghost icon"
+          href="/read/{book.id}/{@number + 1}"
+          aria-label={say(:next_page)}
+        >
+          <Icon name={icons.chevron_right}/>
+        </a>
+      }
+    </div>
+  </header>
+}
+
+view Legend() {
+  <aside class="legend">
+    <h2>{say(:reading_hint)}</h2>
+    <dl>
+      <dt><span class="word new">"river"</span></dt><dd>{say(:legend_new)}</dd>
+      <dt><span class="word marked">"river"</span></dt><dd>{say(:legend_marked)}</dd>
+      <dt><span class="word">"river"</span></dt><dd>{say(:legend_known)}</dd>
+    </dl>
+    <label>
+      <input
+        type="checkbox"
+        role="switch"
+        checked={@shows_meanings.value}
+        on.change={@shows_meanings.set(checked)}
+      />
+      {say(:show_meanings)}
+    </label>
+  </aside>
+}

@@ -1,0 +1,39 @@
+// The reader's notebook, which is saved in this browser, and every change that the page makes to
+// it.
+import storage
+import ./finder { Finder }
+import ./glossary { Glossary }
+import ./notebook { Notebook, Receipt }
+import ./pages { Page }
+import ./words { Standing }
+
+// A phone often kills its browser without warning, and the area :unsent survives that.
+live saved = storage.slot("notebook", Notebook {}, area: :unsent)
+
+pub live current = @saved.value
+pub live grouping = @current.words.grouping
+pub live glossary = Glossary(@current.words)
+pub live finder = Finder(@current.phrases, @grouping)
+
+pub fn standing(form: Text) -> Standing { @glossary.standing(@grouping.word(form)) }
+
+pub fn meaning(form: Text) -> Text { @glossary.meaning(@grouping.word(form)) }
+
+pub fn set_standing(form: Text, chosen: Standing) {
+  @saved.change(it => it.words.set_standing(form, chosen))
+}
+
+// Writing a word's first meaning marks it, since she wouldn't explain a word that she knows.
+pub fn write_meaning(form: Text, text: Text) {
+  needs_mark = meaning(form).is_blank() and not text.is_blank()
+  @saved.change(it => {
+    it.words.write_meaning(form, text)
+    if needs_mark { it.words.set_standing(form, :marked) }
+  })
+}
+
+pub fn finish_page(text_id: Text, position: Int, page: Page) -> Receipt {
+  @saved.change(it => it.finish_page(text_id, position, page))
+}
+
+pub fn undo_finish(receipt: Receipt) { @saved.change(it => it.undo_finish(receipt)) }
