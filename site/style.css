@@ -17,6 +17,9 @@
   --marked-wash: light-dark(#ffe38a, #5c4710);
   --marked-edge: light-dark(#e9b21f, #a9821c);
   --marked-ink: light-dark(#9a3a17, #f5c26b);
+  --phrase-wash: light-dark(#c3efe6, #124a43);
+  --phrase-edge: light-dark(#12907d, #45c4b0);
+  --phrase-ink: light-dark(#0a6a5c, #7fdccd);
   --known-ink: light-dark(#1f6b3a, #86d6a0);
   --known-wash: light-dark(#dcf1e0, #1a3824);
 }
@@ -39,4 +42,5 @@ body, .shell { background: var(--paper); }
   text-underline-offset: 0.24em;
 }
 
+.word.in-phrase { background: var(--phrase-wash); color: var(--foreground); }
 .word.marked { background: var(--marked-wash); }

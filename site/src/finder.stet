@@ -10,6 +10,11 @@ pub data Occurrence { pieces: Pieces, positions: List<Int>, is_known: Bool }
 // Whether the word at this place is part of a phrase that she's still learning.
 pub fn Occurrence.holds_back(self, at: Int) -> Bool { not @is_known and @positions.has(at) }
 
+// Whether this place is one of the pieces of a phrase that she's learning, or lies between them.
+pub fn Occurrence.spans(self, at: Int) -> Bool {
+  not @is_known and @positions[0] <= at <= @positions[@positions.size - 1]
+}
+
 pub type Finder { by_first_word: Map<Word, List<Pattern>> = Map() }
 
 pub fn Finder.new(all: Phrases, grouping: Grouping) -> Finder {

@@ -17,3 +17,11 @@ pub fn drawn(tab: BrowserTab, class: Str) -> Text {
 }
 
 pub fn notes(tab: BrowserTab) -> List<Text> { tab.texts(css(".passage .note")) }
+
+pub fn link(tab: BrowserTab, indexes: [Int], meaning: Str) {
+  tap(tab, indexes[0])
+  tab.click("Link it with other words")
+  for index in indexes[1..] { tap(tab, index) }
+  tab.click("Mark this phrase")
+  tab.type("My meaning", meaning)
+}

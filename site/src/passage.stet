@@ -1,10 +1,15 @@
 // Lays the reader's marks and meanings over a page, ready to be drawn.
 import ./finder { Finder, Occurrence }
 import ./glossary { Glossary }
-import ./grouping { Grouping, Word }
+import ./grouping { Word }
+import ./notebook { Notebook }
 import ./pages { Page }
+import ./phrases { Phrases }
 import ./tokens { Token }
 import ./words { Standing }
+
+// A meaning that's written under a word.
+pub data Note { text: Text, is_for_phrase: Bool }
 
 pub data ShownWord {
   // Its place among all the words of the page.
@@ -16,6 +21,12 @@ pub data ShownWord {
   meaning: Text,
   // The phrases that it's a piece of.
   phrases: List<Occurrence>,
+  // The meanings of the marked phrases that begin with it.
+  phrase_meanings: List<Text>,
+  // A line ties the pieces of a marked phrase together. It may run under the word, and the gap
+  // before.
+  is_tied: Bool,
+  is_gap_tied: Bool,
 }
 
 // `start` and `end` are indexes of the page's words.
@@ -23,12 +34,12 @@ pub data ShownSentence { start: Int, end: Int, ending: Text }
 
 pub data Passage { words: List<ShownWord> = [], paragraphs: List<List<ShownSentence>> = [] }
 
-pub fn Passage.new(page: Page, grouping: Grouping, glossary: Glossary, finder: Finder) -> Passage {
+pub fn Passage.new(page: Page, notebook: Notebook, glossary: Glossary, finder: Finder) -> Passage {
   var passage = Passage {}
   for number, sentence in page.sentences {
     if sentence.starts_paragraph or number == 0 { passage.paragraphs.push([]) }
     start = passage.words.size
-    words = sentence.tokens.map(token => grouping.word(token.form))
+    words = sentence.tokens.map(token => notebook.words.grouping.word(token.form))
     found = finder.find(words)
 
     for at, word in words {
@@ -40,6 +51,9 @@ pub fn Passage.new(page: Page, grouping: Grouping, glossary: Glossary, finder: F
         standing: glossary.standing(word),
         meaning: glossary.meaning(word).trim(),
         phrases: found.filter(phrase => phrase.positions.has(at)),
+        phrase_meanings: meanings_from(at, found, notebook.phrases),
+        is_tied: found.any(phrase => phrase.spans(at)),
+        is_gap_tied: found.any(phrase => phrase.spans(at - 1) and phrase.spans(at)),
       })
     }
 
@@ -48,6 +62,23 @@ pub fn Passage.new(page: Page, grouping: Grouping, glossary: Glossary, finder: F
   }
 
   passage
+}
+
+fn meanings_from(at: Int, found: [Occurrence], all: Phrases) -> List<Text> {
+  starting = found.filter(phrase => not phrase.is_known and phrase.positions[0] == at)
+  starting
+    .map(phrase => Text(all.meaning(phrase.pieces).trim()))
+    .filter(text => not text.is_empty())
+}
+
+// A known word's meaning isn't written out, but is still on its card.
+pub fn ShownWord.notes(self) -> List<Note> {
+  var notes = @phrase_meanings.map(text => Note { text, is_for_phrase: true })
+  if @standing != :known and not @meaning.is_empty() {
+    notes.push(Note { text: @meaning, is_for_phrase: false })
+  }
+
+  notes
 }
 
 pub fn ShownWord.marked_phrase(self) -> Occurrence? {

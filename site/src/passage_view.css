@@ -58,6 +58,16 @@ p + p { margin-top: 0.7em; }
 
 .note:last-child { margin-bottom: -1.3em; }
 
-/* A note may hang under its neighbors, unless they have notes too. */
-.noted:has(+ .noted) .note, .noted + .noted .note,
-.noted:has(+ .token + .noted) .note, .noted + .token + .noted .note { margin-inline: 0; }
+.note.for-phrase { color: var(--phrase-ink); }
+
+/* A note may hang under its neighbors, unless one of the next two has a note too. */
+.noted:has(+ * + .noted, + * + * + * + .noted) .note { margin-inline-end: 0; }
+:is(.noted + * + .noted, .noted + * + * + * + .noted) .note { margin-inline-start: 0; }
+
+.passage .tied {
+  text-decoration: underline 2px var(--phrase-edge);
+  text-decoration-skip-ink: none;
+  text-underline-offset: 0.32em;
+}
+
+.word:disabled { opacity: 0.3; cursor: default; }

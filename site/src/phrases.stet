@@ -37,6 +37,11 @@ pub fn Phrases.is_known(self, pieces: Pieces) -> Bool {
   @all.get(pieces) is some(phrase) and phrase.is_known
 }
 
+pub fn Phrases.meaning(self, pieces: Pieces) -> Str {
+  phrase = @all.get(pieces) else return ""
+  phrase.meaning
+}
+
 pub fn words_of(pieces: Pieces, grouping: Grouping) -> List<Word> {
   pieces.map(form => grouping.word(form))
 }

@@ -4,15 +4,13 @@ import storage
 import ./app { Layout, Missing }
 import ./books { Book }
 import ./page_footer { Finish, PageFooter }
-import ./passage { Passage }
+import ./panel { Panel }
+import ./passage { Passage, ShownWord }
 import ./passage_view { PassageView, word_id }
+import ./selection { Selection }
 import ./shelf
 import ./study
-import ./word_card { WordCard }
 import ./wording { say }
-
-// `is_fresh` says that the tap which opened the card also marked the word.
-data Selection { index: Int, is_fresh: Bool }
 
 live shows_meanings = storage.slot("shows-meanings", true)
 
@@ -27,17 +25,29 @@ view ReaderScreen(id: Text, number: Int) at "/read/{id}/{number}" in Layout {
 view Reader(book: Book, position: Int) {
   var selection: Selection? = none
   var finish: Finish? = none
-  live passage = Passage(book.pages[position], study.grouping, study.glossary, study.finder)
+  live passage = Passage(book.pages[position], study.current, study.glossary, study.finder)
+  live linking_in = if @selection is some(it) and it.task is :linking(_) {
+    some(@passage.words[it.index].sentence)
+  } else {
+    none
+  }
 
-  // A new word is marked by the tap itself, so it can't become known if she writes nothing.
   fn tap(index: Int) {
-    is_fresh = @passage.words[index].standing == :new
-    if is_fresh {
-      study.set_standing(@passage.words[index].token.form, :marked)
+    @finish = none
+    if @linking_in is none {
+      select(@passage.words[index])
+    } else if edit @selection is some(it) {
+      it.toggle_piece(index)
     }
 
-    (@selection, @finish) = (Selection { index, is_fresh }, none)
     Window.scroll_into_view(word_id(index))
+  }
+
+  // A new word is marked by the tap itself, so it can't become known if she writes nothing.
+  fn select(shown: ShownWord) {
+    chosen = Selection(shown)
+    if chosen.made_mark { study.set_standing(shown.token.form, :marked) }
+    @selection = chosen
   }
 
   fn close() {
@@ -51,24 +61,27 @@ view Reader(book: Book, position: Int) {
       <PageHeader book={book} position={position}/>
       <PassageView
         passage={@passage}
-        chosen={if @selection is some(it) { [it.index] } else { [] }}
+        chosen={@selection?.ringed(@passage) else []}
+        only_sentence={@linking_in}
         shows_meanings={@shows_meanings.value}
         on.tap={tap(value)}
       />
-      <PageFooter
-        book={book}
-        position={position}
-        new_words={@passage.new_word_count()}
-        finish={edit @finish}
-        on.finish={@selection = none}
-      />
+      if @linking_in is none {
+        <PageFooter
+          book={book}
+          position={position}
+          new_words={@passage.new_word_count()}
+          finish={edit @finish}
+          on.finish={@selection = none}
+        />
+      }
     </article>
     if @selection is some(selection) {
       <aside class="panel">
-        <WordCard
-          key={selection.index}
-          form={@passage.words[selection.index].token.form}
-          takes_focus={selection.is_fresh}
+        <Panel
+          passage={@passage}
+          selection={selection}
+          on.change={@selection = value}
           on.close={close()}
         />
       </aside>
@@ -112,6 +125,10 @@ view Legend() {
     <dl>
       <dt><span class="word new">"river"</span></dt><dd>{say(:legend_new)}</dd>
       <dt><span class="word marked">"river"</span></dt><dd>{say(:legend_marked)}</dd>
+      <dt>
+        <span class="word in-phrase">"pick"</span>" it "<span class="word in-phrase">"up"</span>
+      </dt>
+      <dd>{say(:legend_phrase)}</dd>
       <dt><span class="word">"river"</span></dt><dd>{say(:legend_known)}</dd>
     </dl>
     <label>

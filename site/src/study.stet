@@ -5,6 +5,7 @@ import ./finder { Finder }
 import ./glossary { Glossary }
 import ./notebook { Notebook, Receipt }
 import ./pages { Page }
+import ./phrases { Pieces }
 import ./words { Standing }
 
 // A phone often kills its browser without warning, and the area :unsent survives that.
@@ -31,6 +32,25 @@ pub fn write_meaning(form: Text, text: Text) {
     if needs_mark { it.words.set_standing(form, :marked) }
   })
 }
+
+// Returns the phrase's name, which may be another form of it that she linked before.
+pub fn link(pieces: Pieces, gap: Size) -> Pieces {
+  @saved.change(it => it.phrases.link(pieces, gap, it.words.grouping))
+}
+
+pub fn set_phrase_known(pieces: Pieces, is_known: Bool) {
+  @saved.change(it => it.phrases.set_known(pieces, is_known))
+}
+
+pub fn write_phrase_meaning(pieces: Pieces, text: Text) {
+  @saved.change(it => it.phrases.write_meaning(pieces, text))
+}
+
+pub fn set_separable(pieces: Pieces, is_separable: Bool) {
+  @saved.change(it => it.phrases.set_separable(pieces, is_separable))
+}
+
+pub fn remove_phrase(pieces: Pieces) { @saved.change(it => it.phrases.remove(pieces)) }
 
 pub fn finish_page(text_id: Text, position: Int, page: Page) -> Receipt {
   @saved.change(it => it.finish_page(text_id, position, page))

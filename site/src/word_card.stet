@@ -4,7 +4,7 @@ import ./card { CardHeader, MeaningField }
 import ./study
 import ./wording { say }
 
-pub view WordCard(form: Text, takes_focus: Bool = false, on.close) {
+pub view WordCard(form: Text, takes_focus: Bool = false, on.close, children: view()) {
   live standing = study.standing(form)
 
   fn remove_mark() {
@@ -36,5 +36,6 @@ pub view WordCard(form: Text, takes_focus: Bool = false, on.close) {
         </button>
       }
     </div>
+    children()
   </div>
 }

@@ -49,6 +49,15 @@ pub table Say                      | text: Literal? {
   undo                             | `Undo`
   go_to_page(number: Int)          | `Go to page {number}`
   choose_next                      | `Choose the next text`
+  link_words                       | `Link it with other words`
+  linking_hint                     | `Tap the other words of the phrase. They can be apart, but in the same sentence.`
+  save_phrase                      | `Mark this phrase`
+  remove_phrase                    | `Remove the phrase`
+  can_separate                     | `Other words can come between`
+  phrase_stays_marked              | `It stays marked until you say that you know it.`
+  at_this_place                    | `Words and phrases here`
+  legend_phrase                    | `A phrase that you linked`
+  remove_question(name: Text)      | `Remove “{name}” and its meaning?`
 }
 
 pub Say is translated
