@@ -7,7 +7,11 @@ import widgets/toasts
 import ./add_screen
 import ./library_screen
 import ./reader_screen
+import ./study
 import ./wording { say }
+
+// A separation can't be undone, so she's always asked first.
+claim before study.separate(_) { dialog.confirm returned true }
 
 pub view Layout(children: view()) {
   live section = router.segments().first() else ""

@@ -2,16 +2,31 @@
 import json { Json }
 import unicode
 import ./pages { Page }
+import ./stems
 
 const max_title_chars = 80
 
 pub data SavedText { title: Text, body: Text }
 pub SavedText is Json
 
-pub data Book { key id: Text, title: Text, pages: List<Page> }
+pub data Book { key id: Text, title: Text, pages: List<Page>, forms_by_stem: Map<Text, List<Text>> }
 
 pub fn Book.new(id: Text, saved: SavedText) -> Book {
-  Book { id, title: saved.title, pages: pages.paginate(saved.body) }
+  all = pages.paginate(saved.body)
+  Book { id, title: saved.title, forms_by_stem: forms_by_stem(all), pages: all }
+}
+
+fn forms_by_stem(all: [Page]) -> Map<Text, List<Text>> {
+  var forms = Set<Text>()
+  for page in all {
+    for sentence in page.sentences {
+      for token in sentence.tokens { forms.add(token.form) }
+    }
+  }
+
+  var by_stem = Map<Text, List<Text>>()
+  for form in forms { by_stem.get_or_insert(stems.stem(form), []).push(form) }
+  by_stem
 }
 
 // The first unfinished page from `position` on, or else one that she skipped before it.

@@ -2,7 +2,12 @@
 import ./grouping { Word }
 import ./words { Standing, Words }
 
-pub type Glossary { marked: Set<Word>, known: Set<Word>, meanings: Map<Word, Text> }
+pub type Glossary {
+  marked: Set<Word>,
+  known: Set<Word>,
+  meanings: Map<Word, Text>,
+  forms: Map<Word, List<Text>>,
+}
 
 pub fn Glossary.new(words: Words) -> Glossary {
   claim every form: Text {
@@ -13,6 +18,7 @@ pub fn Glossary.new(words: Words) -> Glossary {
     marked: Set.of(words.marked.map(form => words.grouping.word(form))),
     known: Set.of(words.known.map(form => words.grouping.word(form))),
     meanings: meanings_by_word(words),
+    forms: forms_by_word(words),
   }
 }
 
@@ -22,7 +28,19 @@ pub fn Glossary.standing(self, word: Word) -> Standing {
 
 pub fn Glossary.meaning(self, word: Word) -> Str { @meanings.get(word) else "" }
 
+// The forms of this word that the notebook says anything about.
+pub fn Glossary.forms_of(self, word: Word) -> List<Text> { @forms.get(word) else [] }
+
 pub fn Glossary.known_count(self) -> Int { @known.count(word => not @marked.has(word)) }
+
+fn forms_by_word(words: Words) -> Map<Word, List<Text>> {
+  var forms = Map<Word, List<Text>>()
+  for form in Set.of(words.marked.keys() + words.meanings.keys() + words.known.keys()) {
+    forms.get_or_insert(words.grouping.word(form), []).push(form)
+  }
+
+  forms
+}
 
 // A word has several meanings only if a backup brought one for another of its forms.
 fn meanings_by_word(words: Words) -> Map<Word, Text> {

@@ -33,6 +33,8 @@ pub fn write_meaning(form: Text, text: Text) {
   })
 }
 
+pub fn separate(forms: List<Text>) { @saved.change(it => it.words.separate(forms)) }
+
 // Returns the phrase's name, which may be another form of it that she linked before.
 pub fn link(pieces: Pieces, gap: Size) -> Pieces {
   @saved.change(it => it.phrases.link(pieces, gap, it.words.grouping))

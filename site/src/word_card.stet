@@ -1,6 +1,7 @@
 // All that she can say about one word.
 import icons { Icon }
 import ./card { CardHeader, MeaningField }
+import ./forms_view { FormList }
 import ./study
 import ./wording { say }
 
@@ -37,5 +38,6 @@ pub view WordCard(form: Text, takes_focus: Bool = false, on.close, children: vie
       }
     </div>
     children()
+    <FormList form={form}/>
   </div>
 }

@@ -1,63 +1,69 @@
 // Everything that the page says. It's kept to easy English, and catalogs/es.json has it in Spanish.
 import messages
 
-pub table Say                      | text: Literal? {
-  app_name                         | `Words I Know`
-  my_texts                         | `My texts`
-  add_text                         | `Add a text`
-  not_found                        | `That page isn't here.`
-  cancel                           | `Cancel`
-  welcome_title                    | `Read English, and keep every word you learn.`
-  welcome_text                     | `Paste any text. Tap the words you don't know, and write what they mean. Your notes come back wherever those words do.`
-  welcome_privacy                  | `Everything stays on this device, and works without the internet.`
-  try_stories                      | `Try four short stories`
-  word_count(count: Int)           | `{count, plural, one {# word} other {# words}}`
-  delete                           | `Delete`
-  delete_named(title: Text)        | `Delete {title}`
-  delete_question(title: Text)     | `Delete “{title}”?`
-  delete_detail                    | `You will keep your words and your meanings.`
-  add_hint                         | `A story, a song, the news, a lesson: anything in English.`
-  title_field                      | `Title (optional)`
-  body_field                       | `English text`
-  body_placeholder                 | `Paste it here`
-  open_file                        | `Open a .txt file`
-  unreadable_file                  | `That file isn't plain text. Open it, copy its words, and paste them here.`
-  no_words                         | `There are no words to read yet. Paste some English first.`
-  save_text                        | `Save the text`
-  close                            | `Close`
-  page_of(number: Int, count: Int) | `Page {number} of {count}`
-  previous_page                    | `Previous page`
-  next_page                        | `Next page`
-  show_meanings                    | `Show my meanings`
-  reading_hint                     | `Tap each word that you don't know.`
-  legend_new                       | `You haven't met it yet`
-  legend_marked                    | `You are learning it`
-  legend_known                     | `You know it`
-  standing_new                     | `New`
-  standing_marked                  | `Learning`
-  standing_known                   | `Known`
-  my_meaning                       | `My meaning`
-  meaning_placeholder              | `In your own words`
-  i_know_it                        | `I know it`
-  still_learning                   | `I'm learning it`
-  remove_mark                      | `Remove the mark`
-  finish_page                      | `Finish this page`
-  finish_detail(count: Int)        | `{count, plural, =0 {There are no new words here.} one {# new word is not marked. It will count as known.} other {# new words are not marked. They will count as known.}}`
-  page_finished                    | `Page finished`
-  text_finished                    | `You finished this text!`
-  words_gained(count: Int)         | `{count, plural, =0 {No new words this time.} one {You know # more word.} other {You know # more words.}}`
-  undo                             | `Undo`
-  go_to_page(number: Int)          | `Go to page {number}`
-  choose_next                      | `Choose the next text`
-  link_words                       | `Link it with other words`
-  linking_hint                     | `Tap the other words of the phrase. They can be apart, but in the same sentence.`
-  save_phrase                      | `Mark this phrase`
-  remove_phrase                    | `Remove the phrase`
-  can_separate                     | `Other words can come between`
-  phrase_stays_marked              | `It stays marked until you say that you know it.`
-  at_this_place                    | `Words and phrases here`
-  legend_phrase                    | `A phrase that you linked`
-  remove_question(name: Text)      | `Remove “{name}” and its meaning?`
+pub table Say                                 | text: Literal? {
+  app_name                                    | `Words I Know`
+  my_texts                                    | `My texts`
+  add_text                                    | `Add a text`
+  not_found                                   | `That page isn't here.`
+  cancel                                      | `Cancel`
+  welcome_title                               | `Read English, and keep every word you learn.`
+  welcome_text                                | `Paste any text. Tap the words you don't know, and write what they mean. Your notes come back wherever those words do.`
+  welcome_privacy                             | `Everything stays on this device, and works without the internet.`
+  try_stories                                 | `Try four short stories`
+  word_count(count: Int)                      | `{count, plural, one {# word} other {# words}}`
+  delete                                      | `Delete`
+  delete_named(title: Text)                   | `Delete {title}`
+  delete_question(title: Text)                | `Delete “{title}”?`
+  delete_detail                               | `You will keep your words and your meanings.`
+  add_hint                                    | `A story, a song, the news, a lesson: anything in English.`
+  title_field                                 | `Title (optional)`
+  body_field                                  | `English text`
+  body_placeholder                            | `Paste it here`
+  open_file                                   | `Open a .txt file`
+  unreadable_file                             | `That file isn't plain text. Open it, copy its words, and paste them here.`
+  no_words                                    | `There are no words to read yet. Paste some English first.`
+  save_text                                   | `Save the text`
+  close                                       | `Close`
+  page_of(number: Int, count: Int)            | `Page {number} of {count}`
+  previous_page                               | `Previous page`
+  next_page                                   | `Next page`
+  show_meanings                               | `Show my meanings`
+  reading_hint                                | `Tap each word that you don't know.`
+  legend_new                                  | `You haven't met it yet`
+  legend_marked                               | `You are learning it`
+  legend_known                                | `You know it`
+  standing_new                                | `New`
+  standing_marked                             | `Learning`
+  standing_known                              | `Known`
+  my_meaning                                  | `My meaning`
+  meaning_placeholder                         | `In your own words`
+  i_know_it                                   | `I know it`
+  still_learning                              | `I'm learning it`
+  remove_mark                                 | `Remove the mark`
+  finish_page                                 | `Finish this page`
+  finish_detail(count: Int)                   | `{count, plural, =0 {There are no new words here.} one {# new word is not marked. It will count as known.} other {# new words are not marked. They will count as known.}}`
+  page_finished                               | `Page finished`
+  text_finished                               | `You finished this text!`
+  words_gained(count: Int)                    | `{count, plural, =0 {No new words this time.} one {You know # more word.} other {You know # more words.}}`
+  undo                                        | `Undo`
+  go_to_page(number: Int)                     | `Go to page {number}`
+  choose_next                                 | `Choose the next text`
+  link_words                                  | `Link it with other words`
+  linking_hint                                | `Tap the other words of the phrase. They can be apart, but in the same sentence.`
+  save_phrase                                 | `Mark this phrase`
+  remove_phrase                               | `Remove the phrase`
+  can_separate                                | `Other words can come between`
+  phrase_stays_marked                         | `It stays marked until you say that you know it.`
+  at_this_place                               | `Words and phrases here`
+  legend_phrase                               | `A phrase that you linked`
+  remove_question(name: Text)                 | `Remove “{name}” and its meaning?`
+  forms                                       | `Forms of this word`
+  not_same_word                               | `Not the same word?`
+  tick_forms                                  | `Tick the forms that are a different word.`
+  separate                                    | `Separate`
+  separate_question(some: Text, others: Text) | `Separate “{some}” from “{others}”?`
+  separate_detail                             | `They will never be grouped again. A mark or a meaning stays with the form that you put it on.`
 }
 
 pub Say is translated

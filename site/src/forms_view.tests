@@ -1,0 +1,62 @@
+import test_tabs { BrowserTab, css, open_tab }
+import ./helpers { drawn, link, notes, paste, tap }
+
+with test_tabs
+
+fn separate(tab: BrowserTab) {
+  tab.click("Not the same word?")
+  tab.click("Separate")
+  tab.click(css("dialog button", text: "Separate"))
+}
+
+test "a separated form keeps its own meaning, in every later text too" {
+  tab = open_tab("/")
+  paste(tab, "One", "He builds a building. We build.")
+  tap(tab, 3)
+  tab.type("My meaning", "edificio")
+  expect tab.is_visible("build · builds · building") and notes(tab).size == 3
+
+  separate(tab)
+  expect drawn(tab, "marked") == "building" and notes(tab) == ["edificio"]
+  expect not tab.is_visible("Not the same word?")
+
+  tab.click("Finish this page")
+  tab.reload()
+  paste(tab, "Two", "Buildings: build a building.")
+  expect drawn(tab, "marked") == "Buildings building" and drawn(tab, "known") == "build a"
+}
+
+test "a form that she never read isn't known once it's separated" {
+  tab = open_tab("/")
+  paste(tab, "One", "A park.")
+  tab.click("Finish this page")
+  paste(tab, "Two", "No parking.")
+  expect drawn(tab, "known") == "parking"
+  tap(tab, 1)
+  separate(tab)
+  expect drawn(tab, "new") == "No parking"
+}
+
+test "a phrase isn't found through a form that was separated" {
+  tab = open_tab("/")
+  paste(tab, "One", "Build up. The building up there. Building.")
+  link(tab, [0, 1], "acumular")
+  expect drawn(tab, "in-phrase") == "Build up building up"
+  tap(tab, 6)
+  separate(tab)
+  expect drawn(tab, "in-phrase") == "Build up"
+}
+
+test "separating needs forms on both sides, and a yes" {
+  tab = open_tab("/")
+  paste(tab, "One", "Park parking.")
+  tap(tab, 1)
+  tab.click("Not the same word?")
+  tab.click(css("fieldset label", text: "park"))
+  expect tab.is_disabled("Separate")
+  tab.click(css("fieldset label", text: "parking"))
+  tab.click("Separate")
+  expect tab.is_visible("Separate “park” from “parking”?")
+  tab.click(css("dialog button", text: "Cancel"))
+  expect drawn(tab, "marked") == "Park parking"
+}
