@@ -1,6 +1,7 @@
 // A saved text, and the same text once it's been cut into pages.
 import json { Json }
 import unicode
+import ./grouping { Grouping, Word }
 import ./pages { Page }
 import ./stems
 
@@ -27,6 +28,12 @@ fn forms_by_stem(all: [Page]) -> Map<Text, List<Text>> {
   var by_stem = Map<Text, List<Text>>()
   for form in forms { by_stem.get_or_insert(stems.stem(form), []).push(form) }
   by_stem
+}
+
+// The forms of this word that the text uses.
+pub fn Book.forms_of(self, word: Word, grouping: Grouping) -> List<Text> {
+  related = @forms_by_stem.get(word.stem) else return []
+  related.filter(form => grouping.word(form) == word)
 }
 
 // The first unfinished page from `position` on, or else one that she skipped before it.

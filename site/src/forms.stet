@@ -6,12 +6,8 @@ import ./grouping { Grouping }
 // The forms that are in her texts or her notebook, shortest first.
 pub fn met(form: Text, all: [Book], grouping: Grouping, glossary: Glossary) -> List<Text> {
   word = grouping.word(form)
-  var found = Set.of([form] + glossary.forms_of(word))
-  for book in all {
-    related = book.forms_by_stem.get(word.stem) else continue
-    found.extend(related.filter(other => grouping.word(other) == word))
-  }
-
+  found =
+    Set.of([form] + glossary.forms_of(word) + all.flat_map(book => book.forms_of(word, grouping)))
   found.keys().sorted_by(other => (other.size, other[..]))
 }
 

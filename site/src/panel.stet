@@ -1,6 +1,7 @@
 // The panel beside a page, which has the card for what she tapped, or the phrase that she's
 // linking.
 import icons { Icon }
+import ./examples { Place }
 import ./passage { Passage, ShownWord }
 import ./passage_view { word_id }
 import ./phrase_card { PhraseCard }
@@ -9,7 +10,13 @@ import ./study
 import ./word_card { WordCard }
 import ./wording { say }
 
-pub view Panel(passage: Passage, selection: Selection, on.change: Selection, on.close) {
+pub view Panel(
+  passage: Passage,
+  here: Place,
+  selection: Selection,
+  on.change: Selection,
+  on.close,
+) {
   live shown = passage.words[selection.index]
 
   fn start_linking() {
@@ -34,6 +41,7 @@ pub view Panel(passage: Passage, selection: Selection, on.change: Selection, on.
       <WordCard
         key={selection.index}
         form={@shown.token.form}
+        here={here}
         takes_focus={selection.wants_meaning}
         on.close={on.close()}
       >
@@ -45,6 +53,7 @@ pub view Panel(passage: Passage, selection: Selection, on.change: Selection, on.
       <PhraseCard
         key={pieces.join(" ")}
         pieces={pieces}
+        here={here}
         takes_focus={selection.wants_meaning}
         on.close={on.close()}
       />

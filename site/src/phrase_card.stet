@@ -2,11 +2,13 @@
 import icons { Icon }
 import widgets/dialog
 import ./card { CardHeader, MeaningField }
+import ./examples { Place }
+import ./examples_view { ExampleList }
 import ./phrases { Pieces }
 import ./study
 import ./wording { say }
 
-pub view PhraseCard(pieces: Pieces, takes_focus: Bool = false, on.close) {
+pub view PhraseCard(pieces: Pieces, here: Place? = none, takes_focus: Bool = false, on.close) {
   action remove() {
     skip if running
 
@@ -74,5 +76,6 @@ pub view PhraseCard(pieces: Pieces, takes_focus: Bool = false, on.close) {
       </label>
     }
     if not phrase.is_known { <small class="muted">{say(:phrase_stays_marked)}</small> }
+    <ExampleList item={:phrase(pieces)} here={here}/>
   </div>
 }

@@ -3,6 +3,7 @@ import icons { Icon }
 import storage
 import ./app { Layout, Missing }
 import ./books { Book }
+import ./examples { Place }
 import ./page_footer { Finish, PageFooter }
 import ./panel { Panel }
 import ./passage { Passage, ShownWord }
@@ -79,6 +80,7 @@ view Reader(book: Book, position: Int) {
     if @selection is some(selection) {
       <aside class="panel">
         <Panel
+          here={Place { text_id: book.id, position }}
           passage={@passage}
           selection={selection}
           on.change={@selection = value}

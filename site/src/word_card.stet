@@ -1,11 +1,19 @@
 // All that she can say about one word.
 import icons { Icon }
 import ./card { CardHeader, MeaningField }
+import ./examples { Place }
+import ./examples_view { ExampleList }
 import ./forms_view { FormList }
 import ./study
 import ./wording { say }
 
-pub view WordCard(form: Text, takes_focus: Bool = false, on.close, children: view()) {
+pub view WordCard(
+  form: Text,
+  here: Place? = none,
+  takes_focus: Bool = false,
+  on.close,
+  children: view(),
+) {
   live standing = study.standing(form)
 
   fn remove_mark() {
@@ -39,5 +47,6 @@ pub view WordCard(form: Text, takes_focus: Bool = false, on.close, children: vie
     </div>
     children()
     <FormList form={form}/>
+    <ExampleList item={:word(study.grouping.word(form))} here={here}/>
   </div>
 }

@@ -64,6 +64,9 @@ pub table Say                                 | text: Literal? {
   separate                                    | `Separate`
   separate_question(some: Text, others: Text) | `Separate “{some}” from “{others}”?`
   separate_detail                             | `They will never be grouped again. A mark or a meaning stays with the form that you put it on.`
+  where_it_appears                            | `In my texts`
+  where_it_returns                            | `Where it comes back`
+  example_source(title: Text, number: Int)    | `{title}, page {number}`
 }
 
 pub Say is translated
