@@ -36,10 +36,15 @@ pub fn Book.forms_of(self, word: Word, grouping: Grouping) -> List<Text> {
   related.filter(form => grouping.word(form) == word)
 }
 
+// The positions of the pages that aren't among these.
+pub fn Book.unfinished(self, finished: Set<Int>) -> List<Int> {
+  List.filled_by(@pages.size, at => at).filter(at => not finished.has(at))
+}
+
 // The first unfinished page from `position` on, or else one that she skipped before it.
-pub fn Book.next_unfinished(self, finished: Set<Int>, position: Int = 0) -> Int? {
-  unfinished = List.filled_by(@pages.size, at => at).filter(at => not finished.has(at))
-  unfinished.first_where(at => at >= position) else try unfinished.first()
+pub fn Book.next_unfinished(self, finished: Set<Int>, position: Int) -> Int? {
+  left = @unfinished(finished)
+  left.first_where(at => at >= position) else try left.first()
 }
 
 // Returns none if there's no word to read. A text with no title is named by its first words.

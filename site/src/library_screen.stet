@@ -1,50 +1,58 @@
-// The first screen, which lists her texts.
-import icons { Icon }
-import widgets/dialog
+// The first screen, which shows what to read next.
 import ./app { Layout }
-import ./books { Book }
+import ./card_dialog { CardDialog }
+import ./reach { Tip }
 import ./shelf
+import ./survey
+import ./text_card { FinishedText, TextCard }
 import ./welcome { Welcome }
 import ./wording { say }
 
 view LibraryScreen() at "/" in Layout {
   <title>{say(:app_name)}</title>
   if shelf.is_loading { return }
-  if shelf.all.is_empty() {
-    <Welcome/>
-    return
-  }
-
-  <main class="flow">
-    <h1>{say(:my_texts)}</h1>
-    <ul class="list">
-      for book in shelf.all {
-        <li>
-          <h3><a href="/read/{book.id}/1">{book.title}</a></h3>
-          <small>{say(:word_count(book.pages.sum(page => page.word_count())))}</small>
-          <DeleteButton book={book}/>
-        </li>
-      }
-    </ul>
-  </main>
+  if shelf.all.is_empty() { <Welcome/> } else { <Library/> }
 }
 
-view DeleteButton(book: Book) {
-  action ask() {
-    skip if running
+view Library() {
+  var opened: Tip? = none
 
-    id = copy book.id
-    is_sure = await dialog.confirm(
-      say(:delete_question(book.title)),
-      detail: say(:delete_detail),
-      accept: say(:delete),
-      decline: say(:cancel),
-      is_destructive: true,
-    )
-    if is_sure { shelf.remove(id) }
-  }
-
-  <button class="ghost icon" aria-label={say(:delete_named(book.title))} on.click={ask()}>
-    <Icon name={icons.trash_2}/>
-  </button>
+  <main>
+    <h1 class="sr-only">{say(:my_texts)}</h1>
+    <div class="shelves" tabindex="-1">
+      if not survey.started.is_empty() {
+        <section id="started">
+          <h2>{say(:keep_reading)}</h2>
+          <ul>
+            for text in survey.started { <TextCard outlook={text} on.open={@opened = value}/> }
+          </ul>
+        </section>
+      }
+      <section id="unread">
+        <h2>{say(:read_next)}</h2>
+        if survey.unread.is_empty() {
+          <div class="empty">
+            <p>{say(:all_read)}</p>
+            <a class="button primary" href="/add">{say(:add_text)}</a>
+          </div>
+        } else {
+          <p class="muted">{say(:read_next_hint)}</p>
+          <ol>
+            for text in survey.unread { <TextCard outlook={text} on.open={@opened = value}/> }
+          </ol>
+        }
+      </section>
+      if not survey.finished.is_empty() {
+        <section id="finished">
+          <h2>{say(:finished_texts)}</h2>
+          <ul>
+            for book in survey.finished { <FinishedText book={book}/> }
+          </ul>
+        </section>
+      }
+    </div>
+    if @opened is some(tip) {
+      <CardDialog item={tip.item} label={tip.label} on.close={@opened = none}/>
+    }
+  </main>
 }

@@ -58,4 +58,6 @@ pub fn finish_page(text_id: Text, position: Int, page: Page) -> Receipt {
   @saved.change(it => it.finish_page(text_id, position, page))
 }
 
+pub fn forget_progress(text_id: Text) { @saved.change(it => _ = it.finished.swap_remove(text_id)) }
+
 pub fn undo_finish(receipt: Receipt) { @saved.change(it => it.undo_finish(receipt)) }

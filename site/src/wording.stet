@@ -67,6 +67,18 @@ pub table Say                                 | text: Literal? {
   where_it_appears                            | `In my texts`
   where_it_returns                            | `Where it comes back`
   example_source(title: Text, number: Int)    | `{title}, page {number}`
+  keep_reading                                | `Keep reading`
+  read_next                                   | `Read next`
+  read_next_hint                              | `The texts where you know the most come first.`
+  finished_texts                              | `Finished`
+  all_read                                    | `You have started every text. Add another one!`
+  level_easy                                  | `Easy for you`
+  level_within_reach                          | `Within reach`
+  level_stretch                               | `A challenge`
+  level_hard                                  | `Many new words`
+  you_know(percent: Int)                      | `You know {percent}% of the words to read`
+  pages_left(count: Int)                      | `{count, plural, one {# page left} other {# pages left}}`
+  learn_to_reach(percent: Int)                | `Learn these to reach {percent}%:`
 }
 
 pub Say is translated

@@ -1,0 +1,68 @@
+import test_tabs { BrowserTab, css, open_tab }
+import ./helpers { link, paste }
+
+with test_tabs
+
+// She has read one text, so she knows "the", "dog", "gives", "it" and "up", and has three to go.
+fn library() -> BrowserTab {
+  tab = open_tab("/")
+  paste(tab, "Read", "The dog gives. Up it.")
+  tab.click("Finish this page")
+  paste(tab, "A hard one", "Rain rains. The cat saw rain and rain.")
+  paste(tab, "B middle", "The dogs saw the cat.")
+  paste(tab, "C easy", "The dog gives it up.")
+  tab.click("My texts")
+  tab
+}
+
+test "unread texts are ranked by the share of their words that she knows" {
+  tab = library()
+  expect tab.texts(css("#unread h3")) == ["C easy", "B middle", "A hard one"]
+  expect tab.texts(css("#unread .ring")) == ["100%", "60%", "12%"]
+  expect tab.texts(css("#unread .facts"))
+    == ["Easy for you · 5 words", "Many new words · 5 words", "Many new words · 8 words"]
+  expect tab.texts(css("#finished h3")) == ["Read"]
+
+  expect tab.texts(css(".tips button")) == ["saw", "cat", "rain", "cat", "saw", "and"]
+  expect tab.attribute(css("#unread li:nth-child(2) .reached"), "stroke-dasharray") == "60 100"
+  expect tab.attribute(css("#unread li:nth-child(2) .hoped"), "stroke-dasharray") == "100 100"
+}
+
+test "a marked phrase lowers a text whose words are all known" {
+  tab = library()
+  tab.click("C easy")
+  link(tab, [2, 4], "")
+  tab.click("My texts")
+  expect tab.texts(css("#unread .ring")) == ["60%", "60%", "12%"]
+  expect tab.texts(css(".tips button")).has("gives up")
+}
+
+test "learning a tip from its card moves the text up" {
+  tab = library()
+  tab.click(css(".tips button", text: "rain"))
+  tab.click("I know it")
+  tab.click("Close")
+  expect tab.texts(css("#unread h3")) == ["C easy", "A hard one", "B middle"]
+  expect tab.texts(css("#unread .ring")) == ["100%", "62%", "60%"]
+}
+
+test "a text that she has begun is measured by what's left, and opens where she stopped" {
+  tab = open_tab("/")
+  paste(tab, "Long", "Go{" on".repeat(116)}. Go a b c d e.")
+  tab.click("Finish this page")
+  tab.click("My texts")
+  expect tab.texts(css("#started .facts")) == ["Many new words · 6 words · 1 page left"]
+  expect tab.texts(css("#started .ring")) == ["16%"]
+  expect tab.is_visible("Learn these to reach 83%:")
+  expect tab.is_visible("You have started every text. Add another one!")
+  tab.click("Long")
+  expect tab.is_visible("Page 2 of 2")
+}
+
+test "deleting a text keeps the words that she learned from it" {
+  tab = library()
+  tab.click("Delete Read")
+  tab.click("Delete")
+  expect tab.count(css("#finished")) == 0
+  expect tab.texts(css("#unread .ring")) == ["100%", "60%", "12%"]
+}
