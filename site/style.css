@@ -45,6 +45,9 @@ body, .shell { background: var(--paper); }
 .word.in-phrase { background: var(--phrase-wash); color: var(--foreground); }
 .word.marked { background: var(--marked-wash); }
 
+.word-card { --gap: 0.75rem; }
+.word-card .row { --gap: 0.5rem; }
+
 /* A part of a card, below its meaning and its buttons. */
 .card-part { display: grid; gap: 0.4rem; padding-top: 0.8rem; border-top: 1px solid var(--border); }
 .card-part h3 { color: var(--muted-foreground); font: 600 0.8rem var(--font-sans); letter-spacing: 0.02em; }

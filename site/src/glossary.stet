@@ -33,6 +33,8 @@ pub fn Glossary.forms_of(self, word: Word) -> List<Text> { @forms.get(word) else
 
 pub fn Glossary.known_count(self) -> Int { @known.count(word => not @marked.has(word)) }
 
+pub fn Glossary.marked_count(self) -> Int { @marked.size }
+
 fn forms_by_word(words: Words) -> Map<Word, List<Text>> {
   var forms = Map<Word, List<Text>>()
   for form in Set.of(words.marked.keys() + words.meanings.keys() + words.known.keys()) {

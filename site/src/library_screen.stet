@@ -5,6 +5,7 @@ import ./reach { Tip }
 import ./shelf
 import ./survey
 import ./text_card { FinishedText, TextCard }
+import ./tips_view { TipList, Totals }
 import ./welcome { Welcome }
 import ./wording { say }
 
@@ -19,6 +20,7 @@ view Library() {
 
   <main>
     <h1 class="sr-only">{say(:my_texts)}</h1>
+    <div class="totals"><Totals/></div>
     <div class="shelves" tabindex="-1">
       if not survey.started.is_empty() {
         <section id="started">
@@ -51,6 +53,7 @@ view Library() {
         </section>
       }
     </div>
+    <div class="advice"><TipList on.open={@opened = value}/></div>
     if @opened is some(tip) {
       <CardDialog item={tip.item} label={tip.label} on.close={@opened = none}/>
     }

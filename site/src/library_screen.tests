@@ -1,4 +1,4 @@
-import test_tabs { BrowserTab, css, open_tab }
+import test_tabs { BrowserTab, css, open_tab, wait }
 import ./helpers { link, paste }
 
 with test_tabs
@@ -65,4 +65,28 @@ test "deleting a text keeps the words that she learned from it" {
   tab.click("Delete")
   expect tab.count(css("#finished")) == 0
   expect tab.texts(css("#unread .ring")) == ["100%", "60%", "12%"]
+}
+
+test "the most helpful words are counted over every text that she hasn't read" {
+  tab = library()
+  expect tab.texts(css(".tip .name")) == ["rain", "cat", "saw", "and"]
+  expect tab.texts(css(".tip .times")) == ["4 times", "2 times", "2 times", "once"]
+  expect tab.texts(css(".totals p")) == ["5 words you know", "0 you are learning"]
+
+  tab.click(css(".tip .name", text: "cat"))
+  tab.type("My meaning", "gato")
+  tab.click("Close")
+  expect tab.has_text(css(".helpful li:nth-child(2)"), "gato")
+  expect tab.texts(css(".totals b")) == ["5", "1"]
+}
+
+test "a double tap on a tick makes one word known, and Undo takes it back" {
+  tab = library()
+  for _ in 0..2 { tab.click(css(".helpful li:first-child .icon")) }
+  expect tab.texts(css(".tip .name")) == ["cat", "saw", "and"]
+  wait(1s)
+  tab.click("I know “saw”")
+  expect tab.texts(css(".totals b")) == ["7", "0"]
+  tab.click("Undo")
+  expect tab.texts(css(".tip .name")) == ["cat", "saw", "and"]
 }

@@ -36,7 +36,7 @@ pub view PhraseCard(pieces: Pieces, here: Place? = none, takes_focus: Bool = fal
 
   phrase = study.current.phrases.all.get(pieces) else return
 
-  <div class="stack">
+  <div class="stack word-card">
     <CardHeader
       name={pieces.join(" ")}
       standing={if phrase.is_known { :known } else { :marked }}

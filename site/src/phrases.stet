@@ -42,6 +42,8 @@ pub fn Phrases.meaning(self, pieces: Pieces) -> Str {
   phrase.meaning
 }
 
+pub fn Phrases.marked_count(self) -> Int { @all.count((_, phrase) => not phrase.is_known) }
+
 pub fn words_of(pieces: Pieces, grouping: Grouping) -> List<Word> {
   pieces.map(form => grouping.word(form))
 }

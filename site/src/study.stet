@@ -6,6 +6,7 @@ import ./glossary { Glossary }
 import ./notebook { Notebook, Receipt }
 import ./pages { Page }
 import ./phrases { Pieces }
+import ./tally { Item }
 import ./words { Standing }
 
 // A phone often kills its browser without warning, and the area :unsent survives that.
@@ -19,6 +20,13 @@ pub live finder = Finder(@current.phrases, @grouping)
 pub fn standing(form: Text) -> Standing { @glossary.standing(@grouping.word(form)) }
 
 pub fn meaning(form: Text) -> Text { @glossary.meaning(@grouping.word(form)) }
+
+pub fn meaning_of(item: Item) -> Text {
+  match item {
+    :word(word) => @glossary.meaning(word)
+    :phrase(pieces) => @current.phrases.meaning(pieces)
+  }
+}
 
 pub fn set_standing(form: Text, chosen: Standing) {
   @saved.change(it => it.words.set_standing(form, chosen))

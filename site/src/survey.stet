@@ -5,6 +5,8 @@ import ./shelf
 import ./study
 import ./tally { Tally }
 
+const tip_count = 8
+
 live finished_pages = study.current.finished
 
 live tallies = shelf.all.filter_map(book => tally_what_is_left(book))
@@ -12,6 +14,9 @@ live tallies = shelf.all.filter_map(book => tally_what_is_left(book))
 live outlooks =
   reach.ranked(@tallies.map(((id, counts)) => reach.outlook(id, counts, study.glossary)))
 
+live usages = reach.combined_usages(@tallies.map(((_, counts)) => counts))
+
+pub live tips = reach.best_tips(@usages, study.glossary, tip_count)
 pub live started = @outlooks.filter(text => is_started(text.text_id))
 pub live unread = @outlooks.filter(text => not is_started(text.text_id))
 pub live finished = shelf.all.filter(book => not @tallies.any(((id, _)) => id == book.id))

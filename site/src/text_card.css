@@ -23,7 +23,8 @@ h3 a::after { content: ""; position: absolute; inset: 0; z-index: 1; }
 button { position: relative; z-index: 2; }
 button.icon { color: var(--muted-foreground); }
 
-.facts { color: var(--muted-foreground); font-size: 0.9rem; }
+.facts { margin: 0.15rem 0 0; color: var(--muted-foreground); font-size: 0.9rem; }
+.facts > * { display: inline-block; }
 .facts b { color: var(--level); }
 
 .tips { display: flex; flex-wrap: wrap; align-items: center; gap: 0.4rem; grid-column: 2 / -1; }

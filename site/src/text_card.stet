@@ -28,8 +28,10 @@ pub view TextCard(outlook: Outlook, on.open: Tip) {
       <h3 lang="en"><a href="/read/{book.id}/{next + 1}">{book.title}</a></h3>
       <p class="facts">
         <b>{say(level_name(@level))}</b>
-        " · {say(:word_count(outlook.now.total))}"
-        if unfinished.size < book.pages.size { " · {say(:pages_left(unfinished.size))}" }
+        " · "<span>{say(:word_count(outlook.now.total))}</span>
+        if unfinished.size < book.pages.size {
+          " · "<span>{say(:pages_left(unfinished.size))}</span>
+        }
       </p>
     </div>
     <DeleteButton book={book}/>

@@ -21,7 +21,7 @@ pub view WordCard(
     on.close()
   }
 
-  <div class="stack">
+  <div class="stack word-card">
     <CardHeader name={form} standing={@standing} on.close={on.close()}/>
     <MeaningField
       meaning={study.meaning(form)}
@@ -44,8 +44,8 @@ pub view WordCard(
           <Icon name={icons.eraser}/>{say(:remove_mark)}
         </button>
       }
+      children()
     </div>
-    children()
     <FormList form={form}/>
     <ExampleList item={:word(study.grouping.word(form))} here={here}/>
   </div>

@@ -79,6 +79,14 @@ pub table Say                                 | text: Literal? {
   you_know(percent: Int)                      | `You know {percent}% of the words to read`
   pages_left(count: Int)                      | `{count, plural, one {# page left} other {# pages left}}`
   learn_to_reach(percent: Int)                | `Learn these to reach {percent}%:`
+  helpful_words                               | `Words that would help most`
+  helpful_hint                                | `They come up most often in what you have not read yet.`
+  no_helpful_words                            | `There is nothing left to learn in your texts. Add a harder one!`
+  times(count: Int)                           | `{count, plural, one {once} other {# times}}`
+  i_know_named(name: Text)                    | `I know “{name}”`
+  now_known(name: Text)                       | `“{name}” is now known.`
+  known_total(count: Int)                     | `{count, plural, one {word you know} other {words you know}}`
+  marked_total                                | `you are learning`
 }
 
 pub Say is translated

@@ -1,0 +1,75 @@
+// Her totals, and the few words that would help most in all that she has left to read.
+import icons { Icon }
+import locale
+import widgets/toasts
+import ./reach { Tip }
+import ./study
+import ./survey
+import ./wording { say }
+
+pub view Totals() {
+  live known = study.glossary.known_count()
+  live marked = study.glossary.marked_count() + study.current.phrases.marked_count()
+
+  <div class="totals">
+    <p class="known"><b>{locale.number(@known)}</b>" "{say(:known_total(@known))}</p>
+    <p class="marked"><b>{locale.number(@marked)}</b>" "{say(:marked_total)}</p>
+  </div>
+}
+
+pub view TipList(on.open: Tip) {
+  // The next row slides under her finger, so a double tap would count that one as known too.
+  action say_known(tip: Tip) {
+    skip if running
+
+    mark_known(tip)
+    await sleep(500ms)
+  }
+
+  <section class="sheet helpful" tabindex="-1">
+    <h2>{say(:helpful_words)}</h2>
+    <p class="muted">
+      {say(if survey.tips.is_empty() { :no_helpful_words } else { :helpful_hint })}
+    </p>
+    <ol>
+      for tip in survey.tips key tip.label {
+        <li>
+          <button class="plain tip" on.click={on.open(tip)}>
+            <span class="name" lang="en">{tip.label}</span>
+            <span class="meaning">{study.meaning_of(tip.item)}</span>
+            <span class="times">{say(:times(tip.times))}</span>
+            <span class="bar" style.width="{tip.times * 100 / survey.tips[0].times}%"></span>
+          </button>
+          <button
+            class="icon"
+            aria-label={say(:i_know_named(tip.label))}
+            title={say(:i_know_it)}
+            on.click={say_known(tip)}
+          >
+            <Icon name={icons.check}/>
+          </button>
+        </li>
+      }
+    </ol>
+  </section>
+}
+
+// Only the latest one can be undone.
+action mark_known(tip: Tip) {
+  restart if running
+
+  before = study.standing(tip.label)
+  match tip.item {
+    :word(_) => study.set_standing(tip.label, :known)
+    :phrase(pieces) => study.set_phrase_known(pieces, true)
+  }
+
+  if not await toasts.show_with_button(say(:now_known(tip.label)), say(:undo), duration: 6s) {
+    return
+  }
+
+  match tip.item {
+    :word(_) => study.set_standing(tip.label, before)
+    :phrase(pieces) => study.set_phrase_known(pieces, false)
+  }
+}
