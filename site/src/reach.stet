@@ -12,7 +12,13 @@ pub data Tip { item: Item, label: Text, times: Int }
 pub data Share { known: Size, total: Size } where known <= total
 
 // How one text looks to her now, and how it would look if she learned its tips.
-pub data Outlook { key text_id: Text, now: Share, tips: List<Tip>, with_tips: Share }
+pub data Outlook {
+  key text_id: Text,
+  now: Share,
+  unknown_items: Int,
+  tips: List<Tip>,
+  with_tips: Share,
+}
 
 // This rounds down, so that 100% means every word.
 pub fn Share.percent(self) -> Int {
@@ -33,6 +39,7 @@ pub fn outlook(text_id: Text, counts: Tally, glossary: Glossary) -> Outlook {
   Outlook {
     text_id,
     now: Share { known: counts.understood(glossary), total: counts.word_count },
+    unknown_items: counts.usages.count((item, _) => is_unknown(item, glossary)),
     tips,
     with_tips: Share {
       known: counts.understood(glossary, tips.map(tip => tip.item)),
@@ -41,12 +48,12 @@ pub fn outlook(text_id: Text, counts: Tally, glossary: Glossary) -> Outlook {
   }
 }
 
-// Of two texts with the same percentage, the one with fewer words left to learn is first.
+// Of two texts with the same percentage, the one with fewer different words to learn is first.
 pub fn ranked(outlooks: [Outlook]) -> List<Outlook> {
   claim is_permutation(result, outlooks)
   claim every i in 1..result.size { result[i - 1].now.percent() >= result[i].now.percent() }
 
-  outlooks.sorted_by(text => (-text.now.percent(), text.now.total - text.now.known))
+  outlooks.sorted_by(text => (-text.now.percent(), text.unknown_items))
 }
 
 pub fn combined_usages(tallies: [Tally]) -> Map<Item, Usage> {

@@ -42,9 +42,9 @@ test "a marked phrase counts against a text, though she knows all of its words" 
 
 test "texts are ranked by their share, and then by how little is left to learn" {
   notebook = knowing("a")
-  texts = ["a a a b b b", "b", "a b", "a a b"]
+  texts = ["a a b c", "b", "a a a b b b", "a a b"]
   expect ranked(texts.map(text => look_at(text, notebook))).map(text => text.text_id)
-    == ["a a b", "a b", "a a a b b b", "b"]
+    == ["a a b", "a a a b b b", "a a b c", "b"]
 }
 
 test "tips add up over several texts" {

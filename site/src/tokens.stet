@@ -20,10 +20,15 @@ pub fn Token.written(self) -> Text { "{@gap}{@opening}{@spelling}{@closing}" }
 
 pub fn Line.written(self) -> Text { @tokens.map(token => token.written()).join("") + @ending }
 
-pub fn form_of(spelling: Str) -> Text {
-  if spelling.is_ascii() { return spelling.lower_ascii() }
+fn form_of(spelling: Str) -> Text {
+  lower = if spelling.is_ascii() {
+    spelling.lower_ascii()
+  } else {
+    unicode.nfkc(unicode.lower(spelling.replace("’", "'").replace("´", "'")))
+  }
 
-  unicode.nfkc(unicode.lower(spelling.replace("’", "'").replace("´", "'")))
+  // Forms are shown to a learner, who shouldn't be taught to write "i".
+  if lower == "i" or lower.starts_with("i'") { "I{lower[1..]}" } else { lower }
 }
 
 pub fn read(paragraph: Str) -> Line {

@@ -5,6 +5,7 @@ expect forms("Don’t STOP, María's well-known dogs' friend!")
 
 expect forms("In 1999 the 3rd MP3 cost $4.50") == ["in", "the", "cost"]
 expect forms("'Yes,' she said—'no.'") == ["yes", "she", "said", "no"]
+expect forms("I think i’m in") == ["I", "think", "I'm", "in"]
 expect forms("* * * 12") == []
 
 // Text from a PDF may have ligatures, and accents that are separate from their letters.
