@@ -9,6 +9,7 @@ import ./library_screen
 import ./reader_screen
 import ./study
 import ./wording { say }
+import ./words_screen
 
 // A separation can't be undone, so she's always asked first.
 claim before study.separate(_) { dialog.confirm returned true }
@@ -22,6 +23,9 @@ pub view Layout(children: view()) {
       <nav>
         <a href="/" aria-current={if @section == "" { "page" }}>
           <Icon name={icons.library_big}/>{say(:my_texts)}
+        </a>
+        <a href="/words" aria-current={if @section == "words" { "page" }}>
+          <Icon name={icons.notebook_pen}/>{say(:my_words)}
         </a>
         <a href="/add" aria-current={if @section == "add" { "page" }}>
           <Icon name={icons.clipboard_paste}/>{say(:add_text)}

@@ -6,7 +6,8 @@ pub type Glossary {
   marked: Set<Word>,
   known: Set<Word>,
   meanings: Map<Word, Text>,
-  forms: Map<Word, List<Text>>,
+  // The forms that the notebook says anything about.
+  pub readonly forms: Map<Word, List<Text>>,
 }
 
 pub fn Glossary.new(words: Words) -> Glossary {
@@ -28,7 +29,6 @@ pub fn Glossary.standing(self, word: Word) -> Standing {
 
 pub fn Glossary.meaning(self, word: Word) -> Str { @meanings.get(word) else "" }
 
-// The forms of this word that the notebook says anything about.
 pub fn Glossary.forms_of(self, word: Word) -> List<Text> { @forms.get(word) else [] }
 
 pub fn Glossary.known_count(self) -> Int { @known.count(word => not @marked.has(word)) }

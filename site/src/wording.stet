@@ -87,6 +87,11 @@ pub table Say                                 | text: Literal? {
   now_known(name: Text)                       | `“{name}” is now known.`
   known_total(count: Int)                     | `{count, plural, one {word you know} other {words you know}}`
   marked_total                                | `you are learning`
+  my_words                                    | `My words`
+  my_words_hint                               | `Everything that you have marked or learned. Tap one to open it.`
+  word_column                                 | `Word or phrase`
+  standing_column                             | `Status`
+  no_words_yet                                | `No words yet. Open a text, and tap a word that you don't know.`
 }
 
 pub Say is translated

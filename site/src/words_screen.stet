@@ -1,0 +1,68 @@
+// The screen that lists all of her words and phrases.
+import extra/data_table { FilterOption }
+import ./app { Layout }
+import ./card { StandingBadge, standing_name }
+import ./card_dialog { CardDialog }
+import ./entries { Entry }
+import ./study
+import ./wording { say }
+import ./words { Standing }
+
+view WordsScreen() at "/words" in Layout {
+  var opened: Entry? = none
+  live rows = entries.list(study.glossary, study.current.phrases)
+  live standings =
+    Standing.all.map(it => FilterOption { value: it.name, label: say(standing_name(it)) })
+  live columns = [
+    data_table.column("name", say(:word_column), cell_class: "wrap", also_shows: ["other_forms"]),
+    data_table.column("meaning", say(:my_meaning), cell_class: "wrap"),
+    data_table.column("standing", say(:standing_column), options: @standings, searchable: false),
+  ]
+  live table = data_table.table(@rows, entry => entry.name, @columns, default_sort: "standing,name")
+
+  <title>{say(:my_words)}</title>
+  <main class="flow">
+    <hgroup><h1>{say(:my_words)}</h1><p>{say(:my_words_hint)}</p></hgroup>
+    <div class="sheet stack">
+      <div class="row">
+        <data_table.Search table={@table}/>
+        <data_table.Filter table={@table} field="standing"/>
+      </div>
+      <data_table.Table
+        table={@table}
+        label={say(:my_words)}
+        empty={say(:no_words_yet)}
+        cards={false}
+      >
+        view cell(entry, field) {
+          match field {
+            "name" => {
+              <button class="plain row-link name" lang="en" on.click={@opened = entry}>
+                {entry.name}
+              </button>
+              if not entry.other_forms.is_empty() {
+                <small class="muted" lang="en">{entry.other_forms}</small>
+              }
+            }
+            "meaning" => <span class="meaning">{entry.meaning}</span>
+            else => <StandingBadge standing={entry.standing}/>
+          }
+        }
+      </data_table.Table>
+      <data_table.Footer table={@table}/>
+    </div>
+    if @opened is some(entry) {
+      <CardDialog
+        item={
+          if entry.pieces.is_empty() {
+            :word(study.grouping.word(entry.name))
+          } else {
+            :phrase(entry.pieces)
+          }
+        }
+        label={entry.name}
+        on.close={@opened = none}
+      />
+    }
+  </main>
+}

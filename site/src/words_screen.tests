@@ -1,0 +1,41 @@
+import test_tabs { BrowserTab, css, open_tab, wait }
+import ./helpers { link, paste, tap }
+
+with test_tabs
+
+fn after_one_page() -> BrowserTab {
+  tab = open_tab("/")
+  paste(tab, "One", "Dogs bark. A dog gives up. Zebras.")
+  tap(tab, 6)
+  tab.type("My meaning", "cebras")
+  link(tab, [4, 5], "rendirse")
+  tab.click("Finish this page")
+  tab.click("My words")
+  tab
+}
+
+test "each word and phrase is listed once, with those that she's learning first" {
+  tab = after_one_page()
+  expect tab.texts(css("td .name")) == ["gives up", "zebras", "a", "bark", "dog"]
+  expect tab.texts(css("td .badge")) == ["Learning", "Learning", "Known", "Known", "Known"]
+  expect tab.texts(css("td small")) == ["dogs"]
+}
+
+test "she can search by a form or a meaning, and change what she finds" {
+  tab = after_one_page()
+  tab.type(css("input[type=search]"), "dogs")
+  wait(1s)
+  expect tab.texts(css("td .name")) == ["dog"]
+
+  tab.type(css("input[type=search]"), "rendir")
+  wait(1s)
+  tab.click("gives up")
+  tab.click("I know it")
+  tab.click("Close")
+  expect tab.texts(css("td .badge")) == ["Known"]
+}
+
+test "an empty list says how to fill it" {
+  expect open_tab("/words")
+    .is_visible("No words yet. Open a text, and tap a word that you don't know.")
+}
