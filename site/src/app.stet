@@ -32,6 +32,9 @@ pub view Layout(children: view()) {
         </a>
       </nav>
     </header>
+    if study.is_unreadable {
+      <p class="alert danger" role="alert">{say(:unreadable_notebook)}</p>
+    }
     children()
     <dialog.ConfirmDialog/>
     <toasts.ToastList/>

@@ -1,5 +1,7 @@
 // A saved text, and the same text once it's been cut into pages.
+import codec
 import json { Json }
+import sha256
 import unicode
 import ./grouping { Grouping, Word }
 import ./pages { Page }
@@ -11,6 +13,9 @@ pub data SavedText { title: Text, body: Text }
 pub SavedText is Json
 
 pub data Book { key id: Text, title: Text, pages: List<Page>, forms_by_stem: Map<Text, List<Text>> }
+
+// The id comes from the text, so a backup from another phone doesn't bring a second copy of it.
+pub fn SavedText.id(self) -> Text { codec.hex(sha256.sha256(@body)[..8]) }
 
 pub fn Book.new(id: Text, saved: SavedText) -> Book {
   all = pages.paginate(saved.body)

@@ -44,7 +44,7 @@ fn forms_by_word(words: Words) -> Map<Word, List<Text>> {
   forms
 }
 
-// A word has several meanings only if a backup brought one for another of its forms.
+// A word has several meanings only if a later version of the page groups forms that were apart.
 fn meanings_by_word(words: Words) -> Map<Word, Text> {
   var meanings = Map<Word, Text>()
   for form, meaning in words.meanings {

@@ -30,6 +30,14 @@ pub fn Grouping.separate(edit self, forms: List<Text>) {
   if not @splits.has(forms) { @splits.push(forms) }
 }
 
+pub fn Grouping.merge(edit self, other: Grouping) {
+  claim every a: Text, b: Text {
+    @are_separated(a, b) == ((old self).are_separated(a, b) or other.are_separated(a, b))
+  }
+
+  @splits.append(other.splits.filter(split => not @splits.has(split)))
+}
+
 // Forms are grouped if they have one stem and she hasn't separated them, and only then.
 pub proof fn grouped_unless_separated(grouping: Grouping, a: Text, b: Text) {
   claim grouping.are_grouped(a, b)

@@ -70,3 +70,11 @@ pub fn Notebook.undo_finish(edit self, receipt: Receipt) {
     positions.swap_remove(receipt.position)
   }
 }
+
+pub fn Notebook.merge(edit self, other: Notebook) {
+  @words.merge(other.words)
+  @phrases.merge(other.phrases, @words.grouping)
+  for text_id, positions in other.finished {
+    @finished.get_or_insert(text_id, Set()).add_all(positions)
+  }
+}

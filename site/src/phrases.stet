@@ -1,7 +1,7 @@
 // The phrases that the reader has linked, such as "pick … up".
 //
-// A phrase has a standing of its own. Nothing here looks at which words she knows, and only
-// `set_known` can make a phrase known.
+// A phrase has a standing of its own. Nothing here looks at which words she knows, so only her
+// saying so makes a phrase known.
 import json { Json }
 import ./grouping { Grouping, Word }
 
@@ -91,4 +91,15 @@ pub fn Phrases.remove(edit self, pieces: Pieces) {
   claim every other: Pieces { other == pieces or @all.get(other) == (old @all).get(other) }
 
   @all.swap_remove(pieces)
+}
+
+// Adds the phrases of a backup that aren't here in any form.
+pub fn Phrases.merge(edit self, other: Phrases, grouping: Grouping) {
+  claim every pieces, phrase in old @all { @all.get(pieces) == phrase }
+  claim every pieces, phrase in @all { (old @all).has(pieces) or other.all.get(pieces) == phrase }
+
+  here = Set.of(@all.keys().map(pieces => words_of(pieces, grouping)))
+  for pieces, phrase in other.all {
+    if not here.has(words_of(pieces, grouping)) { _ = @all.get_or_insert(pieces, phrase) }
+  }
 }

@@ -13,6 +13,7 @@ import ./words { Standing }
 live saved = storage.slot("notebook", Notebook {}, area: :unsent)
 
 pub live current = @saved.value
+pub live is_unreadable = @saved.is_unreadable
 pub live grouping = @current.words.grouping
 pub live glossary = Glossary(@current.words)
 pub live finder = Finder(@current.phrases, @grouping)
@@ -69,3 +70,5 @@ pub fn finish_page(text_id: Text, position: Int, page: Page) -> Receipt {
 pub fn forget_progress(text_id: Text) { @saved.change(it => _ = it.finished.swap_remove(text_id)) }
 
 pub fn undo_finish(receipt: Receipt) { @saved.change(it => it.undo_finish(receipt)) }
+
+pub fn merge(other: Notebook) { @saved.change(it => it.merge(other)) }

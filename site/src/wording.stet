@@ -92,6 +92,13 @@ pub table Say                                 | text: Literal? {
   word_column                                 | `Word or phrase`
   standing_column                             | `Status`
   no_words_yet                                | `No words yet. Open a text, and tap a word that you don't know.`
+  backup_title                                | `Keep a copy`
+  backup_hint                                 | `Your texts and words are only in this browser. Save them in a file to keep them safe, or to take them to another phone. Opening a copy adds what is missing here, and erases nothing.`
+  save_backup                                 | `Save a copy`
+  open_backup                                 | `Open a copy`
+  backup_restored                             | `The copy was added.`
+  not_a_backup                                | `That file is not a copy from this page. Nothing was changed.`
+  unreadable_notebook                         | `Your saved words could not be read. If you have a copy, open it in My words.`
 }
 
 pub Say is translated

@@ -4,7 +4,7 @@
 // all of its forms. So when she separates "mean" from "meaning", each side keeps just what it
 // earned.
 import json { Json }
-import ./grouping { Grouping }
+import ./grouping { Grouping, Word }
 
 pub type Standing = new | marked | known
 
@@ -108,4 +108,34 @@ pub fn Words.separate(edit self, forms: List<Text>) {
   }
 
   @grouping.separate(forms)
+}
+
+// Adds what a backup has and this lacks, which includes every separation.
+pub fn Words.merge(edit self, other: Words) {
+  claim every a: Text, b: Text {
+    @grouping.are_separated(a, b)
+      == ((old @grouping).are_separated(a, b) or other.grouping.are_separated(a, b))
+  }
+
+  claim every form: Text {
+    @known.has(form) == ((old @known).has(form) or other.known.has(form))
+  }
+
+  claim @marked.has_all(old @marked)
+  claim every form, text in old @meanings { @meanings.get(form) == text }
+
+  @grouping.merge(other.grouping)
+  known_words = words_of(@known.keys(), @grouping)
+  explained_words = words_of(@meanings.keys(), @grouping)
+
+  // An old copy's mark doesn't take away a word that she has learned since.
+  @marked.add_all(other.marked.filter(form => not known_words.has(@grouping.word(form))))
+  @known.add_all(other.known)
+  for form, text in other.meanings {
+    if not explained_words.has(@grouping.word(form)) { _ = @meanings.get_or_insert(form, text) }
+  }
+}
+
+fn words_of(forms: [Text], grouping: Grouping) -> Set<Word> {
+  Set.of(forms.map(form => grouping.word(form)))
 }

@@ -44,3 +44,19 @@ test "a mark and a meaning leave with the form that they were made on" {
   expect words.standing("parking") == :marked and meaning(words, "parking") == "estacionamiento"
   expect words.standing("park") == :known and meaning(words, "park") == ""
 }
+
+test "an old backup doesn't undo what she has done since" {
+  var earlier = Words()
+  earlier.set_standing("goat", :marked)
+  earlier.write_meaning("goat", "oveja")
+  earlier.set_standing("rain", :known)
+
+  var words = copy earlier
+  words.set_standing("goats", :known)
+  words.write_meaning("goats", "cabra")
+  words.set_standing("rain", :marked)
+  words.separate(["parking"])
+  words.merge(earlier)
+  expect words.standing("goat") == :known and meaning(words, "goat") == "cabra"
+  expect words.standing("rain") == :marked and not words.grouping.are_grouped("park", "parking")
+}

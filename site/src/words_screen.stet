@@ -1,6 +1,7 @@
 // The screen that lists all of her words and phrases.
 import extra/data_table { FilterOption }
 import ./app { Layout }
+import ./backup_view { BackupSection }
 import ./card { StandingBadge, standing_name }
 import ./card_dialog { CardDialog }
 import ./entries { Entry }
@@ -51,6 +52,7 @@ view WordsScreen() at "/words" in Layout {
       </data_table.Table>
       <data_table.Footer table={@table}/>
     </div>
+    <BackupSection/>
     if @opened is some(entry) {
       <CardDialog
         item={
