@@ -11,6 +11,7 @@
 
 /* Each standing has one color, wherever it's shown. */
 :root {
+  --weave: url(./weave.svg);
   --paper: light-dark(#faf5ec, #171412);
   --new-ink: light-dark(#274f8c, #a3c6f7);
   --new-wash: light-dark(#dbe8fa, #24395a);
@@ -27,6 +28,15 @@
 h2, h3 { font-family: var(--font-heading); }
 
 body, .shell { background: var(--paper); }
+
+/* A woven band runs along the top bar. */
+.shell > header::after {
+  content: "";
+  position: absolute;
+  inset: 100% 0 auto;
+  height: 6px;
+  background: var(--weave) 0 0 / auto 100%;
+}
 
 .sheet {
   border: 1px solid var(--border);

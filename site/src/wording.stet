@@ -99,6 +99,12 @@ pub table Say                                 | text: Literal? {
   backup_restored                             | `The copy was added.`
   not_a_backup                                | `That file is not a copy from this page. Nothing was changed.`
   unreadable_notebook                         | `Your saved words could not be read. If you have a copy, open it in My words.`
+  step_mark                                   | `Mark`
+  step_mark_text                              | `Tap a word, or link the pieces of a phrase, and write your own meaning.`
+  step_return                                 | `Meet it again`
+  step_return_text                            | `Your note shows in every text, and on every regular form: walk, walks, walked.`
+  step_next                                   | `Choose well`
+  step_next_text                              | `Finish a page, and its unmarked words count as known. Then see which text is within reach.`
 }
 
 pub Say is translated
