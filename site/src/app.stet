@@ -1,6 +1,7 @@
 // A reader for someone who's teaching herself English. This file has the frame around every screen.
 import calls { CallError }
 import icons { Icon }
+import locale
 import router
 import widgets/dialog
 import widgets/toasts
@@ -31,6 +32,17 @@ pub view Layout(children: view()) {
           <Icon name={icons.clipboard_paste}/>{say(:add_text)}
         </a>
       </nav>
+      <div class="row">
+        if locale.language().starts_with("es") {
+          <a class="button ghost small" lang="en" href="?lang=en">
+            <Icon name={icons.languages}/>"English"
+          </a>
+        } else {
+          <a class="button ghost small" lang="es" href="?lang=es">
+            <Icon name={icons.languages}/>"Español"
+          </a>
+        }
+      </div>
     </header>
     if study.is_unreadable {
       <p class="alert danger" role="alert">{say(:unreadable_notebook)}</p>

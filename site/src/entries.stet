@@ -26,10 +26,12 @@ pub fn list(glossary: Glossary, all: Phrases) -> List<Entry> {
     }
   })
 
-  word_entries + all.all.map((pieces, phrase) => Entry {
+  phrase_entries = all.all.map((pieces, phrase) => Entry {
     name: pieces.join(" "),
     meaning: phrase.meaning,
     standing: if phrase.is_known { :known } else { :marked },
     pieces,
   })
+
+  (word_entries + phrase_entries).sorted_by(entry => entry.name.lower_ascii())
 }

@@ -70,4 +70,5 @@ p + p { margin-top: 0.7em; }
   text-underline-offset: 0.32em;
 }
 
-.word:disabled { opacity: 0.3; cursor: default; }
+.token:has(:disabled) { opacity: 0.3; }
+.word:disabled { opacity: 1; cursor: default; }

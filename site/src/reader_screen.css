@@ -18,7 +18,7 @@ header {
   margin-bottom: 0.75rem;
 }
 
-h1 { min-width: 0; font-size: 1.7rem; overflow-wrap: anywhere; }
+h1 { min-width: 0; margin: 0; font-size: 1.7rem; overflow-wrap: anywhere; }
 .pager { display: flex; align-items: center; gap: 0.25rem; color: var(--muted-foreground); }
 
 .panel, .legend { position: sticky; top: 5rem; grid-area: 1 / 2; padding: 1.25rem; }
@@ -36,6 +36,8 @@ h1 { min-width: 0; font-size: 1.7rem; overflow-wrap: anywhere; }
   box-shadow: 0 8px 30px rgb(60 30 0 / 0.12);
 }
 
+.hint { margin: 0 0 0.5rem; color: var(--primary-text); font-weight: 600; }
+
 .legend { display: grid; gap: 1rem; }
 .legend h2 { font-size: 1.2rem; }
 .legend dl { display: grid; grid-template-columns: auto 1fr; align-items: baseline; gap: 0.7rem 1rem; }
@@ -44,7 +46,7 @@ h1 { min-width: 0; font-size: 1.7rem; overflow-wrap: anywhere; }
 .legend .word { padding: 0 0.15em; border-radius: 0.25em; }
 
 @media (width >= 60rem) {
-  .has-panel .legend { display: none; }
+  .has-panel .legend, .hint { display: none; }
 }
 
 /* On a phone the card lies along the bottom, and the text can still be tapped above it. */

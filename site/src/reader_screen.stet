@@ -60,6 +60,8 @@ view Reader(book: Book, position: Int) {
   <main class="reader" class.has-panel={@selection is not none} on.keydown.escape={close()}>
     <article class="sheet">
       <PageHeader book={book} position={position}/>
+      // On a phone the legend is below the text, where someone new wouldn't see it.
+      if study.current.finished.is_empty() { <p class="hint">{say(:reading_hint)}</p> }
       <PassageView
         passage={@passage}
         chosen={@selection?.ringed(@passage) else []}

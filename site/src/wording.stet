@@ -2,11 +2,14 @@
 import messages
 
 pub table Say                                 | text: Literal? {
+  // The frame, and what several screens say.
   app_name                                    | `Words I Know`
   my_texts                                    | `My texts`
   add_text                                    | `Add a text`
   not_found                                   | `That page isn't here.`
   cancel                                      | `Cancel`
+
+  // The welcome, and deleting a text.
   welcome_title                               | `Read English, and keep every word you learn.`
   welcome_text                                | `Paste any text. Tap the words you don't know, and write what they mean. Your notes come back wherever those words do.`
   welcome_privacy                             | `Everything stays on this device, and works without the internet.`
@@ -16,6 +19,8 @@ pub table Say                                 | text: Literal? {
   delete_named(title: Text)                   | `Delete {title}`
   delete_question(title: Text)                | `Delete “{title}”?`
   delete_detail                               | `You will keep your words and your meanings.`
+
+  // Adding a text.
   add_hint                                    | `A story, a song, the news, a lesson: anything in English.`
   title_field                                 | `Title (optional)`
   body_field                                  | `English text`
@@ -24,13 +29,15 @@ pub table Say                                 | text: Literal? {
   unreadable_file                             | `That file isn't plain text. Open it, copy its words, and paste them here.`
   no_words                                    | `There are no words to read yet. Paste some English first.`
   save_text                                   | `Save the text`
+
+  // Reading, and the card of a word.
   close                                       | `Close`
   page_of(number: Int, count: Int)            | `Page {number} of {count}`
   previous_page                               | `Previous page`
   next_page                                   | `Next page`
   show_meanings                               | `Show my meanings`
   reading_hint                                | `Tap each word that you don't know.`
-  legend_new                                  | `You haven't met it yet`
+  legend_new                                  | `It is still new`
   legend_marked                               | `You are learning it`
   legend_known                                | `You know it`
   standing_new                                | `New`
@@ -49,6 +56,8 @@ pub table Say                                 | text: Literal? {
   undo                                        | `Undo`
   go_to_page(number: Int)                     | `Go to page {number}`
   choose_next                                 | `Choose the next text`
+
+  // Phrases.
   link_words                                  | `Link it with other words`
   linking_hint                                | `Tap the other words of the phrase. They can be apart, but in the same sentence.`
   save_phrase                                 | `Mark this phrase`
@@ -58,6 +67,8 @@ pub table Say                                 | text: Literal? {
   at_this_place                               | `Words and phrases here`
   legend_phrase                               | `A phrase that you linked`
   remove_question(name: Text)                 | `Remove “{name}” and its meaning?`
+
+  // The forms of a word, and where it is used.
   forms                                       | `Forms of this word`
   not_same_word                               | `Not the same word?`
   tick_forms                                  | `Tick the forms that are a different word.`
@@ -67,6 +78,8 @@ pub table Say                                 | text: Literal? {
   where_it_appears                            | `In my texts`
   where_it_returns                            | `Where it comes back`
   example_source(title: Text, number: Int)    | `{title}, page {number}`
+
+  // The library.
   keep_reading                                | `Keep reading`
   read_next                                   | `Read next`
   read_next_hint                              | `The texts where you know the most come first.`
@@ -81,15 +94,17 @@ pub table Say                                 | text: Literal? {
   learn_to_reach(percent: Int)                | `Learn these to reach {percent}%:`
   helpful_words                               | `Words that would help most`
   helpful_hint                                | `They come up most often in what you have not read yet.`
-  no_helpful_words                            | `There is nothing left to learn in your texts. Add a harder one!`
+  no_helpful_words                            | `No new words are waiting for you. Add another text!`
   times(count: Int)                           | `{count, plural, one {once} other {# times}}`
   i_know_named(name: Text)                    | `I know “{name}”`
   now_known(name: Text)                       | `“{name}” is now known.`
   known_total(count: Int)                     | `{count, plural, one {word you know} other {words you know}}`
   marked_total                                | `you are learning`
+
+  // The list of her words, and backups.
   my_words                                    | `My words`
   my_words_hint                               | `Everything that you have marked or learned. Tap one to open it.`
-  word_column                                 | `Word or phrase`
+  word_column                                 | `Word`
   standing_column                             | `Status`
   no_words_yet                                | `No words yet. Open a text, and tap a word that you don't know.`
   backup_title                                | `Keep a copy`
@@ -99,6 +114,8 @@ pub table Say                                 | text: Literal? {
   backup_restored                             | `The copy was added.`
   not_a_backup                                | `That file is not a copy from this page. Nothing was changed.`
   unreadable_notebook                         | `Your saved words could not be read. If you have a copy, open it in My words.`
+
+  // The three steps under the welcome.
   step_mark                                   | `Mark`
   step_mark_text                              | `Tap a word, or link the pieces of a phrase, and write your own meaning.`
   step_return                                 | `Meet it again`

@@ -19,13 +19,13 @@ view WordsScreen() at "/words" in Layout {
     data_table.column("meaning", say(:my_meaning), cell_class: "wrap"),
     data_table.column("standing", say(:standing_column), options: @standings, searchable: false),
   ]
-  live table = data_table.table(@rows, entry => entry.name, @columns, default_sort: "standing,name")
+  live table = data_table.table(@rows, entry => entry.name, @columns, default_sort: "standing")
 
   <title>{say(:my_words)}</title>
   <main class="flow">
     <hgroup><h1>{say(:my_words)}</h1><p>{say(:my_words_hint)}</p></hgroup>
     <div class="sheet stack">
-      <div class="row">
+      <div class="row tools">
         <data_table.Search table={@table}/>
         <data_table.Filter table={@table} field="standing"/>
       </div>
