@@ -3,6 +3,7 @@ import calls { CallError }
 import icons { Icon }
 import locale
 import router
+import site
 import widgets/dialog
 import widgets/toasts
 import ./add_screen
@@ -11,6 +12,12 @@ import ./reader_screen
 import ./study
 import ./wording { say }
 import ./words_screen
+
+// She may have a connection only now and then, so the whole page is kept on the device.
+const config = site.Config {
+  offline: site.Offline { files: ["icon.svg"] },
+  install: site.Install { name: "Words I Know", icon: "icon.png", theme_color: "#b5402a" },
+}
 
 // A separation can't be undone, so she's always asked first.
 claim before study.separate(_) { dialog.confirm returned true }
