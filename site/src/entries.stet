@@ -1,6 +1,8 @@
 // The notebook as a list, with one entry for each word and each phrase.
 import fields
 import ./glossary { Glossary }
+import ./grouping { Word }
+import ./meanings { Meaning }
 import ./phrases { Phrases }
 import ./words { Standing }
 
@@ -15,23 +17,27 @@ pub data Entry {
 
 pub Entry is fields.Fields
 
-pub fn list(glossary: Glossary, all: Phrases) -> List<Entry> {
-  word_entries = glossary.forms.map((word, forms) => {
+pub fn list(glossary: Glossary, meanings: Map<Word, Meaning>, all: Phrases) -> List<Entry> {
+  var entries = glossary.forms.map((word, forms) => {
     sorted = forms.sorted_by(form => (form.size, form[..]))
     Entry {
       name: sorted[0],
       other_forms: sorted[1..].join(", "),
-      meaning: glossary.meaning(word),
+      meaning: meanings.get(word)?.text else "",
       standing: glossary.standing(word),
     }
   })
 
-  phrase_entries = all.all.map((pieces, phrase) => Entry {
-    name: pieces.join(" "),
-    meaning: phrase.meaning,
-    standing: if phrase.is_known { :known } else { :marked },
-    pieces,
-  })
+  // Removing a word's mark leaves its meaning, which she should still be able to find.
+  for word, meaning in meanings {
+    if glossary.forms.has(word) { continue }
+    entries.push(Entry { name: meaning.form, meaning: meaning.text, standing: :new })
+  }
 
-  (word_entries + phrase_entries).sorted_by(entry => entry.name.lower_ascii())
+  for pieces, phrase in all.all {
+    standing: Standing = if phrase.is_known { :known } else { :marked }
+    entries.push(Entry { name: pieces.join(" "), meaning: phrase.meaning, standing, pieces })
+  }
+
+  entries.sorted_by(entry => entry.name.lower_ascii())
 }

@@ -2,12 +2,14 @@
 // page is never finished without its words, or the other way round.
 import json { Json }
 import ./finder { Finder }
+import ./meanings { Meanings }
 import ./pages { Page }
 import ./phrases { Phrases }
 import ./words { Words }
 
 pub data Notebook {
   words: Words = Words(),
+  meanings: Meanings = Meanings(),
   phrases: Phrases = Phrases(),
   // For each text's id, the positions of its finished pages.
   finished: Map<Text, Set<Int>> = Map(),
@@ -37,7 +39,7 @@ pub fn Notebook.finish_page(edit self, text_id: Text, position: Int, page: Page)
     before.words.standing(form) == :new or @words.standing(form) == before.words.standing(form)
   }
 
-  claim identical(@phrases, before.phrases) and identical(@words.meanings, before.words.meanings)
+  claim identical(@phrases, before.phrases) and identical(@meanings, before.meanings)
   claim identical(@words.grouping, before.words.grouping)
 
   added = @words.read_past(@forms_outside_phrases(page))
@@ -73,6 +75,7 @@ pub fn Notebook.undo_finish(edit self, receipt: Receipt) {
 
 pub fn Notebook.merge(edit self, other: Notebook) {
   @words.merge(other.words)
+  @meanings.merge(other.meanings, @words.grouping)
   @phrases.merge(other.phrases, @words.grouping)
   for text_id, positions in other.finished {
     @finished.get_or_insert(text_id, Set()).add_all(positions)

@@ -2,6 +2,7 @@
 import ./finder { Finder, Occurrence }
 import ./glossary { Glossary }
 import ./grouping { Word }
+import ./meanings { Meaning }
 import ./notebook { Notebook }
 import ./pages { Page }
 import ./phrases { Phrases }
@@ -34,7 +35,13 @@ pub data ShownSentence { start: Int, end: Int, ending: Text }
 
 pub data Passage { words: List<ShownWord> = [], paragraphs: List<List<ShownSentence>> = [] }
 
-pub fn Passage.new(page: Page, notebook: Notebook, glossary: Glossary, finder: Finder) -> Passage {
+pub fn Passage.new(
+  page: Page,
+  notebook: Notebook,
+  glossary: Glossary,
+  meanings: Map<Word, Meaning>,
+  finder: Finder,
+) -> Passage {
   var passage = Passage {}
   for number, sentence in page.sentences {
     if sentence.starts_paragraph or number == 0 { passage.paragraphs.push([]) }
@@ -49,7 +56,7 @@ pub fn Passage.new(page: Page, notebook: Notebook, glossary: Glossary, finder: F
         token: sentence.tokens[at],
         word,
         standing: glossary.standing(word),
-        meaning: glossary.meaning(word).trim(),
+        meaning: meanings.get(word)?.text.trim() else "",
         phrases: found.filter(phrase => phrase.positions.has(at)),
         phrase_meanings: meanings_from(at, found, notebook.phrases),
         is_tied: found.any(phrase => phrase.spans(at)),

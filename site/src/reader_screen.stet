@@ -26,7 +26,8 @@ view ReaderScreen(id: Text, number: Int) at "/read/{id}/{number}" in Layout {
 view Reader(book: Book, position: Int) {
   var selection: Selection? = none
   var finish: Finish? = none
-  live passage = Passage(book.pages[position], study.current, study.glossary, study.finder)
+  live passage =
+    Passage(book.pages[position], study.current, study.glossary, study.meanings, study.finder)
   live linking_in = if @selection is some(it) and it.task is :linking(_) {
     some(@passage.words[it.index].sentence)
   } else {

@@ -14,17 +14,21 @@ live saved = storage.slot("notebook", Notebook {}, area: :unsent)
 
 pub live current = @saved.value
 pub live is_unreadable = @saved.is_unreadable
-pub live grouping = @current.words.grouping
-pub live glossary = Glossary(@current.words)
+
+// The glossary is slow to build, so it follows just this part, which typing a meaning leaves alone.
+live standings = @current.words
+pub live grouping = @standings.grouping
+pub live glossary = Glossary(@standings)
+pub live meanings = @current.meanings.by_word(@grouping)
 pub live finder = Finder(@current.phrases, @grouping)
 
 pub fn standing(form: Text) -> Standing { @glossary.standing(@grouping.word(form)) }
 
-pub fn meaning(form: Text) -> Text { @glossary.meaning(@grouping.word(form)) }
+pub fn meaning(form: Text) -> Text { meaning_of(:word(@grouping.word(form))) }
 
 pub fn meaning_of(item: Item) -> Text {
   match item {
-    :word(word) => @glossary.meaning(word)
+    :word(word) => @meanings.get(word)?.text else ""
     :phrase(pieces) => @current.phrases.meaning(pieces)
   }
 }
@@ -37,7 +41,7 @@ pub fn set_standing(form: Text, chosen: Standing) {
 pub fn write_meaning(form: Text, text: Text) {
   needs_mark = meaning(form).is_blank() and not text.is_blank()
   @saved.change(it => {
-    it.words.write_meaning(form, text)
+    it.meanings.write(form, text, it.words.grouping)
     if needs_mark { it.words.set_standing(form, :marked) }
   })
 }

@@ -2,6 +2,7 @@
 import icons { Icon }
 import ./finder { Finder }
 import ./glossary { Glossary }
+import ./grouping { Grouping }
 import ./notebook { Notebook }
 import ./pages
 import ./passage { Passage }
@@ -54,19 +55,21 @@ fn sample_passage() -> Passage {
     """
   page = pages.paginate(text)[0]
 
+  grouping = Grouping()
   var notebook = Notebook {}
   for (form, meaning) in [("basket", "canasta"), ("carries", "llevar")] {
     notebook.words.set_standing(form, :marked)
-    notebook.words.write_meaning(form, meaning)
+    notebook.meanings.write(form, meaning, grouping)
   }
 
-  name = notebook.phrases.link(["picks", "up"], 1, notebook.words.grouping)
+  name = notebook.phrases.link(["picks", "up"], 1, grouping)
   notebook.phrases.write_meaning(name, "recoger")
   _ = notebook.finish_page("sample", 0, page)
   Passage(
     page,
     notebook,
     Glossary(notebook.words),
-    Finder(notebook.phrases, notebook.words.grouping),
+    notebook.meanings.by_word(grouping),
+    Finder(notebook.phrases, grouping),
   )
 }

@@ -4,7 +4,7 @@
 // all of its forms. So when she separates "mean" from "meaning", each side keeps just what it
 // earned.
 import json { Json }
-import ./grouping { Grouping, Word }
+import ./grouping { Grouping }
 
 pub type Standing = new | marked | known
 
@@ -13,7 +13,6 @@ pub type Words {
   // The forms that she said she knows, or left unmarked on a page that she finished.
   pub readonly known: Set<Text> = Set(),
   pub readonly marked: Set<Text> = Set(),
-  pub readonly meanings: Map<Text, Text> = Map(),
 }
 
 pub Words is Json
@@ -31,7 +30,7 @@ pub fn Words.standing(self, form: Text) -> Standing {
 
 // Gives `form`'s word this standing because she chose it. Choosing :new forgets what she had said.
 pub fn Words.set_standing(edit self, form: Text, standing: Standing) {
-  claim identical(@grouping, old @grouping) and identical(@meanings, old @meanings)
+  claim identical(@grouping, old @grouping)
   claim every other: Text {
     @standing(other)
       == if @grouping.are_grouped(other, form) { standing } else { (old self).standing(other) }
@@ -87,19 +86,6 @@ pub fn Words.take_back(edit self, forms: Set<Text>) {
   @known.remove_all(forms)
 }
 
-// An empty meaning erases the one that was there. A meaning stays on the form that it was first
-// written for, even if she edits it from another.
-pub fn Words.write_meaning(edit self, form: Text, meaning: Text) {
-  claim identical(self, Words { ..old self, meanings: @meanings })
-  claim every other, text in old @meanings {
-    @grouping.are_grouped(other, form) or @meanings.get(other) == text
-  }
-
-  owner = @meanings.keys().first_where(other => @grouping.are_grouped(other, form)) else form
-  @meanings.retain((other, _) => not @grouping.are_grouped(other, form))
-  if not meaning.is_empty() { @meanings[owner] = meaning }
-}
-
 pub fn Words.separate(edit self, forms: List<Text>) {
   claim identical(self, Words { ..old self, grouping: @grouping })
   claim every a: Text, b: Text {
@@ -122,20 +108,11 @@ pub fn Words.merge(edit self, other: Words) {
   }
 
   claim @marked.has_all(old @marked)
-  claim every form, text in old @meanings { @meanings.get(form) == text }
 
   @grouping.merge(other.grouping)
-  known_words = words_of(@known.keys(), @grouping)
-  explained_words = words_of(@meanings.keys(), @grouping)
+  known_words = Set.of(@known.map(form => @grouping.word(form)))
 
   // An old copy's mark doesn't take away a word that she has learned since.
   @marked.add_all(other.marked.filter(form => not known_words.has(@grouping.word(form))))
   @known.add_all(other.known)
-  for form, text in other.meanings {
-    if not explained_words.has(@grouping.word(form)) { _ = @meanings.get_or_insert(form, text) }
-  }
-}
-
-fn words_of(forms: [Text], grouping: Grouping) -> Set<Word> {
-  Set.of(forms.map(form => grouping.word(form)))
 }

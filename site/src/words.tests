@@ -1,16 +1,13 @@
 import ./glossary { Glossary }
 
-fn meaning(words: Words, form: Text) -> Text { Glossary(words).meaning(words.grouping.word(form)) }
-
-test "a mark and a meaning show on every form of the word" {
+test "a mark shows on every form of the word" {
   var words = Words()
   words.set_standing("carried", :marked)
-  words.write_meaning("carried", "llevar")
-  expect words.standing("carries") == :marked and meaning(words, "carrying") == "llevar"
-  expect words.standing("car") == :new and meaning(words, "car") == ""
+  expect words.standing("carries") == :marked
+  expect words.standing("car") == :new
 
   words.set_standing("carry", :known)
-  expect words.standing("carried") == :known and meaning(words, "carried") == "llevar"
+  expect words.standing("carried") == :known
 }
 
 test "reading past a marked word doesn't make it known, in any form" {
@@ -32,31 +29,27 @@ test "a form that was known only through its group is new again once it's separa
   expect words.standing("meaning") == :new and words.standing("mean") == :known
 }
 
-test "a mark and a meaning leave with the form that they were made on" {
+test "a mark leaves with the form that it was made on" {
   var words = Words()
   _ = words.read_past(["park"])
   words.set_standing("parking", :marked)
-  words.write_meaning("parking", "estacion")
-  words.write_meaning("park", "estacionamiento")
   expect words.standing("park") == :marked and Glossary(words).known_count() == 0
 
   words.separate(["parking"])
-  expect words.standing("parking") == :marked and meaning(words, "parking") == "estacionamiento"
-  expect words.standing("park") == :known and meaning(words, "park") == ""
+  expect words.standing("parking") == :marked
+  expect words.standing("park") == :known
 }
 
 test "an old backup doesn't undo what she has done since" {
   var earlier = Words()
   earlier.set_standing("goat", :marked)
-  earlier.write_meaning("goat", "oveja")
   earlier.set_standing("rain", :known)
 
   var words = copy earlier
   words.set_standing("goats", :known)
-  words.write_meaning("goats", "cabra")
   words.set_standing("rain", :marked)
   words.separate(["parking"])
   words.merge(earlier)
-  expect words.standing("goat") == :known and meaning(words, "goat") == "cabra"
+  expect words.standing("goat") == :known
   expect words.standing("rain") == :marked and not words.grouping.are_grouped("park", "parking")
 }

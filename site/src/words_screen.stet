@@ -11,7 +11,7 @@ import ./words { Standing }
 
 view WordsScreen() at "/words" in Layout {
   var opened: Entry? = none
-  live rows = entries.list(study.glossary, study.current.phrases)
+  live rows = entries.list(study.glossary, study.meanings, study.current.phrases)
   live standings =
     Standing.all.map(it => FilterOption { value: it.name, label: say(standing_name(it)) })
   live columns = [

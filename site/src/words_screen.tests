@@ -39,3 +39,10 @@ test "an empty list says how to fill it" {
   expect open_tab("/words")
     .is_visible("No words yet. Open a text, and tap a word that you don't know.")
 }
+
+test "a meaning can still be found after its mark is removed" {
+  tab = after_one_page()
+  tab.click("zebras")
+  tab.click("Remove the mark")
+  expect tab.texts(css("tbody tr:has(.standing-new) .meaning")) == ["cebras"]
+}

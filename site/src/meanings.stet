@@ -1,0 +1,48 @@
+// The meanings that the reader has written for single words.
+//
+// They're kept apart from what she knows, so that typing one doesn't make the page index all of
+// her words again.
+import json { Json }
+import ./grouping { Grouping, Word }
+
+// A meaning stays on the form that it was first written for, even if she edits it from another. It
+// goes with that form if she separates it.
+pub type Meanings { pub readonly by_form: Map<Text, Text> = Map() }
+pub Meanings is Json
+
+pub data Meaning { form: Text, text: Text }
+
+pub fn Meanings.new() -> Meanings { Meanings {} }
+
+// An empty text erases the meaning that was there.
+pub fn Meanings.write(edit self, form: Text, text: Text, grouping: Grouping) {
+  claim every other, kept in old @by_form {
+    grouping.are_grouped(other, form) or @by_form.get(other) == kept
+  }
+
+  word = grouping.word(form)
+  owner = @by_form.keys().first_where(other => grouping.word(other) == word) else form
+  @by_form.retain((other, _) => grouping.word(other) != word)
+  if not text.is_empty() { @by_form[owner] = text }
+}
+
+// A word has several meanings only if a later version of the page groups forms that were apart.
+pub fn Meanings.by_word(self, grouping: Grouping) -> Map<Word, Meaning> {
+  var found = Map<Word, Meaning>()
+  for form, text in @by_form {
+    edit meaning = found.get_or_insert(grouping.word(form), Meaning { form, text: "" })
+    meaning.text.add(if meaning.text.is_empty() { text } else { "; {text}" })
+  }
+
+  found
+}
+
+// Adds a backup's meanings for the words that have none here.
+pub fn Meanings.merge(edit self, other: Meanings, grouping: Grouping) {
+  claim every form, text in old @by_form { @by_form.get(form) == text }
+
+  explained = @by_word(grouping)
+  for form, text in other.by_form {
+    if not explained.has(grouping.word(form)) { _ = @by_form.get_or_insert(form, text) }
+  }
+}

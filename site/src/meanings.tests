@@ -1,0 +1,29 @@
+fn meaning(all: Meanings, form: Text, grouping: Grouping = Grouping()) -> Text {
+  all.by_word(grouping).get(grouping.word(form))?.text else ""
+}
+
+test "a meaning shows on every form of its word, until it's erased" {
+  var all = Meanings()
+  all.write("carried", "llevar", Grouping())
+  expect meaning(all, "carrying") == "llevar" and meaning(all, "car") == ""
+  all.write("carries", "", Grouping())
+  expect all.by_form.is_empty()
+}
+
+test "a meaning leaves with the form that it was first written for" {
+  var all = Meanings(), grouping = Grouping()
+  all.write("parking", "estacion", grouping)
+  all.write("park", "estacionamiento", grouping)
+  grouping.separate(["parking"])
+  expect meaning(all, "parking", grouping: grouping) == "estacionamiento"
+  expect meaning(all, "park", grouping: grouping) == ""
+}
+
+test "an old backup doesn't replace a meaning that she has mended" {
+  var earlier = Meanings(), all = Meanings()
+  earlier.write("goat", "oveja", Grouping())
+  earlier.write("rain", "lluvia", Grouping())
+  all.write("goats", "cabra", Grouping())
+  all.merge(earlier, Grouping())
+  expect meaning(all, "goat") == "cabra" and meaning(all, "rain") == "lluvia"
+}
