@@ -36,3 +36,29 @@ test "the page can be used in Spanish, and keeps her place when she switches" {
   tab.click("English")
   expect tab.texts(css(".totals .known")) == ["2 words you know"]
 }
+
+test "a notebook that can't be read is reported" {
+  tab = open_tab("/")
+  tab.store(:unsent, "notebook", "\{ broken")
+  tab.reload()
+  expect tab.is_visible(
+    "Your saved words could not be read. If you have a copy, open it in My words."
+  )
+}
+
+test "a mark that can't be saved is reported" {
+  tab = open_tab("/")
+  paste(tab, "One", "Rain falls.")
+  tab.set_storage_full(true)
+  tap(tab, 0)
+  expect tab.is_visible("Your changes couldn't be saved on this device.")
+}
+
+test "tapping and typing at random breaks nothing" {
+  set_time_limit(120s)
+  tab = open_tab("/")
+  paste(tab, "One", "Pick it up. Picks, picked up.")
+  link(tab, [0, 2], "recoger")
+  tap(tab, each(0, 1, 3))
+  tab.run_random_steps(60)
+}
