@@ -12,7 +12,7 @@
 /* Each standing has one color, wherever it's shown. */
 :root {
   --weave: url(./weave.svg);
-  --paper: light-dark(#faf5ec, #171412);
+  --paper: light-dark(#faf5ec, #0d0b0a);
   --new-ink: light-dark(#274f8c, #a3c6f7);
   --new-wash: light-dark(#dbe8fa, #24395a);
   --marked-wash: light-dark(#ffe38a, #5c4710);

@@ -109,7 +109,7 @@
   "site/src/wording.Say.pages_left: {count, plural, one {# page left} other {# pages left}}": "{count, plural, one {falta # página} other {faltan # páginas}}",
   "site/src/wording.Say.learn_to_reach: Learn these to reach {percent}%:": "Aprende estas para llegar al {percent}%:",
   "site/src/wording.Say.helpful_words: Words that would help most": "Las que más te ayudarían",
-  "site/src/wording.Say.helpful_hint: They come up most often in what you have not read yet.": "Son las palabras que más aparecen en lo que te falta leer.",
+  "site/src/wording.Say.helpful_hint: They come up most often in what you have not read yet. Tap ✓ if you know one.": "Son las palabras que más aparecen en lo que te falta leer. Toca ✓ si ya sabes alguna.",
   "site/src/wording.Say.no_helpful_words: No new words are waiting for you. Add another text!": "No te espera ninguna palabra nueva. ¡Agrega otro texto!",
   "site/src/wording.Say.times: {count, plural, one {once} other {# times}}": "{count, plural, one {una vez} other {# veces}}",
   "site/src/wording.Say.i_know_named: I know “{name}”": "Ya sé “{name}”",

@@ -9,7 +9,7 @@ footer {
   border-top: 1px dashed var(--border);
 }
 
-p { flex: 1 1 15rem; color: var(--muted-foreground); }
+p { margin: 0; flex: 1 1 15rem; color: var(--muted-foreground); }
 strong { display: block; color: var(--known-ink); font: 700 1.2rem var(--font-heading); }
 .primary { min-height: 2.75rem; }
 

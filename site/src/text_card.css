@@ -15,7 +15,7 @@
 .level-within_reach { --level: var(--phrase-ink); }
 .level-stretch { --level: light-dark(#a35a00, #f0b35a); }
 
-h3 { font-size: 1.25rem; overflow-wrap: anywhere; }
+h3 { margin: 0; font-size: 1.25rem; overflow-wrap: anywhere; }
 h3 a { color: inherit; text-decoration: none; }
 
 /* The whole card is the link, apart from its buttons. */

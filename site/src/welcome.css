@@ -42,5 +42,6 @@ li p { grid-column: 1 / -1; margin: 0; color: var(--muted-foreground); }
 @media (width < 52rem) {
   main { grid-template-columns: minmax(0, 1fr); gap: 2rem; padding: 1.75rem 1.25rem; }
   .lead { font-size: 1.05rem; }
+  .row > * { flex: 1 1 auto; }
   .sample { padding: 1.5rem 1.25rem 1.25rem; }
 }

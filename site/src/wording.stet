@@ -93,7 +93,7 @@ pub table Say                                 | text: Literal? {
   pages_left(count: Int)                      | `{count, plural, one {# page left} other {# pages left}}`
   learn_to_reach(percent: Int)                | `Learn these to reach {percent}%:`
   helpful_words                               | `Words that would help most`
-  helpful_hint                                | `They come up most often in what you have not read yet.`
+  helpful_hint                                | `They come up most often in what you have not read yet. Tap ✓ if you know one.`
   no_helpful_words                            | `No new words are waiting for you. Add another text!`
   times(count: Int)                           | `{count, plural, one {once} other {# times}}`
   i_know_named(name: Text)                    | `I know “{name}”`

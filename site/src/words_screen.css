@@ -3,6 +3,7 @@ main { max-width: 56rem; }
 .tools { flex-wrap: nowrap; }
 .tools > :global(*) { min-width: 0; }
 .name { overflow-wrap: anywhere; font: 1.15rem var(--font-reading); text-align: start; cursor: pointer; }
+.sheet :global(.badge) { margin: 0; }
 small { display: block; }
 .meaning { color: var(--marked-ink); font-style: italic; overflow-wrap: anywhere; }
 
