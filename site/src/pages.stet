@@ -13,8 +13,6 @@ const wrapped_line_size = 45
 pub data Sentence { tokens: List<Token>, ending: Text = "", starts_paragraph: Bool = false }
 pub data Page { sentences: List<Sentence> = [] }
 
-pub fn Sentence.written(self) -> Text { Line { tokens: @tokens, ending: @ending }.written() }
-
 pub fn Page.word_count(self) -> Int { @sentences.sum(sentence => sentence.tokens.size) }
 
 pub spec fn Page.has_form(self, form: Text) -> Bool {

@@ -1,5 +1,10 @@
+fn written(sentence: Sentence) -> Text {
+  parts = sentence.tokens.map(token => token.gap + token.opening + token.spelling + token.closing)
+  (parts.join("") + sentence.ending).trim()
+}
+
 fn sentences(text: Str) -> List<Text> {
-  paginate(text).flat_map(page => page.sentences).map(sentence => Text(sentence.written().trim()))
+  paginate(text).flat_map(page => page.sentences).map(sentence => written(sentence))
 }
 
 fn sizes(text: Str) -> List<Int> { paginate(text).map(page => page.word_count()) }

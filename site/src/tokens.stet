@@ -16,10 +16,6 @@ pub data Token {
 // `ending` is whatever follows the last word, which is all of a paragraph that has no words.
 pub data Line { tokens: List<Token> = [], ending: Text = "" }
 
-pub fn Token.written(self) -> Text { "{@gap}{@opening}{@spelling}{@closing}" }
-
-pub fn Line.written(self) -> Text { @tokens.map(token => token.written()).join("") + @ending }
-
 fn form_of(spelling: Str) -> Text {
   lower = if spelling.is_ascii() {
     spelling.lower_ascii()

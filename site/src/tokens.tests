@@ -18,4 +18,8 @@ test "punctuation stays with the word that it touches" {
   expect line.ending == " 12"
 }
 
-test "nothing that was written is lost" (text: Text) { expect read(text).written() == text }
+test "nothing that was written is lost" (text: Text) {
+  line = read(text)
+  written = line.tokens.map(token => token.gap + token.opening + token.spelling + token.closing)
+  expect written.join("") + line.ending == text
+}
