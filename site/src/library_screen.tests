@@ -90,3 +90,38 @@ test "a double tap on a tick makes one word known, and Undo takes it back" {
   tab.click("Undo")
   expect tab.texts(css(".tip .name")) == ["cat", "saw", "and"]
 }
+
+test "each tip's bar is as long as its share of the first one's count" {
+  tab = library()
+  for (row, width) in [(1, "100%"), (2, "50%"), (4, "25%")] {
+    style = tab.attribute(css(".helpful li:nth-child({row}) .bar"), "style") else ""
+    expect style.contains("width: {width}")
+  }
+}
+
+test "a tick works on a phrase, and Undo gives a marked word or phrase its mark back" {
+  tab = library()
+  tab.click("C easy")
+  link(tab, [2, 4], "")
+  tab.click("My texts")
+  tab.click(css(".tip .name", text: "rain"))
+  tab.click("I'm learning it")
+  tab.click("Close")
+
+  for (name, known) in [("gives up", "5"), ("rain", "6")] {
+    tab.click("I know “{name}”")
+    expect tab.texts(css(".totals b")) == [known, "1"]
+    tab.click("Undo")
+    expect tab.texts(css(".totals b")) == ["5", "2"]
+    wait(1s)
+  }
+}
+
+test "a text that's deleted and pasted again is unread" {
+  tab = library()
+  tab.click("Delete Read")
+  tab.click("Delete")
+  paste(tab, "Read", "The dog gives. Up it.")
+  tab.click("My texts")
+  expect tab.texts(css("#unread h3")).has("Read")
+}

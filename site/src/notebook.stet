@@ -34,6 +34,15 @@ pub fn Notebook.finish_page(edit self, text_id: Text, position: Int, page: Page)
 
   claim every form in left_unmarked { page.has_form(form) and @words.standing(form) == :known }
 
+  // No word becomes known unless she had one of its forms in front of her.
+  claim every form: Text {
+    if @words.standing(form) == :known and before.words.standing(form) != :known {
+      any seen: Text {
+        page.has_form(seen) and @words.grouping.are_grouped(seen, form)
+      }
+    }
+  }
+
   // She loses nothing by turning a page, and no phrase becomes known by it.
   claim every form: Text {
     before.words.standing(form) == :new or @words.standing(form) == before.words.standing(form)
@@ -74,6 +83,12 @@ pub fn Notebook.undo_finish(edit self, receipt: Receipt) {
 }
 
 pub fn Notebook.merge(edit self, other: Notebook) {
+  claim every a: Text, b: Text {
+    if (old @words.grouping).are_separated(a, b) or other.words.grouping.are_separated(a, b) {
+      @words.grouping.are_separated(a, b)
+    }
+  }
+
   @words.merge(other.words)
   @meanings.merge(other.meanings, @words.grouping)
   @phrases.merge(other.phrases, @words.grouping)

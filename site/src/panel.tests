@@ -95,3 +95,11 @@ test "a phrase that has a meaning is removed only once she's sure" {
   tab.click("Delete")
   expect notes(tab) == [] and tab.count(css(".panel")) == 0
 }
+
+test "a phrase of three pieces is found across the wide gap that she linked it over" {
+  tab = open_tab("/")
+  paste(tab, "One", "Take the long and rainy winter into account.")
+  link(tab, [0, 6, 7], "tener en cuenta")
+  expect drawn(tab, "in-phrase") == "Take into account"
+  expect not tab.is_visible("Other words can come between")
+}
