@@ -1,5 +1,5 @@
 import test_tabs { BrowserTab, css, open_tab }
-import ./helpers { link, notes, paste, tap }
+import ./helpers { drawn, link, notes, paste, tap }
 
 with test_tabs
 
@@ -30,6 +30,34 @@ test "a copy takes her texts, words, phrases and progress to another phone" {
   expect other.texts(css(".totals b")) == ["2", "2"]
   other.click("Pasted here too")
   expect notes(other) == ["cabras", "rendirse"]
+}
+
+// A file as the first release wrote it, which she may open years later.
+const old_copy: Str = embed "samples/old_copy.json"
+
+test "this device wins over a copy, which fills in only what's missing here" {
+  tab = open_tab("/")
+  paste(tab, "One", "Rain falls. Goats picked up. Sun, fox, park, parking. Run away. Of course.")
+  address = tab.address()
+  tap(tab, 0)
+  tap(tab, 1)
+  tab.click("I know it")
+  tap(tab, 2)
+  tab.type("My meaning", "cabras")
+  link(tab, [3, 4], "recoger")
+
+  // The copy knows "rain", "goat" and "pick up", has "falls" marked, and has other meanings.
+  open_copy(tab, old_copy.bytes)
+  tab.visit(address)
+  expect drawn(tab, "marked") == "Rain Goats Sun" and drawn(tab, "known") == "falls fox park"
+  expect drawn(tab, "in-phrase") == "picked up Run away"
+  expect notes(tab) == ["cabras", "recoger", "sol", "huir"]
+
+  tab.click("My words")
+  expect tab.texts(css("tbody tr:has(.standing-known) .name"))
+    == ["falls", "fox", "of course", "park"]
+  tab.click("My texts")
+  expect tab.texts(css("#finished h3")) == ["Fox"]
 }
 
 test "another file is refused" {

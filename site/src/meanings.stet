@@ -28,6 +28,8 @@ pub fn Meanings.write(edit self, form: Text, text: Text, grouping: Grouping) {
 
 // A word has several meanings only if a later version of the page groups forms that were apart.
 pub fn Meanings.by_word(self, grouping: Grouping) -> Map<Word, Meaning> {
+  claim every word: Word { result.has(word) == @explains(word, grouping) }
+
   var found = Map<Word, Meaning>()
   for form, text in @by_form {
     edit meaning = found.get_or_insert(grouping.word(form), Meaning { form, text: "" })
@@ -37,9 +39,31 @@ pub fn Meanings.by_word(self, grouping: Grouping) -> Map<Word, Meaning> {
   found
 }
 
+pub spec fn Meanings.explains(self, word: Word, grouping: Grouping) -> Bool {
+  any form, _ in @by_form { grouping.word(form) == word }
+}
+
+// A word that had a meaning here has just what it had, and any other word has the backup's.
+pub spec fn Meanings.is_merge_of(
+  self,
+  here: Meanings,
+  backup: Meanings,
+  grouping: Grouping,
+) -> Bool {
+  every form: Text {
+    @by_form.get(form)
+      == if here.explains(grouping.word(form), grouping) {
+        here.by_form.get(form)
+      } else {
+        backup.by_form.get(form)
+      }
+  }
+}
+
 // Adds a backup's meanings for the words that have none here.
 pub fn Meanings.merge(edit self, other: Meanings, grouping: Grouping) {
   claim every form, text in old @by_form { @by_form.get(form) == text }
+  claim @is_merge_of(old self, other, grouping)
 
   explained = @by_word(grouping)
   for form, text in other.by_form {

@@ -24,6 +24,10 @@ pub fn Notebook.finished_pages(self, text_id: Text) -> Set<Int> {
   @finished.get(text_id) else Set()
 }
 
+spec fn Notebook.is_finished(self, text_id: Text, position: Int) -> Bool {
+  @finished.get(text_id) is some(positions) and positions.has(position)
+}
+
 pub fn Notebook.finish_page(edit self, text_id: Text, position: Int, page: Page) -> Receipt {
   spec before = old self
   spec left_unmarked =
@@ -82,17 +86,51 @@ pub fn Notebook.undo_finish(edit self, receipt: Receipt) {
   }
 }
 
+// Opens a copy. Where the two disagree, this device wins.
 pub fn Notebook.merge(edit self, other: Notebook) {
+  spec before = old self
   claim every a: Text, b: Text {
-    if (old @words.grouping).are_separated(a, b) or other.words.grouping.are_separated(a, b) {
-      @words.grouping.are_separated(a, b)
-    }
+    @words.grouping.are_separated(a, b)
+      == (before.words.grouping.are_separated(a, b) or other.words.grouping.are_separated(a, b))
+  }
+
+  // Once the separations of both are made, the copy decides only the words that are new here.
+  claim every form: Text {
+    here = before.words.standing_under(@words.grouping, form)
+    @words.standing(form)
+      == if here == :new { other.words.standing_under(@words.grouping, form) } else { here }
+  }
+
+  // Whatever the copy says, she loses no mark, and no form that she has learned.
+  claim every form in before.words.marked {
+    @words.marked.has(form) and @words.standing(form) == :marked
+  }
+
+  claim every form in before.words.known {
+    before.words.standing(form) == :marked or @words.standing(form) == :known
+  }
+
+  claim every form: Text {
+    @words.known.has(form) == (before.words.known.has(form) or other.words.known.has(form))
+  }
+
+  claim @meanings.is_merge_of(before.meanings, other.meanings, @words.grouping)
+  claim @phrases.is_merge_of(before.phrases, other.phrases, @words.grouping)
+  claim every text_id: Text, position: Int {
+    @is_finished(text_id, position)
+      == (before.is_finished(text_id, position) or other.is_finished(text_id, position))
   }
 
   @words.merge(other.words)
   @meanings.merge(other.meanings, @words.grouping)
   @phrases.merge(other.phrases, @words.grouping)
   for text_id, positions in other.finished {
+    invariant every id: Text, position: Int {
+      @is_finished(id, position)
+        == (before.is_finished(id, position)
+          or (other.is_finished(id, position) and not _rest.has(id)))
+    }
+
     @finished.get_or_insert(text_id, Set()).add_all(positions)
   }
 }

@@ -93,10 +93,27 @@ pub fn Phrases.remove(edit self, pieces: Pieces) {
   @all.swap_remove(pieces)
 }
 
+pub spec fn Phrases.has_in_any_form(self, pieces: Pieces, grouping: Grouping) -> Bool {
+  any name, _ in @all { words_of(name, grouping) == words_of(pieces, grouping) }
+}
+
+// A phrase that was here in any form is just as it was, and any other is as the backup has it.
+pub spec fn Phrases.is_merge_of(self, here: Phrases, backup: Phrases, grouping: Grouping) -> Bool {
+  every pieces: Pieces {
+    @all.get(pieces)
+      == if here.has_in_any_form(pieces, grouping) {
+        here.all.get(pieces)
+      } else {
+        backup.all.get(pieces)
+      }
+  }
+}
+
 // Adds the phrases of a backup that aren't here in any form.
 pub fn Phrases.merge(edit self, other: Phrases, grouping: Grouping) {
   claim every pieces, phrase in old @all { @all.get(pieces) == phrase }
   claim every pieces, phrase in @all { (old @all).has(pieces) or other.all.get(pieces) == phrase }
+  claim @is_merge_of(old self, other, grouping)
 
   here = Set.of(@all.keys().map(pieces => words_of(pieces, grouping)))
   for pieces, phrase in other.all {

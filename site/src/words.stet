@@ -28,6 +28,14 @@ pub fn Words.standing(self, form: Text) -> Standing {
   :new
 }
 
+// The standing that her marks and known forms would give `form`, if forms were grouped this way.
+pub spec fn Words.standing_under(self, grouping: Grouping, form: Text) -> Standing {
+  if @marked.any(other => grouping.are_grouped(other, form)) { return :marked }
+  if @known.any(other => grouping.are_grouped(other, form)) { return :known }
+
+  :new
+}
+
 // Gives `form`'s word this standing because she chose it. Choosing :new forgets what she had said.
 pub fn Words.set_standing(edit self, form: Text, standing: Standing) {
   claim identical(@grouping, old @grouping)
@@ -107,12 +115,66 @@ pub fn Words.merge(edit self, other: Words) {
     @known.has(form) == ((old @known).has(form) or other.known.has(form))
   }
 
-  claim @marked.has_all(old @marked)
+  claim every form: Text {
+    @marked.has(form)
+      == ((old @marked).has(form)
+        or (other.marked.has(form) and not (old @known).any(it => @grouping.are_grouped(it, form))))
+  }
 
+  claim @marked.has_all(old @marked)
+  claim every form: Text {
+    here = (old self).standing_under(@grouping, form)
+    @standing(form) == if here == :new { other.standing_under(@grouping, form) } else { here }
+  }
+
+  claim every form in old @known {
+    (old self).standing(form) == :marked or @standing(form) == :known
+  }
+
+  spec before = self
   @grouping.merge(other.grouping)
   known_words = Set.of(@known.map(form => @grouping.word(form)))
 
   // An old copy's mark doesn't take away a word that she has learned since.
   @marked.add_all(other.marked.filter(form => not known_words.has(@grouping.word(form))))
   @known.add_all(other.known)
+  proof merged_standings(self, before, other)
+  proof dividing_keeps_known(before, @grouping)
+}
+
+proof fn merged_standings(merged: Words, here: Words, backup: Words) {
+  require every form: Text {
+    merged.known.has(form) == (here.known.has(form) or backup.known.has(form))
+  }
+
+  require every form: Text {
+    merged.marked.has(form)
+      == (here.marked.has(form)
+        or (backup.marked.has(form)
+          and not here.known.any(it => merged.grouping.are_grouped(it, form))))
+  }
+
+  claim every form: Text {
+    own = here.standing_under(merged.grouping, form)
+    merged.standing(form)
+      == if own == :new { backup.standing_under(merged.grouping, form) } else { own }
+  }
+}
+
+// More separations can't bring a mark to a form that she has learned.
+proof fn dividing_keeps_known(words: Words, finer: Grouping) {
+  require every a: Text, b: Text {
+    if words.grouping.are_separated(a, b) { finer.are_separated(a, b) }
+  }
+
+  claim every form in words.known {
+    words.standing(form) == :marked or words.standing_under(finer, form) == :known
+  }
+
+  prove every a: Text, b: Text {
+    if finer.are_grouped(a, b) { words.grouping.are_grouped(a, b) }
+  } by {
+    grouping.grouped_unless_separated(words.grouping, a, b)
+    grouping.grouped_unless_separated(finer, a, b)
+  }
 }
