@@ -95,6 +95,36 @@ test "two tabs share one notebook" {
   expect drawn(second, "known") == "Rain down" and drawn(first, "marked") == "falls"
 }
 
+test "undoing a finish keeps every mark, even one made since in another tab" {
+  first = open_tab("/")
+  paste(first, "One", "Parks.")
+  first.click("Finish this page")
+  paste(first, "Two", "Rain falls on the park.")
+  tap(first, 4)
+  first.click("I'm learning it")
+  first.click("Finish this page")
+
+  second = open_tab(first.address())
+  tap(second, 0)
+  second.click("I'm learning it")
+  first.click("Undo")
+  expect drawn(first, "marked") == "Rain park" and drawn(first, "new") == "falls on the"
+}
+
+test "a card and an Undo don't follow her to another page" {
+  tab = open_tab("/")
+  paste(tab, "Long", "Go{" on".repeat(119)}. Go up.")
+  tap(tab, 100)
+  tab.click("Next page")
+  expect tab.count(css(".panel")) == 0
+  tab.click("Finish this page")
+  tab.click("Go to page 1")
+  tab.click("Finish this page")
+  expect tab.is_visible("Undo")
+  tab.click("Next page")
+  expect tab.is_visible("You finished this text!") and not tab.is_visible("Undo")
+}
+
 test "an address with no page at it says so" {
   tab = open_tab("/")
   tab.click("Try four short stories")
