@@ -26,6 +26,21 @@ test "a separated form keeps its own meaning, in every later text too" {
   expect drawn(tab, "marked") == "Buildings building" and drawn(tab, "known") == "build a"
 }
 
+test "a meaning that replaces another stays with the form that she typed it on" {
+  tab = open_tab("/")
+  paste(tab, "One", "We build a building.")
+  tap(tab, 1)
+  tab.type("My meaning", "construir")
+  tap(tab, 3)
+
+  // It makes no difference whether she erases the old one first, or types over it.
+  if each(false, true) { tab.type("My meaning", "") }
+  tab.type("My meaning", "edificio")
+  separate(tab)
+  expect tab.value("My meaning") == "edificio" and notes(tab) == ["edificio"]
+  expect drawn(tab, "marked") == "build building"
+}
+
 test "a form that she never read isn't known once it's separated" {
   tab = open_tab("/")
   paste(tab, "One", "A park.")

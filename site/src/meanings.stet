@@ -5,8 +5,8 @@
 import json { Json }
 import ./grouping { Grouping, Word }
 
-// A meaning stays on the form that it was first written for, even if she edits it from another. It
-// goes with that form if she separates it.
+// A word's meaning is on the form where she last wrote it, and goes with that form if she separates
+// it.
 pub type Meanings { pub readonly by_form: Map<Text, Text> = Map() }
 pub Meanings is Json
 
@@ -20,15 +20,46 @@ pub fn Meanings.write(edit self, form: Text, text: Text, grouping: Grouping) {
     grouping.are_grouped(other, form) or @by_form.get(other) == kept
   }
 
+  claim @is_rewrite_of(old self, form, text, grouping)
+
   word = grouping.word(form)
-  owner = @by_form.keys().first_where(other => grouping.word(other) == word) else form
   @by_form.retain((other, _) => grouping.word(other) != word)
-  if not text.is_empty() { @by_form[owner] = text }
+  if not text.is_empty() { @by_form[form] = text }
+}
+
+// The text is on this form and on no other form of its word, and other words are as they were.
+pub spec fn Meanings.is_rewrite_of(
+  self,
+  before: Meanings,
+  form: Text,
+  text: Text,
+  grouping: Grouping,
+) -> Bool {
+  every other: Text {
+    @by_form.get(other)
+      == if not grouping.are_grouped(other, form) {
+        before.by_form.get(other)
+      } else if other == form and not text.is_empty() {
+        some(text)
+      } else {
+        none
+      }
+  }
+}
+
+// Whether she has written more than spaces for this word.
+pub fn Meanings.is_written(self, word: Word, grouping: Grouping) -> Bool {
+  @by_form.any((form, text) => not text.is_blank() and grouping.word(form) == word)
 }
 
 // A word has several meanings only if a later version of the page groups forms that were apart.
 pub fn Meanings.by_word(self, grouping: Grouping) -> Map<Word, Meaning> {
   claim every word: Word { result.has(word) == @explains(word, grouping) }
+  claim every form, text in @by_form {
+    if every other, _ in @by_form { other == form or not grouping.are_grouped(other, form) } {
+      result.get(grouping.word(form)) == Meaning { form, text }
+    }
+  }
 
   var found = Map<Word, Meaning>()
   for form, text in @by_form {

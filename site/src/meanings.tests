@@ -10,10 +10,10 @@ test "a meaning shows on every form of its word, until it's erased" {
   expect all.by_form.is_empty()
 }
 
-test "a meaning leaves with the form that it was first written for" {
+test "a meaning leaves with the form that it was last written on" {
   var all = Meanings(), grouping = Grouping()
-  all.write("parking", "estacion", grouping)
-  all.write("park", "estacionamiento", grouping)
+  all.write("park", "parque", grouping)
+  all.write("parking", "estacionamiento", grouping)
   grouping.separate(["parking"])
   expect meaning(all, "parking", grouping: grouping) == "estacionamiento"
   expect meaning(all, "park", grouping: grouping) == ""

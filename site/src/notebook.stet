@@ -2,7 +2,7 @@
 // page is never finished without its words, or the other way round.
 import json { Json }
 import ./finder { Finder }
-import ./meanings { Meanings }
+import ./meanings { Meaning, Meanings }
 import ./pages { Page, Sentence }
 import ./phrases { Phrases }
 import ./words { Words }
@@ -26,6 +26,49 @@ pub fn Notebook.finished_pages(self, text_id: Text) -> Set<Int> {
 
 spec fn Notebook.is_finished(self, text_id: Text, position: Int) -> Bool {
   @finished.get(text_id) is some(positions) and positions.has(position)
+}
+
+// Writing a word's first meaning marks it, since she wouldn't explain a word that she knows. If
+// it's marked already, this form gets a mark too, which stays with the meaning in a separation.
+pub fn Notebook.write_meaning(edit self, form: Text, text: Text) {
+  spec before = old self
+  spec is_first =
+    not before.meanings.is_written(before.words.grouping.word(form), before.words.grouping)
+  claim @meanings.is_rewrite_of(before.meanings, form, text, @words.grouping)
+  claim if not text.is_blank() and (is_first or before.words.standing(form) == :marked) {
+    @words.marked.has(form)
+  } else {
+    identical(@words, before.words)
+  }
+
+  claim every other: Text {
+    @words.grouping.are_grouped(other, form)
+      or @words.standing(other) == before.words.standing(other)
+  }
+
+  claim before.words.known.has_all(@words.known) and @words.marked.has_all(before.words.marked)
+
+  needs_mark = not text.is_blank()
+    and (@words.is_marked(form)
+      or not @meanings.is_written(@words.grouping.word(form), @words.grouping))
+  @meanings.write(form, text, @words.grouping)
+  if needs_mark { @words.set_standing(form, :marked) }
+}
+
+// Whichever forms she goes on to separate, the form that she wrote on shows what she wrote.
+pub fn meaning_stays(
+  before: Notebook,
+  form: Text,
+  text: Text,
+  leaving: List<Text>,
+) -> ProofOnly<Bool> {
+  claim result
+
+  var after = copy before
+  after.write_meaning(form, text)
+  after.words.separate(leaving)
+  shown = after.meanings.by_word(after.words.grouping).get(after.words.grouping.word(form))
+  proof_only(text.is_empty() or shown == Meaning { form, text })
 }
 
 pub fn Notebook.finish_page(edit self, text_id: Text, position: Int, page: Page) -> Receipt {

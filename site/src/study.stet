@@ -37,14 +37,7 @@ pub fn set_standing(form: Text, chosen: Standing) {
   @saved.change(it => it.words.set_standing(form, chosen))
 }
 
-// Writing a word's first meaning marks it, since she wouldn't explain a word that she knows.
-pub fn write_meaning(form: Text, text: Text) {
-  needs_mark = meaning(form).is_blank() and not text.is_blank()
-  @saved.change(it => {
-    it.meanings.write(form, text, it.words.grouping)
-    if needs_mark { it.words.set_standing(form, :marked) }
-  })
-}
+pub fn write_meaning(form: Text, text: Text) { @saved.change(it => it.write_meaning(form, text)) }
 
 pub fn separate(forms: List<Text>) { @saved.change(it => it.words.separate(forms)) }
 

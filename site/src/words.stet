@@ -28,6 +28,14 @@ pub fn Words.standing(self, form: Text) -> Standing {
   :new
 }
 
+// This is quicker than `standing`, since she knows many more words than she has marked.
+pub fn Words.is_marked(self, form: Text) -> Bool {
+  claim result == (@standing(form) == :marked)
+
+  word = @grouping.word(form)
+  @marked.has(form) or @marked.any(other => @grouping.word(other) == word)
+}
+
 // The standing that her marks and known forms would give `form`, if forms were grouped this way.
 pub spec fn Words.standing_under(self, grouping: Grouping, form: Text) -> Standing {
   if @marked.any(other => grouping.are_grouped(other, form)) { return :marked }
@@ -46,6 +54,15 @@ pub fn Words.set_standing(edit self, form: Text, standing: Standing) {
 
   claim every other in @known {
     (old @known).has(other) or (other == form and standing == :known)
+  }
+
+  // What she says is kept on this form, and marking it takes nothing from the others.
+  claim @known.has(form) == (standing == :known) and @marked.has(form) == (standing == :marked)
+  claim every other: Text {
+    if other != form and (standing == :marked or not @grouping.are_grouped(other, form)) {
+      @known.has(other) == (old @known).has(other)
+        and @marked.has(other) == (old @marked).has(other)
+    }
   }
 
   match standing {
