@@ -1,13 +1,7 @@
-import test_tabs { BrowserTab, css, open_tab }
-import ./helpers { drawn, link, notes, paste, tap }
+import test_tabs { css, open_tab }
+import ./helpers { drawn, link, notes, paste, separate, tap }
 
 with test_tabs
-
-fn separate(tab: BrowserTab) {
-  tab.click("Not the same word?")
-  tab.click("Separate")
-  tab.click(css("dialog button", text: "Separate"))
-}
 
 test "a separated form keeps its own meaning, in every later text too" {
   tab = open_tab("/")

@@ -25,3 +25,10 @@ pub fn link(tab: BrowserTab, indexes: [Int], meaning: Str) {
   tab.click("Mark this phrase")
   tab.type("My meaning", meaning)
 }
+
+// Separates the form whose card is open from the others.
+pub fn separate(tab: BrowserTab) {
+  tab.click("Not the same word?")
+  tab.click("Separate")
+  tab.click(css("dialog button", text: "Separate"))
+}

@@ -1,5 +1,5 @@
 import test_tabs { BrowserTab, css, open_tab, wait }
-import ./helpers { link, paste }
+import ./helpers { drawn, link, paste, separate, tap }
 
 with test_tabs
 
@@ -115,6 +115,33 @@ test "a tick works on a phrase, and Undo gives a marked word or phrase its mark 
     expect tab.texts(css(".totals b")) == ["5", "2"]
     wait(1s)
   }
+}
+
+test "undoing a tick puts the mark back on the form that she had marked" {
+  tab = open_tab("/")
+  paste(tab, "Read", "We build.")
+  tab.click("Finish this page")
+  paste(tab, "Next", "We build a building.")
+  tap(tab, 3)
+  tab.click("I'm learning it")
+  tab.click("My texts")
+  tab.click("I know “build”")
+  tab.click("Undo")
+
+  tab.click("Next")
+  tap(tab, 3)
+  separate(tab)
+  expect drawn(tab, "marked") == "building" and drawn(tab, "known") == "We build"
+}
+
+test "undoing a tick leaves a mark that she has made since" {
+  tab = library()
+  tab.click("I know “rain”")
+  tab.click("A hard one")
+  tap(tab, 0)
+  tab.click("I'm learning it")
+  tab.click("Undo")
+  expect drawn(tab, "marked") == "Rain rains rain rain"
 }
 
 test "a text that's deleted and pasted again is unread" {

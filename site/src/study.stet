@@ -7,7 +7,7 @@ import ./notebook { Notebook, Receipt }
 import ./pages { Page }
 import ./phrases { Pieces }
 import ./tally { Item }
-import ./words { Standing }
+import ./words { Standing, Tick }
 
 // A phone often kills its browser without warning, and the area :unsent survives that.
 live saved = storage.slot("notebook", Notebook {}, area: :unsent)
@@ -36,6 +36,10 @@ pub fn meaning_of(item: Item) -> Text {
 pub fn set_standing(form: Text, chosen: Standing) {
   @saved.change(it => it.words.set_standing(form, chosen))
 }
+
+pub fn tick(form: Text) -> Tick { @saved.change(it => it.words.tick(form)) }
+
+pub fn undo_tick(made: Tick) { @saved.change(it => it.words.undo_tick(made)) }
 
 pub fn write_meaning(form: Text, text: Text) { @saved.change(it => it.write_meaning(form, text)) }
 

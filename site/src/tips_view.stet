@@ -58,18 +58,18 @@ pub view TipList(on.open: Tip) {
 action mark_known(tip: Tip) {
   restart if running
 
-  before = study.standing(tip.label)
   match tip.item {
-    :word(_) => study.set_standing(tip.label, :known)
-    :phrase(pieces) => study.set_phrase_known(pieces, true)
+    :word(_) => {
+      tick = study.tick(tip.label)
+      if await wants_undo(tip) { study.undo_tick(tick) }
+    }
+    :phrase(pieces) => {
+      study.set_phrase_known(pieces, true)
+      if await wants_undo(tip) { study.set_phrase_known(pieces, false) }
+    }
   }
+}
 
-  if not await toasts.show_with_button(say(:now_known(tip.label)), say(:undo), duration: 6s) {
-    return
-  }
-
-  match tip.item {
-    :word(_) => study.set_standing(tip.label, before)
-    :phrase(pieces) => study.set_phrase_known(pieces, false)
-  }
+fn wants_undo(tip: Tip) -> Bool {
+  await toasts.show_with_button(say(:now_known(tip.label)), say(:undo), duration: 6s)
 }

@@ -17,6 +17,9 @@ pub type Words {
 
 pub Words is Json
 
+// What saying that she knows a word changed, for undoing it. `marks` has the forms that lost theirs.
+pub data Tick { form: Text, was_known: Bool, marks: Set<Text> }
+
 pub fn Words.new() -> Words { Words {} }
 
 // A mark on any form outweighs the others, since it's her latest word on the matter. This is slow,
@@ -79,6 +82,40 @@ pub fn Words.set_standing(edit self, form: Text, standing: Standing) {
       @known.retain(other => not @grouping.are_grouped(other, form))
     }
   }
+}
+
+// Says that she knows this word, in a way that can be undone.
+pub fn Words.tick(edit self, form: Text) -> Tick {
+  claim every other: Text {
+    @standing(other) == if @grouping.are_grouped(other, form) { :known } else { (old self).standing(other) }
+  }
+
+  claim every other: Text { @known.has(other) == ((old @known).has(other) or other == form) }
+
+  marks = @marked.filter(other => @grouping.are_grouped(other, form))
+  tick = Tick { form, was_known: @known.has(form), marks }
+  @set_standing(form, :known)
+  tick
+}
+
+// Each mark goes back on the form that had it, and any that she has made since are kept.
+pub fn Words.undo_tick(edit self, tick: Tick) {
+  claim every form: Text { @marked.has(form) == ((old @marked).has(form) or tick.marks.has(form)) }
+  claim every form: Text {
+    @known.has(form) == ((old @known).has(form) and (form != tick.form or tick.was_known))
+  }
+
+  @marked.add_all(tick.marks)
+  if not tick.was_known { @known.swap_remove(tick.form) }
+}
+
+// Undoing a tick at once leaves every form as it was.
+pub fn undo_restores(before: Words, form: Text) -> Bool {
+  claim result
+
+  var after = copy before
+  after.undo_tick(after.tick(form))
+  after == before
 }
 
 // Counts these forms as known, apart from any whose word is marked. Returns the ones that it added.
