@@ -8,7 +8,11 @@ import widgets/dialog
 import widgets/toasts
 import ./add_screen
 import ./library_screen
+import ./page_footer
+import ./phrase_card
 import ./reader_screen
+import ./shelf
+import ./tips_view
 import ./study
 import ./wording { say }
 import ./words_screen
@@ -21,6 +25,13 @@ const config = site.Config {
 
 // A separation can't be undone, so she's always asked first.
 claim before study.separate(_) { dialog.confirm returned true }
+
+// Nor can deleting a text.
+claim before shelf.remove(_) { dialog.confirm returned true }
+
+// Nothing else finishes a page for her, or says that she knows a phrase.
+claim never uses study.finish_page except [page_footer.PageFooter]
+claim never uses study.set_phrase_known except [phrase_card.PhraseCard, tips_view.mark_known]
 
 pub view Layout(children: view()) {
   live section = router.segments().first() else ""

@@ -47,3 +47,14 @@ pub proof fn grouped_unless_separated(grouping: Grouping, a: Text, b: Text) {
     proof filter_same(grouping.splits, split => split.has(a), split => split.has(b))
   }
 }
+
+// Making more separations never brings two forms together.
+pub proof fn separating_only_divides(before: Grouping, after: Grouping) {
+  require every a: Text, b: Text { not before.are_separated(a, b) or after.are_separated(a, b) }
+  claim every a: Text, b: Text { not after.are_grouped(a, b) or before.are_grouped(a, b) }
+
+  prove every a: Text, b: Text { not after.are_grouped(a, b) or before.are_grouped(a, b) } by {
+    grouped_unless_separated(before, a, b)
+    grouped_unless_separated(after, a, b)
+  }
+}

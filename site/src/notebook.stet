@@ -2,23 +2,47 @@
 // page is never finished without its words, or the other way round.
 import json { Json }
 import ./finder { Finder }
+import ./grouping
 import ./meanings { Meaning, Meanings }
 import ./pages { Page, Sentence }
-import ./phrases { Phrases }
-import ./words { Words }
+import ./phrases { Phrases, Pieces }
+import ./words { Standing, Tick, Words }
 
-pub data Notebook {
-  words: Words = Words(),
-  meanings: Meanings = Meanings(),
-  phrases: Phrases = Phrases(),
+// Only its methods can change a Notebook, and each has to keep these rules, even one that's added
+// later. The exceptions are what she does on purpose, and have claims of their own.
+pub type Notebook {
+  pub readonly words: Words = Words(),
+  pub readonly meanings: Meanings = Meanings(),
+  pub readonly phrases: Phrases = Phrases(),
   // For each text's id, the positions of its finished pages.
-  finished: Map<Text, Set<Int>> = Map(),
+  pub readonly finished: Map<Text, Set<Int>> = Map(),
 }
+  // A form is known only because she said so or finished a page, here or where a copy was made.
+  claim every method except [set_standing, tick, finish_page, merge] {
+    (old @words.known).has_all(@words.known)
+  }
+  // A word that lost its mark could count as known.
+  claim every method except [set_standing, tick] { @words.marked.has_all(old @words.marked) }
+  // A phrase is known only because she said so.
+  claim every method except [set_phrase_known, merge] {
+    every pieces: Pieces {
+      not @phrases.is_known(pieces) or (old @phrases).is_known(pieces)
+    }
+  }
+  // Forms that she has separated are never grouped again.
+  claim every method {
+    every a: Text, b: Text {
+      not (old @words.grouping).are_separated(a, b) or @words.grouping.are_separated(a, b)
+    }
+  }
+  claim every method except [separate, merge] { identical(@words.grouping, old @words.grouping) }
 
 pub Notebook is Json
 
 // What finishing a page changed, for undoing it.
 pub data Receipt { text_id: Text, position: Int, was_finished: Bool, added: Set<Text> }
+
+pub fn Notebook.new() -> Notebook { Notebook {} }
 
 pub fn Notebook.finished_pages(self, text_id: Text) -> Set<Int> {
   @finished.get(text_id) else Set()
@@ -26,6 +50,92 @@ pub fn Notebook.finished_pages(self, text_id: Text) -> Set<Int> {
 
 spec fn Notebook.is_finished(self, text_id: Text, position: Int) -> Bool {
   @finished.get(text_id) is some(positions) and positions.has(position)
+}
+
+pub fn Notebook.set_standing(edit self, form: Text, standing: Standing) {
+  claim identical(self, Notebook { ..old self, words: @words })
+  claim every other: Text {
+    @words.standing(other)
+      == if @words.grouping.are_grouped(other, form) {
+        standing
+      } else {
+        (old @words).standing(other)
+      }
+  }
+
+  claim every other in @words.known {
+    (old @words.known).has(other) or (other == form and standing == :known)
+  }
+
+  @words.set_standing(form, standing)
+}
+
+pub fn Notebook.tick(edit self, form: Text) -> Tick {
+  claim identical(self, Notebook { ..old self, words: @words })
+  claim every other: Text {
+    @words.standing(other)
+      == if @words.grouping.are_grouped(other, form) {
+        :known
+      } else {
+        (old @words).standing(other)
+      }
+  }
+
+  claim every other in @words.known { (old @words.known).has(other) or other == form }
+
+  @words.tick(form)
+}
+
+pub fn Notebook.undo_tick(edit self, made: Tick) { @words.undo_tick(made) }
+
+pub fn Notebook.separate(edit self, forms: List<Text>) {
+  claim identical(self, Notebook { ..old self, words: @words })
+  claim identical(@words.known, old @words.known) and identical(@words.marked, old @words.marked)
+  claim every a: Text, b: Text {
+    @words.grouping.are_separated(a, b)
+      == ((old @words.grouping).are_separated(a, b) or forms.has(a) != forms.has(b))
+  }
+
+  @words.separate(forms)
+}
+
+// Returns the phrase's name, which may be another form of it that she linked before.
+pub fn Notebook.link(edit self, pieces: Pieces, gap: Size) -> Pieces {
+  claim @phrases.all.has(result) and not @phrases.is_known(result)
+
+  @phrases.link(pieces, gap, @words.grouping)
+}
+
+pub fn Notebook.set_phrase_known(edit self, pieces: Pieces, is_known: Bool) {
+  claim every other: Pieces {
+    @phrases.is_known(other)
+      == if other == pieces {
+        is_known and (old @phrases.all).has(pieces)
+      } else {
+        (old @phrases).is_known(other)
+      }
+  }
+
+  @phrases.set_known(pieces, is_known)
+}
+
+pub fn Notebook.write_phrase_meaning(edit self, pieces: Pieces, text: Text) {
+  @phrases.write_meaning(pieces, text)
+}
+
+pub fn Notebook.set_separable(edit self, pieces: Pieces, is_separable: Bool) {
+  @phrases.set_separable(pieces, is_separable)
+}
+
+pub fn Notebook.remove_phrase(edit self, pieces: Pieces) { @phrases.remove(pieces) }
+
+pub fn Notebook.forget_progress(edit self, text_id: Text) {
+  claim identical(self, Notebook { ..old self, finished: @finished })
+  claim every id: Text, at: Int {
+    @is_finished(id, at) == ((old self).is_finished(id, at) and id != text_id)
+  }
+
+  @finished.swap_remove(text_id)
 }
 
 // Writing a word's first meaning marks it, since she wouldn't explain a word that she knows. If
@@ -66,7 +176,8 @@ pub fn meaning_stays(
 
   var after = copy before
   after.write_meaning(form, text)
-  after.words.separate(leaving)
+  after.separate(leaving)
+  proof grouping.separating_only_divides(before.words.grouping, after.words.grouping)
   shown = after.meanings.by_word(after.words.grouping).get(after.words.grouping.word(form))
   proof_only(text.is_empty() or shown == Meaning { form, text })
 }

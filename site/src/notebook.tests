@@ -1,16 +1,16 @@
 fn page_of(text: Str) -> Page { pages.paginate(text)[0] }
 
 test "finishing a page makes its unmarked words known, and no others" {
-  var notebook = Notebook {}
-  notebook.words.set_standing("goat", :marked)
+  var notebook = Notebook()
+  notebook.set_standing("goat", :marked)
   _ = notebook.finish_page("story", 0, page_of("The goats ran."))
   expect notebook.words.known == Set.of(["the", "ran"])
   expect notebook.finished_pages("story") == Set.of([0])
 }
 
 test "a marked phrase holds back its own words, but not those between them" {
-  var notebook = Notebook {}
-  name = notebook.phrases.link(["give", "up"], 0, notebook.words.grouping)
+  var notebook = Notebook()
+  name = notebook.link(["give", "up"], 0)
   _ = notebook.finish_page("story", 0, page_of("She gives it up."))
   expect notebook.words.known == Set.of(["she", "it"])
 
@@ -21,17 +21,14 @@ test "a marked phrase holds back its own words, but not those between them" {
 }
 
 test "a phrase that she knows holds nothing back" {
-  var notebook = Notebook {}
-  notebook.phrases.set_known(
-    notebook.phrases.link(["give", "up"], 0, notebook.words.grouping),
-    true,
-  )
+  var notebook = Notebook()
+  notebook.set_phrase_known(notebook.link(["give", "up"], 0), true)
   _ = notebook.finish_page("story", 0, page_of("Give up."))
   expect notebook.words.known == Set.of(["give", "up"])
 }
 
 test "undoing takes back just what that finish added" {
-  var notebook = Notebook {}
+  var notebook = Notebook()
   _ = notebook.finish_page("story", 0, page_of("The dog."))
   before = copy notebook
   notebook.undo_finish(notebook.finish_page("story", 1, page_of("The cat.")))

@@ -3,8 +3,8 @@ import ./notebook { Notebook }
 import ./pages
 
 fn knowing(forms: Str) -> Notebook {
-  var notebook = Notebook {}
-  for form in forms.words() { notebook.words.set_standing(form, :known) }
+  var notebook = Notebook()
+  for form in forms.words() { notebook.set_standing(form, :known) }
   notebook
 }
 
@@ -31,12 +31,12 @@ test "a marked phrase counts against a text, though she knows all of its words" 
   text = "She gives it up. She gives."
   expect look_at(text, notebook).now.percent() == 100
 
-  name = notebook.phrases.link(["give", "up"], 0, notebook.words.grouping)
+  name = notebook.link(["give", "up"], 0)
   seen = look_at(text, notebook)
   expect seen.now == Share { known: 4, total: 6 } and seen.with_tips.percent() == 100
   expect described(seen.tips) == ["give up 1"]
 
-  notebook.phrases.set_known(name, true)
+  notebook.set_phrase_known(name, true)
   expect look_at(text, notebook).now.percent() == 100
 }
 

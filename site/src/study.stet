@@ -10,7 +10,7 @@ import ./tally { Item }
 import ./words { Standing, Tick }
 
 // A phone often kills its browser without warning, and the area :unsent survives that.
-live saved = storage.slot("notebook", Notebook {}, area: :unsent)
+live saved = storage.slot("notebook", Notebook(), area: :unsent)
 
 pub live current = @saved.value
 pub live is_unreadable = @saved.is_unreadable
@@ -34,41 +34,39 @@ pub fn meaning_of(item: Item) -> Text {
 }
 
 pub fn set_standing(form: Text, chosen: Standing) {
-  @saved.change(it => it.words.set_standing(form, chosen))
+  @saved.change(it => it.set_standing(form, chosen))
 }
 
-pub fn tick(form: Text) -> Tick { @saved.change(it => it.words.tick(form)) }
+pub fn tick(form: Text) -> Tick { @saved.change(it => it.tick(form)) }
 
-pub fn undo_tick(made: Tick) { @saved.change(it => it.words.undo_tick(made)) }
+pub fn undo_tick(made: Tick) { @saved.change(it => it.undo_tick(made)) }
 
 pub fn write_meaning(form: Text, text: Text) { @saved.change(it => it.write_meaning(form, text)) }
 
-pub fn separate(forms: List<Text>) { @saved.change(it => it.words.separate(forms)) }
+pub fn separate(forms: List<Text>) { @saved.change(it => it.separate(forms)) }
 
 // Returns the phrase's name, which may be another form of it that she linked before.
-pub fn link(pieces: Pieces, gap: Size) -> Pieces {
-  @saved.change(it => it.phrases.link(pieces, gap, it.words.grouping))
-}
+pub fn link(pieces: Pieces, gap: Size) -> Pieces { @saved.change(it => it.link(pieces, gap)) }
 
 pub fn set_phrase_known(pieces: Pieces, is_known: Bool) {
-  @saved.change(it => it.phrases.set_known(pieces, is_known))
+  @saved.change(it => it.set_phrase_known(pieces, is_known))
 }
 
 pub fn write_phrase_meaning(pieces: Pieces, text: Text) {
-  @saved.change(it => it.phrases.write_meaning(pieces, text))
+  @saved.change(it => it.write_phrase_meaning(pieces, text))
 }
 
 pub fn set_separable(pieces: Pieces, is_separable: Bool) {
-  @saved.change(it => it.phrases.set_separable(pieces, is_separable))
+  @saved.change(it => it.set_separable(pieces, is_separable))
 }
 
-pub fn remove_phrase(pieces: Pieces) { @saved.change(it => it.phrases.remove(pieces)) }
+pub fn remove_phrase(pieces: Pieces) { @saved.change(it => it.remove_phrase(pieces)) }
 
 pub fn finish_page(text_id: Text, position: Int, page: Page) -> Receipt {
   @saved.change(it => it.finish_page(text_id, position, page))
 }
 
-pub fn forget_progress(text_id: Text) { @saved.change(it => _ = it.finished.swap_remove(text_id)) }
+pub fn forget_progress(text_id: Text) { @saved.change(it => it.forget_progress(text_id)) }
 
 pub fn undo_finish(receipt: Receipt) { @saved.change(it => it.undo_finish(receipt)) }
 

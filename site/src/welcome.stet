@@ -56,14 +56,13 @@ fn sample_passage() -> Passage {
   page = pages.paginate(text)[0]
 
   grouping = Grouping()
-  var notebook = Notebook {}
+  var notebook = Notebook()
   for (form, meaning) in [("basket", "canasta"), ("carries", "llevar")] {
-    notebook.words.set_standing(form, :marked)
-    notebook.meanings.write(form, meaning, grouping)
+    notebook.write_meaning(form, meaning)
   }
 
-  name = notebook.phrases.link(["picks", "up"], 1, grouping)
-  notebook.phrases.write_meaning(name, "recoger")
+  name = notebook.link(["picks", "up"], 1)
+  notebook.write_phrase_meaning(name, "recoger")
   _ = notebook.finish_page("sample", 0, page)
   Passage(
     page,

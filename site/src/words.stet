@@ -17,7 +17,8 @@ pub type Words {
 
 pub Words is Json
 
-// What saying that she knows a word changed, for undoing it. `marks` has the forms that lost theirs.
+// What saying that she knows a word changed, for undoing it. `marks` has the forms that lost
+// theirs.
 pub data Tick { form: Text, was_known: Bool, marks: Set<Text> }
 
 pub fn Words.new() -> Words { Words {} }
@@ -87,10 +88,13 @@ pub fn Words.set_standing(edit self, form: Text, standing: Standing) {
 // Says that she knows this word, in a way that can be undone.
 pub fn Words.tick(edit self, form: Text) -> Tick {
   claim every other: Text {
-    @standing(other) == if @grouping.are_grouped(other, form) { :known } else { (old self).standing(other) }
+    @standing(other)
+      == if @grouping.are_grouped(other, form) { :known } else { (old self).standing(other) }
   }
 
-  claim every other: Text { @known.has(other) == ((old @known).has(other) or other == form) }
+  claim every other: Text {
+    @known.has(other) == ((old @known).has(other) or other == form)
+  }
 
   marks = @marked.filter(other => @grouping.are_grouped(other, form))
   tick = Tick { form, was_known: @known.has(form), marks }
@@ -100,7 +104,10 @@ pub fn Words.tick(edit self, form: Text) -> Tick {
 
 // Each mark goes back on the form that had it, and any that she has made since are kept.
 pub fn Words.undo_tick(edit self, tick: Tick) {
-  claim every form: Text { @marked.has(form) == ((old @marked).has(form) or tick.marks.has(form)) }
+  claim every form: Text {
+    @marked.has(form) == ((old @marked).has(form) or tick.marks.has(form))
+  }
+
   claim every form: Text {
     @known.has(form) == ((old @known).has(form) and (form != tick.form or tick.was_known))
   }
@@ -225,10 +232,5 @@ proof fn dividing_keeps_known(words: Words, finer: Grouping) {
     words.standing(form) == :marked or words.standing_under(finer, form) == :known
   }
 
-  prove every a: Text, b: Text {
-    if finer.are_grouped(a, b) { words.grouping.are_grouped(a, b) }
-  } by {
-    grouping.grouped_unless_separated(words.grouping, a, b)
-    grouping.grouped_unless_separated(finer, a, b)
-  }
+  grouping.separating_only_divides(words.grouping, finer)
 }
