@@ -1,3 +1,7 @@
+import codec
+import sha256
+import ./stories
+
 fn written(sentence: Sentence) -> Text {
   parts = sentence.tokens.map(token => token.gap + token.opening + token.spelling + token.closing)
   (parts.join("") + sentence.ending).trim()
@@ -46,4 +50,74 @@ test "the pages hold the whole text, and none is empty or too long" (pieces: Lis
   text = "Start " + pieces.map(((piece, times)) => piece.text.repeat(times % 8)).join("")
   expect sentences(text).join("").replace(" ", "") == text.words().list().join("")
   expect sizes(text).all(size => 1 <= size <= words_per_page)
+}
+
+// Finished pages are saved by number. If a test below fails, a page that she has finished would
+// hold words that she never saw. So don't update its numbers, unless saved texts keep their old
+// pages.
+
+test "a page is mostly full from 80 words, and then takes only a paragraph that fits whole" {
+  forty_two = sentence_of(21).repeat(2)
+  expect sizes("{sentence_of(79)}\n\n{forty_two}") == [100, 21]
+  expect sizes("{sentence_of(80)}\n\n{forty_two}") == [80, 42]
+  expect sizes("{sentence_of(80)}\n\n{sentence_of(20).repeat(2)}") == [120]
+  expect sizes("{sentence_of(80)}{forty_two}") == [101, 21]
+}
+
+test "a line with no full stop counts as wrapped from 45 bytes" {
+  expect paragraphs("{"a".repeat(44)}\nRosa").size == 2
+  expect paragraphs("{"a".repeat(45)}\nRosa").size == 1
+  expect paragraphs("{"a".repeat(45)}.\nRosa").size == 2
+}
+
+test "the stories break where they always have" {
+  expect stories.all.map(((id, story)) => (id, sizes(story.body)))
+    == [("market", [112, 75]), ("llama", [93, 62]), ("bridge", [107, 74]), ("fog", [109, 49])]
+}
+
+// Besides plain words, these are all that a rule about words, sentences or lines looks at, and some
+// that a later rule might.
+const odd_words = """
+  Mr. Mrs. Ms. Dr. St. Prof. Jr. etc. e.g. U.S. No. 1999 1999. 4.50 3rd MP3 well-known don't don’t
+  don´t dogs' and/or Río élan cafe\u{301}s hy\u{ad}phen a_b — * “so (see ¿qué end.Next
+  """
+
+const endings = `.|.|.|!|?|…|...|,|;|:||."|!'|?”|.’|.)|!»|.]| .`
+const gaps = " | | | | |\u{a0}|\t|\n|\n|\r\n|\r|\n\n|\n \n|\n\n* * *\n\n"
+
+// The numbers are worked out here, so that the text can't change with Stet's random generator.
+fn draw(edit seed: Int, count: Int) -> Int {
+  seed = seed * 48271 % 2147483647
+  seed % count
+}
+
+fn one_of(choices: [Str], edit seed: Int) -> Text { choices[draw(edit seed, choices.size)] }
+
+fn untidy_book(sentence_count: Int) -> Text {
+  var text = "", seed = 1
+  for _ in 0..sentence_count {
+    text.add(if draw(edit seed, 4) == 0 { "then" } else { "Then" })
+    longest = if draw(edit seed, 50) == 0 { 200 } else { 20 }
+    for _ in 0..draw(edit seed, longest) {
+      word = match draw(edit seed, 10) {
+        0 => one_of(odd_words.words().list(), edit seed)
+        1 | 2 => "Rosa"
+        else => "o".repeat(1 + draw(edit seed, 6))
+      }
+
+      text.add(" {word}")
+    }
+
+    text.add(one_of(endings.split('|').list(), edit seed))
+    text.add(one_of(gaps.split('|').list(), edit seed))
+  }
+
+  text
+}
+
+test "a long and untidy book breaks where it always has" {
+  found = sizes(untidy_book(6000))
+  fingerprint = codec.hex(sha256.sha256(found.map(size => "{size}").join(" "))[..8])
+  expect "{found.size} pages, {found.sum()} words, {fingerprint}"
+    == "731 pages, 75145 words, d7c1e962095b39ca"
 }
