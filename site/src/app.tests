@@ -3,6 +3,9 @@ import ./helpers { link, paste, tap }
 
 with test_tabs
 
+// She may seldom have a connection. test/offline.mjs tries the built site without one.
+expect config.offline is some(kept) and kept.routes.has("") and kept.files.has("icon.svg")
+
 test "every screen fits a small phone, in both languages" {
   set_time_limit(120s)
   tab = open_tab("/")
