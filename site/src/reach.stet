@@ -23,6 +23,7 @@ pub data Outlook {
 // This rounds down, so that 100% means every word.
 pub fn Share.percent(self) -> Int {
   claim 0 <= result <= 100 and (result == 100) == (@known == @total)
+  claim @total == 0 or result * @total <= @known * 100 < (result + 1) * @total
 
   if @total == 0 { 100 } else { @known * 100 / @total }
 }
@@ -52,11 +53,19 @@ pub fn outlook(text_id: Text, counts: Tally, glossary: Glossary) -> Outlook {
 pub fn ranked(outlooks: [Outlook]) -> List<Outlook> {
   claim is_permutation(result, outlooks)
   claim every i in 1..result.size { result[i - 1].now.percent() >= result[i].now.percent() }
+  claim every i in 1..result.size {
+    result[i - 1].now.percent() > result[i].now.percent()
+      or result[i - 1].unknown_items <= result[i].unknown_items
+  }
 
   outlooks.sorted_by(text => (-text.now.percent(), text.unknown_items))
 }
 
 pub fn combined_usages(tallies: [Tally]) -> Map<Item, Usage> {
+  claim every item: Item {
+    tally.times_in(result, item) == tallies.sum(counts => tally.times_in(counts.usages, item))
+  }
+
   var all = Map<Item, Usage>()
   for counts in tallies {
     for item, usage in counts.usages { tally.add_usage(edit all, item, usage) }
@@ -96,6 +105,8 @@ pub fn best_tips(usages: Map<Item, Usage>, glossary: Glossary, limit: Size) -> L
 
 // A tally holds only the phrases that she doesn't know.
 fn is_unknown(item: Item, glossary: Glossary) -> Bool {
+  claim result == not (item is :word(word) and glossary.standing(word) == :known)
+
   match item {
     :word(word) => glossary.standing(word) != :known
     :phrase(_) => true

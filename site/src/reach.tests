@@ -1,6 +1,7 @@
 import ./finder { Finder }
 import ./notebook { Notebook }
 import ./pages
+import ./passage { Passage }
 
 fn knowing(forms: Str) -> Notebook {
   var notebook = Notebook()
@@ -40,6 +41,19 @@ test "a marked phrase counts against a text, though she knows all of its words" 
   expect look_at(text, notebook).now.percent() == 100
 }
 
+test "a marked phrase is a tip in place of its words, until she knows it" {
+  var notebook = Notebook()
+  text = "Look after her. Look after him. Look after them."
+  name = notebook.link(["look", "after"], 0)
+  expect described(look_at(text, notebook).tips) == ["look after 3", "her 1", "him 1", "them 1"]
+
+  // A word of the phrase still counts where it stands alone.
+  expect described(look_at("{text} Look. Look.", notebook).tips)[..2] == ["look after 3", "look 2"]
+
+  notebook.set_phrase_known(name, true)
+  expect described(look_at(text, notebook).tips) == ["look 3", "after 3", "her 1", "him 1"]
+}
+
 test "texts are ranked by their share, and then by how little is left to learn" {
   notebook = knowing("a")
   texts = ["a a b c", "b", "a a a b b b", "a a b"]
@@ -57,3 +71,139 @@ test "tips add up over several texts" {
 
 expect [100, 95, 94, 85, 84, 65, 64].map(level)
   == [Level.easy, :easy, :within_reach, :within_reach, :stretch, :stretch, :hard]
+
+// The rest of this file compares the library's figures with a plain count, which is written from
+// README.md and shares no code with them.
+table Form | word: Str {
+  look     | "look"
+  looked   | "look"
+  up       | "up"
+  after    | "after"
+  cat      | "cat"
+  cats     | "cat"
+}
+
+type Status = new | marked | known
+type Clause = List<Form> where 1 <= it.size <= 12
+type Story = List<Clause> where 1 <= it.size <= 20
+
+// What she has said about each word and phrase.
+data Learner {
+  look: Status,
+  up: Status,
+  after: Status,
+  cat: Status,
+  look_up: Status,
+  look_after: Status,
+}
+
+fn Learner.statuses(self) -> Map<Text, Status> {
+  Map.of_pairs([
+    ("look", @look),
+    ("up", @up),
+    ("after", @after),
+    ("cat", @cat),
+    ("look up", @look_up),
+    ("look after", @look_after),
+  ])
+}
+
+fn Learner.notebook(self) -> Notebook {
+  var notebook = Notebook()
+  for name, status in @statuses() {
+    if status == :new { continue }
+    if name.has(' ') {
+      pieces = notebook.link(name.words().list().map(form => Text(form)), 0)
+      notebook.set_phrase_known(pieces, status == :known)
+    } else {
+      notebook.set_standing(name, if status == :known { :known } else { :marked })
+    }
+  }
+
+  notebook
+}
+
+// One running word, and the marked phrases that it's a piece of.
+data Place { word: Text, phrases: List<Text> = [] }
+data Count { places: List<Place> = [], times: Map<Text, Int> = Map() }
+
+fn plain_count(story: [Clause], learner: Learner) -> Count {
+  var all = Count {}
+  for clause in story {
+    var places = clause.map(form => Place { word: form.word })
+    for (name, last, reach) in [("look up", Form.up, 3), ("look after", Form.after, 0)] {
+      if learner.statuses()[name] != :marked { continue }
+      for start, form in clause {
+        if form.word != "look" { continue }
+        gap = clause[start + 1..].find(last) else continue
+        if gap > reach { continue }
+        all.times.get_or_insert(name, 0) += 1
+        for at in [start, start + 1 + gap] { places[at].phrases.push(name) }
+      }
+    }
+
+    for place in places {
+      if place.phrases.is_empty() { all.times.get_or_insert(place.word, 0) += 1 }
+    }
+
+    all.places.append(places)
+  }
+
+  all.times.retain((name, _) => learner.statuses()[name] != :known)
+  all
+}
+
+fn Count.share(self, learner: Learner, learned: [Text]) -> Share {
+  known = @places.count(
+    place => (learner.statuses()[place.word] == :known or learned.has(place.word))
+      and place.phrases.all(name => learned.has(name))
+  )
+  Share { known, total: @places.size }
+}
+
+fn written(story: [Clause]) -> Text {
+  story.map(clause => clause.map(form => form.name).join(" ") + ".").join(" ")
+}
+
+fn name_of(tip: Tip) -> Text { Form.from_name(tip.label)?.word else tip.label }
+
+test "a text's percentage and tips agree with a plain count" (story: Story, learner: Learner) {
+  expected = plain_count(story, learner)
+  seen = look_at(written(story), learner.notebook())
+  expect seen.now == expected.share(learner, [])
+  expect seen.with_tips == expected.share(learner, seen.tips.map(name_of))
+  expect seen.unknown_items == expected.times.size
+
+  most = expected.times.values().sorted().reversed()
+  expect seen.tips.map(tip => tip.times) == most[..min(most.size, 4)]
+  expect seen.tips.all(tip => expected.times.get(name_of(tip)) == tip.times)
+}
+
+test "the tips for two texts agree with a plain count" (a: Story, b: Story, learner: Learner) {
+  notebook = learner.notebook()
+  usages = combined_usages([count(written(a), notebook), count(written(b), notebook)])
+  tips = best_tips(usages, Glossary(notebook.words), 8)
+  expected = plain_count(a + b, learner).times
+  expect tips.size == expected.size and Map.of(tips, tip => (name_of(tip), tip.times)) == expected
+}
+
+test "finishing a page makes known the words that it promised" (
+  story: [Clause; 3],
+  learner: Learner,
+) {
+  var notebook = learner.notebook()
+  page = pages.paginate(written(story))[0]
+  statuses = learner.statuses()
+  free = plain_count(story, learner).places.filter(place => place.phrases.is_empty())
+  gained = Set.of(free.map(place => place.word).filter(word => statuses[word] == :new))
+
+  finder = Finder(notebook.phrases, notebook.words.grouping)
+  shown = Passage(page, notebook, Glossary(notebook.words), Map(), finder)
+  expect shown.new_word_count() == gained.size
+
+  _ = notebook.finish_page("story", 0, page)
+  for form in Form.all {
+    expected = if gained.has(form.word) { Status.known } else { statuses[form.word] }
+    expect notebook.words.standing(form.name).name == expected.name
+  }
+}

@@ -1,6 +1,6 @@
 // Counts the words and the marked phrases on some pages. That's the slow half of measuring a text,
 // and it doesn't depend on which words are known, so it needn't be done again as she learns them.
-import ./finder { Finder }
+import ./finder { Finder, Occurrence }
 import ./glossary { Glossary }
 import ./grouping { Grouping, Word }
 import ./pages { Page, Sentence }
@@ -21,6 +21,10 @@ pub type Tally {
   pub readonly usages: Map<Item, Usage> = Map(),
   spots: Map<Spot, Int> = Map(),
 }
+  // Each running word is at one spot.
+  claim @word_count == @spots.values().sum() and every _, times in @spots { times > 0 }
+
+pub spec fn times_in(usages: Map<Item, Usage>, item: Item) -> Int { usages.get(item)?.times else 0 }
 
 pub fn Tally.new(counted: [Page], grouping: Grouping, finder: Finder) -> Tally {
   var tally = Tally {}, words = Map<Text, Word>()
@@ -36,28 +40,78 @@ pub fn Tally.new(counted: [Page], grouping: Grouping, finder: Finder) -> Tally {
   tally
 }
 
+// How often this word stands among the first `size` words, outside the marked phrases that were
+// found.
+spec fn times_free(word: Word, words: [Word], size: Int, found: [Occurrence]) -> Int {
+  range_list(0, size).count(
+    at => words.get(at) == word
+      and not found.any(phrase => not phrase.is_known and phrase.positions.has(at))
+  )
+}
+
 fn Tally.add_sentence(edit self, sentence: Sentence, words: [Word], finder: Finder) {
+  spec before = old @usages
+  spec found = finder.find(words)
+  claim @word_count == old @word_count + words.size
+  claim every word: Word {
+    times_in(@usages, :word(word))
+      == times_in(before, :word(word)) + times_free(word, words, words.size, found)
+  }
+
+  claim every pieces: Pieces {
+    times_in(@usages, :phrase(pieces))
+      == times_in(before, :phrase(pieces))
+        + found.filter(phrase => not phrase.is_known).count(phrase => phrase.pieces == pieces)
+  }
+
   marked = finder.find(words).filter(phrase => not phrase.is_known)
-  for phrase in marked {
+  for done, phrase in marked {
+    invariant every word: Word {
+      times_in(@usages, :word(word)) == times_in(before, :word(word))
+    }
+
+    invariant every pieces: Pieces {
+      times_in(@usages, :phrase(pieces))
+        == times_in(before, :phrase(pieces)) + marked[..done].count(it => it.pieces == pieces)
+    }
+
     add_usage(edit @usages, :phrase(phrase.pieces), Usage {
       label: phrase.pieces.join(" "),
       times: 1,
     })
   }
 
+  spec with_phrases = @usages
   for at, word in words {
+    invariant @spots.values().sum() == @word_count + at and every _, times in @spots { times > 0 }
+    invariant every pieces: Pieces {
+      times_in(@usages, :phrase(pieces)) == times_in(with_phrases, :phrase(pieces))
+    }
+
+    invariant every other: Word {
+      times_in(@usages, :word(other))
+        == times_in(before, :word(other)) + times_free(other, words, at, found)
+    }
+
     marked_phrases = marked.filter(phrase => phrase.holds_back(at)).map(phrase => phrase.pieces)
+    prove marked_phrases.is_empty()
+      == not found.any(phrase => not phrase.is_known and phrase.positions.has(at))
     if marked_phrases.is_empty() {
       add_usage(edit @usages, :word(word), Usage { label: sentence.tokens[at].form, times: 1 })
     }
 
-    @spots.increment(Spot { word, marked_phrases })
+    @spots.get_or_insert(Spot { word, marked_phrases }, 0) += 1
   }
 
   @word_count += words.size
 }
 
 pub fn add_usage(edit usages: Map<Item, Usage>, item: Item, more: Usage) {
+  claim every other: Item {
+    times_in(usages, other)
+      == times_in(old usages, other) + if other == item { more.times } else { 0 }
+  }
+
   edit usage = usages.get_or_insert(item, Usage { label: more.label, times: 0 })
   usage.times += more.times
   if more.label.size < usage.label.size { usage.label = more.label }
@@ -65,8 +119,15 @@ pub fn add_usage(edit usages: Map<Item, Usage>, item: Item, more: Usage) {
 
 // How many of the words she'd understand where they stand, if she also learned these items.
 pub fn Tally.understood(self, glossary: Glossary, learned: [Item] = []) -> Int {
+  claim 0 <= result <= @word_count
+  claim (result == @word_count) == every spot, _ in @spots { spot.is_understood(glossary, learned) }
+
   var count = 0
   for spot, times in @spots {
+    invariant 0 <= count and count + _rest.entry_list().sum(entry => entry.value) <= @word_count
+    invariant (count + _rest.entry_list().sum(entry => entry.value) == @word_count)
+      == every other, _ in @spots { _rest.has(other) or other.is_understood(glossary, learned) }
+
     if spot.is_understood(glossary, learned) { count += times }
   }
 
