@@ -19,6 +19,13 @@ pub view Panel(
 ) {
   live shown = passage.words[selection.index]
 
+  // Once the tap's mark has gone, any later one is her own choice, which linking has to keep.
+  task forget_tap {
+    run while selection.made_mark and @shown.standing != :marked
+
+    on.change(Selection { ..selection, made_mark: false })
+  }
+
   fn start_linking() {
     on.change(selection.doing(:linking([selection.index])))
     Window.focus(word_id(selection.index))

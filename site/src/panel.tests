@@ -58,6 +58,20 @@ test "a word that she marked earlier keeps its mark when it's linked" {
   expect drawn(tab, "in-phrase") == "" and drawn(tab, "marked") == "give"
 }
 
+test "linking takes back only the mark of the tap, and nothing that she has said since" {
+  tab = open_tab("/")
+  paste(tab, "One", "They give up. They give.")
+  tap(tab, 1)
+  said = each("a meaning", "known", "learning")
+  if said == "a meaning" { tab.type("My meaning", "dar") } else { tab.click("I know it") }
+  if said == "learning" { tab.click("I'm learning it") }
+
+  tab.click("Link it with other words")
+  tap(tab, 2)
+  tab.click("Mark this phrase")
+  expect drawn(tab, if said == "known" { "known" } else { "marked" }) == "give give"
+}
+
 test "linking needs two words of one sentence, and can be given up" {
   tab = open_tab("/")
   paste(tab, "One", "They give up. We go.")
