@@ -56,6 +56,20 @@ test "a phrase isn't found through a form that was separated" {
   expect drawn(tab, "in-phrase") == "Build up"
 }
 
+test "a form can be separated after the only text that had it is deleted" {
+  tab = open_tab("/")
+  paste(tab, "One", "A park.")
+  tab.click("Finish this page")
+  tab.click("My texts")
+  tab.click("Delete One")
+  tab.click("Delete")
+  paste(tab, "Two", "No parking.")
+  tap(tab, 1)
+  expect tab.is_visible("park · parking")
+  separate(tab)
+  expect drawn(tab, "new") == "No parking"
+}
+
 test "separating needs forms on both sides, and a yes" {
   tab = open_tab("/")
   paste(tab, "One", "Park parking.")

@@ -80,6 +80,34 @@ test "the most helpful words are counted over every text that she hasn't read" {
   expect tab.texts(css(".totals b")) == ["5", "1"]
 }
 
+test "eight words are listed as the most helpful, and four for each text" {
+  tab = open_tab("/")
+  paste(tab, "One", "A b c d e f g h j j.")
+  tab.click("My texts")
+  expect tab.texts(css(".tip .name")) == ["j", "a", "b", "c", "d", "e", "f", "g"]
+  expect tab.texts(css(".tips button")) == ["j", "a", "b", "c"]
+}
+
+test "forms that she has separated are counted apart" {
+  tab = open_tab("/")
+  paste(tab, "One", "Park, parks, parking, parking, parking.")
+  tap(tab, 2)
+  separate(tab)
+  tab.click("I know it")
+  tab.click("My texts")
+  expect tab.texts(css("#unread .ring")) == ["60%"]
+  expect tab.texts(css(".tip .name")) == ["park"] and tab.texts(css(".tip .times")) == ["2 times"]
+}
+
+test "a text is unread again once its only finish is undone" {
+  tab = open_tab("/")
+  paste(tab, "One", "Rain falls.")
+  tab.click("Finish this page")
+  tab.click("Undo")
+  tab.click("My texts")
+  expect tab.texts(css("#unread h3")) == ["One"] and tab.count(css("#started")) == 0
+}
+
 test "a double tap on a tick makes one word known, and Undo takes it back" {
   tab = library()
   for _ in 0..2 { tab.click(css(".helpful li:first-child .icon")) }

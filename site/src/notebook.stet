@@ -83,10 +83,25 @@ pub fn Notebook.tick(edit self, form: Text) -> Tick {
 
   claim every other in @words.known { (old @words.known).has(other) or other == form }
 
+  claim @words.known.has_all(old @words.known) and result.form == form
+  claim result.was_known == (old @words.known).has(form)
+  claim every other: Text {
+    (old @words.marked).has(other) == (@words.marked.has(other) or result.marks.has(other))
+  }
+
   @words.tick(form)
 }
 
 pub fn Notebook.undo_tick(edit self, made: Tick) { @words.undo_tick(made) }
+
+// Undoing a tick at once leaves every form as it was.
+pub fn undo_tick_restores(before: Notebook, form: Text) -> Bool {
+  claim result
+
+  var after = copy before
+  after.undo_tick(after.tick(form))
+  after.words == before.words
+}
 
 pub fn Notebook.separate(edit self, forms: List<Text>) {
   claim identical(self, Notebook { ..old self, words: @words })
@@ -102,6 +117,7 @@ pub fn Notebook.separate(edit self, forms: List<Text>) {
 // Returns the phrase's name, which may be another form of it that she linked before.
 pub fn Notebook.link(edit self, pieces: Pieces, gap: Size) -> Pieces {
   claim @phrases.all.has(result) and not @phrases.is_known(result)
+  claim phrases.words_of(result, @words.grouping) == phrases.words_of(pieces, @words.grouping)
 
   @phrases.link(pieces, gap, @words.grouping)
 }
@@ -301,7 +317,7 @@ pub fn Notebook.undo_finish(edit self, receipt: Receipt) {
 }
 
 // Undoing a finish at once leaves her knowing what she knew, with the same pages to read.
-pub fn undo_restores(
+pub fn undo_finish_restores(
   before: Notebook,
   text_id: Text,
   position: Int,

@@ -96,7 +96,16 @@ pub fn Words.tick(edit self, form: Text) -> Tick {
     @known.has(other) == ((old @known).has(other) or other == form)
   }
 
+  claim result.form == form and result.was_known == (old @known).has(form)
+  claim every other: Text {
+    (old @marked).has(other) == (@marked.has(other) or result.marks.has(other))
+  }
+
   marks = @marked.filter(other => @grouping.are_grouped(other, form))
+  prove every other: Text {
+    marks.has(other) == (@marked.has(other) and @grouping.are_grouped(other, form))
+  }
+
   tick = Tick { form, was_known: @known.has(form), marks }
   @set_standing(form, :known)
   tick
@@ -114,15 +123,6 @@ pub fn Words.undo_tick(edit self, tick: Tick) {
 
   @marked.add_all(tick.marks)
   if not tick.was_known { @known.swap_remove(tick.form) }
-}
-
-// Undoing a tick at once leaves every form as it was.
-pub fn undo_restores(before: Words, form: Text) -> Bool {
-  claim result
-
-  var after = copy before
-  after.undo_tick(after.tick(form))
-  after == before
 }
 
 // Counts these forms as known, apart from any whose word is marked. Returns the ones that it added.
