@@ -54,7 +54,8 @@ pub proof fn separating_only_divides(before: Grouping, after: Grouping) {
   claim every a: Text, b: Text { not after.are_grouped(a, b) or before.are_grouped(a, b) }
 
   prove every a: Text, b: Text { not after.are_grouped(a, b) or before.are_grouped(a, b) } by {
-    grouped_unless_separated(before, a, b)
+    // Forms that are grouped after have one stem, and weren't separated then or before.
     grouped_unless_separated(after, a, b)
+    grouped_unless_separated(before, a, b)
   }
 }

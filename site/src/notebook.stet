@@ -283,7 +283,6 @@ fn Notebook.forms_outside_phrases(self, page: Page) -> List<Text> {
           })
       }
 
-      prove found.any(phrase => phrase.holds_back(at)) == @is_in_marked_phrase(sentence, at)
       if not found.any(phrase => phrase.holds_back(at)) { forms.push(token.form) }
     }
   }

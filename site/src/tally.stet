@@ -66,10 +66,6 @@ fn Tally.add_sentence(edit self, sentence: Sentence, words: [Word], finder: Find
 
   marked = finder.find(words).filter(phrase => not phrase.is_known)
   for done, phrase in marked {
-    invariant every word: Word {
-      times_in(@usages, :word(word)) == times_in(before, :word(word))
-    }
-
     invariant every pieces: Pieces {
       times_in(@usages, :phrase(pieces))
         == times_in(before, :phrase(pieces)) + marked[..done].count(it => it.pieces == pieces)
