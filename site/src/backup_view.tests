@@ -32,6 +32,29 @@ test "a copy takes her texts, words, phrases and progress to another phone" {
   expect notes(other) == ["cabras", "rendirse"]
 }
 
+test "a copy brings back a meaning that she has erased, for a word or a phrase" {
+  tab = open_tab("/")
+  paste(tab, "One", "Goats give up.")
+  address = tab.address()
+  tap(tab, 0)
+  tab.type("My meaning", "cabras")
+  link(tab, [1, 2], "rendirse")
+  tab.click("My words")
+  tab.click("Save a copy")
+
+  // A space that's left in the field can't be seen.
+  left = each("", " ")
+  for name in ["goats", "give up"] {
+    tab.click(name)
+    tab.type("My meaning", left)
+    tab.click("Close")
+  }
+
+  open_copy(tab, tab.downloads()[0].body)
+  tab.visit(address)
+  expect notes(tab) == ["cabras", "rendirse"]
+}
+
 // A file as the first release wrote it, which she may open years later.
 const old_copy: Str = embed "samples/old_copy.json"
 
