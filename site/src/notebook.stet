@@ -360,6 +360,15 @@ pub fn Notebook.merge(edit self, other: Notebook) {
     @words.known.has(form) == (before.words.known.has(form) or other.words.known.has(form))
   }
 
+  // Whatever she had explained in the copy has a meaning that she can read here.
+  claim every form, text in other.meanings.by_form {
+    text.is_blank() or @meanings.is_written(@words.grouping.word(form), @words.grouping)
+  }
+
+  claim every pieces, phrase in other.phrases.all {
+    phrase.meaning.is_blank() or @phrases.is_explained(pieces, @words.grouping)
+  }
+
   claim @meanings.is_merge_of(before.meanings, other.meanings, @words.grouping)
   claim @phrases.is_merge_of(before.phrases, other.phrases, @words.grouping)
   claim every text_id: Text, position: Int {

@@ -97,6 +97,13 @@ pub spec fn Phrases.has_in_any_form(self, pieces: Pieces, grouping: Grouping) ->
   any name, _ in @all { words_of(name, grouping) == words_of(pieces, grouping) }
 }
 
+// Whether she has written more than spaces for this phrase, in any of its forms.
+pub spec fn Phrases.is_explained(self, pieces: Pieces, grouping: Grouping) -> Bool {
+  any name, phrase in @all {
+    words_of(name, grouping) == words_of(pieces, grouping) and not phrase.meaning.is_blank()
+  }
+}
+
 // A phrase that was here in any form is just as it was, and any other is as the backup has it.
 pub spec fn Phrases.is_merge_of(self, here: Phrases, backup: Phrases, grouping: Grouping) -> Bool {
   every pieces: Pieces {
