@@ -49,6 +49,8 @@ pub spec fn Meanings.is_rewrite_of(
 
 // Whether she has written more than spaces for this word.
 pub fn Meanings.is_written(self, word: Word, grouping: Grouping) -> Bool {
+  claim result == any form, text in @by_form { not text.is_blank() and grouping.word(form) == word }
+
   @by_form.any((form, text) => not text.is_blank() and grouping.word(form) == word)
 }
 
@@ -83,7 +85,7 @@ pub spec fn Meanings.is_merge_of(
 ) -> Bool {
   every form: Text {
     @by_form.get(form)
-      == if here.explains(grouping.word(form), grouping) {
+      == if here.is_written(grouping.word(form), grouping) {
         here.by_form.get(form)
       } else {
         backup.by_form.get(form)
@@ -91,13 +93,27 @@ pub spec fn Meanings.is_merge_of(
   }
 }
 
-// Adds a backup's meanings for the words that have none here.
+// Adds a backup's meanings for the words that have none here, or only spaces.
 pub fn Meanings.merge(edit self, other: Meanings, grouping: Grouping) {
-  claim every form, text in old @by_form { @by_form.get(form) == text }
+  claim every form, text in old @by_form { text.is_blank() or @by_form.get(form) == text }
   claim @is_merge_of(old self, other, grouping)
 
-  explained = @by_word(grouping)
+  with_text = @by_form.keys().filter(form => not @by_form[form].is_blank())
+  written = Set.of(with_text.map(form => grouping.word(form)))
+  prove every word: Word { written.has(word) == @is_written(word, grouping) }
+  @by_form.retain((form, _) => written.has(grouping.word(form)))
   for form, text in other.by_form {
-    if not explained.has(grouping.word(form)) { _ = @by_form.get_or_insert(form, text) }
+    invariant every any_form: Text {
+      @by_form.get(any_form)
+        == if written.has(grouping.word(any_form)) {
+          (old @by_form).get(any_form)
+        } else if _rest.has(any_form) {
+          none
+        } else {
+          other.by_form.get(any_form)
+        }
+    }
+
+    if not written.has(grouping.word(form)) { _ = @by_form.get_or_insert(form, text) }
   }
 }

@@ -104,26 +104,95 @@ pub spec fn Phrases.is_explained(self, pieces: Pieces, grouping: Grouping) -> Bo
   }
 }
 
-// A phrase that was here in any form is just as it was, and any other is as the backup has it.
+// Whether this is a meaning that she wrote for a phrase of these words.
+spec fn Phrases.has_meaning(self, words: List<Word>, text: Text, grouping: Grouping) -> Bool {
+  not text.is_blank()
+    and any name, phrase in @all { words_of(name, grouping) == words and phrase.meaning == text }
+}
+
+// A phrase that was here is as it was, except that it may have the backup's meaning if it had none.
+// One that wasn't here in any form is as the backup has it.
 pub spec fn Phrases.is_merge_of(self, here: Phrases, backup: Phrases, grouping: Grouping) -> Bool {
   every pieces: Pieces {
-    @all.get(pieces)
-      == if here.has_in_any_form(pieces, grouping) {
-        here.all.get(pieces)
-      } else {
-        backup.all.get(pieces)
-      }
+    if here.all.get(pieces) is some(own) {
+      @all.get(pieces) is some(merged)
+        and merged == Phrase { ..own, meaning: merged.meaning }
+        and (merged.meaning == own.meaning
+          or (own.meaning.is_blank()
+            and backup.has_meaning(words_of(pieces, grouping), merged.meaning, grouping)))
+    } else if here.has_in_any_form(pieces, grouping) {
+      not @all.has(pieces)
+    } else {
+      @all.get(pieces) == backup.all.get(pieces)
+    }
   }
 }
 
-// Adds the phrases of a backup that aren't here in any form.
+// Adds the phrases of a backup that aren't here in any form, and its meanings for those that have
+// none here.
 pub fn Phrases.merge(edit self, other: Phrases, grouping: Grouping) {
-  claim every pieces, phrase in old @all { @all.get(pieces) == phrase }
+  claim every pieces, phrase in old @all { phrase.meaning.is_blank() or @all.get(pieces) == phrase }
   claim every pieces, phrase in @all { (old @all).has(pieces) or other.all.get(pieces) == phrase }
   claim @is_merge_of(old self, other, grouping)
+  claim every pieces, phrase in other.all {
+    phrase.meaning.is_blank() or @is_explained(pieces, grouping)
+  }
 
   here = Set.of(@all.keys().map(pieces => words_of(pieces, grouping)))
+  @fill_meanings(other.meanings_by_words(grouping), grouping)
+  spec filled = @all
   for pieces, phrase in other.all {
+    invariant every name: Pieces {
+      @all.get(name)
+        == if here.has(words_of(name, grouping)) or _rest.has(name) {
+          filled.get(name)
+        } else {
+          other.all.get(name)
+        }
+    }
+
     if not here.has(words_of(pieces, grouping)) { _ = @all.get_or_insert(pieces, phrase) }
   }
+
+  prove every pieces, phrase in other.all {
+    phrase.meaning.is_blank()
+      or not here.has(words_of(pieces, grouping))
+      or @is_explained(pieces, grouping)
+  }
+
+  prove every pieces, phrase in other.all {
+    here.has(words_of(pieces, grouping)) or @all.get(pieces) == phrase
+  }
+}
+
+fn Phrases.fill_meanings(edit self, offered: Map<List<Word>, Text>, grouping: Grouping) {
+  claim every pieces: Pieces { @all.has(pieces) == (old @all).has(pieces) }
+  claim every pieces, own in old @all {
+    @all.get(pieces)
+      == if own.meaning.is_blank() and offered.get(words_of(pieces, grouping)) is some(meaning) {
+        Phrase { ..own, meaning }
+      } else {
+        own
+      }
+  }
+
+  for pieces, edit phrase in @all {
+    if phrase.meaning.is_blank() and offered.get(words_of(pieces, grouping)) is some(meaning) {
+      phrase.meaning = meaning
+    }
+  }
+}
+
+fn Phrases.meanings_by_words(self, grouping: Grouping) -> Map<List<Word>, Text> {
+  claim every words, text in result { @has_meaning(words, text, grouping) }
+  claim every pieces, phrase in @all {
+    phrase.meaning.is_blank() or result.has(words_of(pieces, grouping))
+  }
+
+  var found = Map<List<Word>, Text>()
+  for pieces, phrase in @all {
+    if not phrase.meaning.is_blank() { found[words_of(pieces, grouping)] = phrase.meaning }
+  }
+
+  found
 }

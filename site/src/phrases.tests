@@ -14,3 +14,19 @@ test "a phrase with a separated form is another phrase" {
   _ = phrases.link(["build", "up"], 0, grouping)
   expect phrases.link(["building", "up"], 0, grouping) == ["building", "up"]
 }
+
+test "a phrase with no meaning takes a backup's, from any form, and nothing else of it" {
+  var backup = Phrases(), phrases = Phrases()
+  for (verb, meaning) in [("pick", "recoger"), ("give", "dar")] {
+    name = backup.link([verb, "up"], 5, Grouping())
+    backup.write_meaning(name, meaning)
+    backup.set_known(name, true)
+  }
+
+  _ = phrases.link(["picked", "up"], 0, Grouping())
+  phrases.write_meaning(phrases.link(["give", "up"], 0, Grouping()), "rendirse")
+  phrases.merge(backup, Grouping())
+  expect phrases.all.keys() == [["picked", "up"], ["give", "up"]]
+  expect phrases.all.values()
+    == ["recoger", "rendirse"].map(meaning => Phrase { is_separable: true, meaning })
+}
