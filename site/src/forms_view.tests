@@ -83,3 +83,22 @@ test "separating needs forms on both sides, and a yes" {
   tab.click(css("dialog button", text: "Cancel"))
   expect drawn(tab, "marked") == "Park parking"
 }
+
+test "mending a meaning in My words leaves it with the form that she wrote it on" {
+  tab = open_tab("/")
+  paste(tab, "Read", "We build.")
+  tab.click("Finish this page")
+  paste(tab, "Next", "We build a building.")
+  address = tab.address()
+  tap(tab, 3)
+  tab.type("My meaning", "edifico")
+  tab.click("My words")
+  tab.click("build")
+  tab.type("My meaning", "edificio")
+
+  tab.visit(address)
+  tap(tab, 3)
+  separate(tab)
+  expect tab.value("My meaning") == "edificio"
+  expect drawn(tab, "marked") == "building" and drawn(tab, "known") == "We build"
+}
