@@ -33,6 +33,14 @@ pub fn meaning_of(item: Item) -> Text {
   }
 }
 
+// The form of this word that has her meaning, or else one that she marked, or else this one.
+pub fn noted_form(form: Text) -> Text {
+  word = @grouping.word(form)
+  if @meanings.get(word) is some(written) { return written.form }
+
+  @glossary.forms_of(word).first_where(other => @standings.marked.has(other)) else form
+}
+
 pub fn set_standing(form: Text, chosen: Standing) {
   @saved.change(it => it.set_standing(form, chosen))
 }
