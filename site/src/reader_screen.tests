@@ -133,3 +133,23 @@ test "an address with no page at it says so" {
     expect tab.is_visible("That page isn't here.")
   }
 }
+
+test "her notes on mean, lower, lens and menu come back on their regular forms" {
+  tab = open_tab("/")
+  paste(tab, "One", "Mean lower lens menu.")
+  for index, meaning in ["significar", "bajar", "lente", "carta"] {
+    tap(tab, index)
+    tab.type("My meaning", meaning)
+  }
+
+  paste(tab, "Two", "Means lowered lenses menus.")
+  expect notes(tab) == ["significar", "bajar", "lente", "carta"]
+}
+
+test "knowing “and” doesn't make the Andes known" {
+  tab = open_tab("/")
+  paste(tab, "One", "You and I.")
+  tab.click("Finish this page")
+  paste(tab, "Two", "Lima and the Andes.")
+  expect drawn(tab, "known") == "and"
+}
