@@ -27,3 +27,11 @@ test "an old backup doesn't replace a meaning that she has mended" {
   all.merge(earlier, Grouping())
   expect meaning(all, "goat") == "cabra" and meaning(all, "rain") == "lluvia"
 }
+
+test "meanings that she wrote while two forms were apart both show once they're grouped" {
+  var all = Meanings(), apart = Grouping()
+  apart.separate(["means"])
+  all.write("mean", "significar", apart)
+  all.write("means", "medios", apart)
+  expect meaning(all, "mean") == "significar; medios"
+}

@@ -9,15 +9,18 @@ import ./word_lists
 pub fn stem(form: Str) -> Text {
   if word_lists.uninflected.has(form) { return form }
 
-  singular = without_s(form.trim_suffix("'s"))
+  singular = word_lists.odd_forms.get(form) else without_s(form.trim_suffix("'s"))
   if word_lists.uninflected.has(singular) { return singular }
 
-  smoothed(word_lists.plain_adjectives.get(singular) else without_verb_ending(singular))
+  // "Lowered" has to go wherever "lower" does.
+  plain = without_verb_ending(singular)
+  smoothed(word_lists.plain_adjectives.get(plain) else plain)
 }
 
 fn without_s(form: Str) -> Str {
-  if word_lists.uninflected.has(form) { return form }
+  if word_lists.uninflected.has(form) or word_lists.takes_es.has(form) { return form }
   if form.strip_suffix("es") is some(rest) and word_lists.takes_es.has(rest) { return rest }
+  if form.strip_suffix("s") is some(rest) and word_lists.takes_s.has(rest) { return rest }
 
   is_plural = form.size > 3 and not ["ss", "us", "sis"].any(ending => form.ends_with(ending))
   if is_plural { form.trim_suffix("s") } else { form }

@@ -1,17 +1,25 @@
 // The common English words that spelling alone would group wrongly, or fail to group.
 
-// These only look as if they had an ending: "news" isn't more than one "new".
+// These only look as if they had an ending: "news" isn't more than one "new". She can
+// separate forms but can't join them, so one that's usually a regular form doesn't belong here.
 pub const uninflected: Set<Text> = set_of("""
-  news goods means series species politics physics economics mathematics clothes
+  news goods series species politics physics economics mathematics clothes andes
   besides sometimes towards hers ours yours theirs always perhaps
   evening morning during nothing something anything everything ceiling wedding pudding
   earring herring darling inning outing lightning
-  wicked naked sacred hundred rugged ragged crooked
+  wicked naked sacred hundred rugged ragged crooked embed
   it's he's she's that's there's here's what's who's where's how's let's
   """)
 
 // These take -es, and their last letter isn't itself an ending.
-pub const takes_es: Set<Text> = set_of("do go bus gas plus yes lens atlas canvas bias")
+pub const takes_es: Set<Text> =
+  set_of("do go bus gas plus yes lens atlas canvas bias alias iris thermos christmas")
+
+// These take -s, though the result looks like "bus" or "has", which have no ending.
+pub const takes_s: Set<Text> = set_of("menu guru emu haiku tutu bureau plateau ad id tv cd pc")
+
+// The usual rules would take "dyed" for a form of "die", and leave "quizzes" with two z's.
+pub const odd_forms: Map<Text, Text> = Map.of_pairs([("dyed", "dye"), ("quizzes", "quiz")])
 
 // Without its e, each of these would be another word.
 pub const keeps_e: Set<Text> = set_of("paste unite humane breathe bathe range morale")
@@ -22,7 +30,8 @@ pub const verbs_in_ee: Set<Text> = set_of("agree disagree free guarantee decree 
 pub const odd_spellings: Map<Text, Text> = Map.of_pairs([
   ("dy", "die"), ("di", "die"), ("ly", "lie"), ("li", "lie"), ("ty", "tie"), ("ti", "tie"),
   ("ey", "eye"), ("ow", "owe"), ("panick", "panic"), ("picnick", "picnic"), ("mimick", "mimic"),
-  ("quizz", "quiz"), ("fuell", "fuel"), ("diall", "dial"),
+  ("quizz", "quiz"), ("fuell", "fuel"), ("diall", "dial"), ("bus", "bus"), ("gass", "gas"),
+  ("purr", "purr"), ("butt", "butt"), ("boycott", "boycott"),
 ])
 
 // Maps "bigger" and "biggest" to "big". It takes a list, since the endings alone would also find
