@@ -153,3 +153,13 @@ test "knowing “and” doesn't make the Andes known" {
   paste(tab, "Two", "Lima and the Andes.")
   expect drawn(tab, "known") == "and"
 }
+
+// People post words in such letters where a site has no bold type.
+test "a word in styled letters is the same word, even with a capital" {
+  tab = open_tab("/")
+  paste(tab, "One", "Rain falls. 𝐑𝐚𝐢𝐧 𝗥𝗔𝗜𝗡𝗘𝗗.")
+  tap(tab, 0)
+  tab.type("My meaning", "lluvia")
+  expect notes(tab) == ["lluvia", "lluvia", "lluvia"]
+  expect tab.is_visible("rain · rained")
+}
