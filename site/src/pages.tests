@@ -70,6 +70,11 @@ test "a line with no full stop counts as wrapped from 45 bytes" {
   expect paragraphs("{"a".repeat(45)}.\nRosa").size == 2
 }
 
+test "a title such as Mr. ends a sentence only if its capital is a styled one" {
+  expect ["Mr", "ＭＲ", "𝐦𝐫", "𝐌𝐫"].map(title => sentences("{title}. Lee ran.").size)
+    == [1, 1, 1, 2]
+}
+
 test "the stories break where they always have" {
   expect stories.all.map(((id, story)) => (id, sizes(story.body)))
     == [("market", [112, 75]), ("llama", [93, 62]), ("bridge", [107, 74]), ("fog", [109, 49])]

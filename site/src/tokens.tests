@@ -23,3 +23,18 @@ test "nothing that was written is lost" (text: Text) {
   written = line.tokens.map(token => token.gap + token.opening + token.spelling + token.closing)
   expect written.join("") + line.ending == text
 }
+
+test "every way of writing an English letter has the plain letter's form" {
+  var strays = "", tried = 0
+  for code in 0x80..0x20000 {
+    letter = Char.of(code) else continue
+    if not unicode.is_letter(letter) { continue }
+    plain = unicode.nfkc("{letter}")
+    if not plain.is_ascii() { continue }
+
+    tried += 1
+    if forms("{letter}x") != forms("{plain}x") { strays.add("{letter}") }
+  }
+
+  expect strays.char_count() == 0 and tried > 700
+}
