@@ -87,12 +87,17 @@ fn sentences_of(take line: Line) -> List<Sentence> {
 }
 
 fn is_sentence_break(last: Token, next: Token) -> Bool {
-  if last.closing == "." and ["mr", "mrs", "ms", "dr", "st"].has(last.form) { return false }
+  if last.closing == "." and is_title(last.spelling) { return false }
   if next.gap.is_empty() or starts_in_lower_case(next.spelling) and last.closing != "." {
     return false
   }
 
   has_full_stop(last.closing) or has_full_stop(next.gap.trim())
+}
+
+// This doesn't go by the word's form, so that a change to forms can't move a page.
+fn is_title(spelling: Str) -> Bool {
+  ["mr", "mrs", "ms", "dr", "st"].has(unicode.nfkc(unicode.lower(spelling)))
 }
 
 fn has_full_stop(text: Str) -> Bool {

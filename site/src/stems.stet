@@ -5,8 +5,9 @@
 // words.
 import ./word_lists
 
-// Takes a form in lower case, such as "stopped" or "maria's".
-pub fn stem(form: Str) -> Text {
+// Takes a form such as "stopped" or "maria's". One in an older notebook may have capitals.
+pub fn stem(given: Str) -> Text {
+  form = given.lower_ascii()
   if word_lists.uninflected.has(form) { return form }
 
   singular = word_lists.odd_forms.get(form) else without_s(form.trim_suffix("'s"))

@@ -115,6 +115,8 @@ test "different words have different stems" {
   }
 }
 
+expect stem("RAINED") == stem("rain")
+
 test "anything has a stem" (start: Text) {
   for ending in ["", "s", "es", "ed", "ing", "y", "e", "'s"] { _ = stem("{start}{ending}") }
 }

@@ -20,7 +20,8 @@ fn form_of(spelling: Str) -> Text {
   lower = if spelling.is_ascii() {
     spelling.lower_ascii()
   } else {
-    unicode.nfkc(unicode.lower(spelling.replace("’", "'").replace("´", "'")))
+    // A styled capital such as 𝐑 has no lower case until it's been made plain.
+    unicode.nfkc(unicode.lower(spelling.replace("’", "'").replace("´", "'"))).lower_ascii()
   }
 
   // Forms are shown to a learner, who shouldn't be taught to write "i".
