@@ -102,3 +102,19 @@ test "mending a meaning in My words leaves it with the form that she wrote it on
   expect tab.value("My meaning") == "edificio"
   expect drawn(tab, "marked") == "building" and drawn(tab, "known") == "We build"
 }
+
+test "a phrase's piece can be separated after the only text that had it is deleted" {
+  tab = open_tab("/")
+  paste(tab, "One", "A parking lot.")
+  link(tab, [1, 2], "estacionamiento")
+  tab.click("My texts")
+  tab.click("Delete One")
+  tab.click("Delete")
+  paste(tab, "Two", "Parks, lots of parks.")
+  expect notes(tab) == ["estacionamiento"]
+
+  tap(tab, 3)
+  expect tab.is_visible("parks · parking")
+  separate(tab)
+  expect notes(tab) == []
+}
