@@ -118,3 +118,29 @@ test "a phrase's piece can be separated after the only text that had it is delet
   separate(tab)
   expect notes(tab) == []
 }
+
+type Trace = mark | known | meaning | first_piece | last_piece | known_piece
+
+test "whatever her notebook has on a form, she can separate it with no text that has it" {
+  tab = open_tab("/")
+  paste(tab, "One", "Free parking lot.")
+  left = each(Trace.all)
+  match left {
+    :mark | :known | :meaning => tap(tab, 1)
+    :first_piece | :known_piece => link(tab, [1, 2], "")
+    :last_piece => link(tab, [0, 1], "")
+  }
+
+  if left is :known | :known_piece { tab.click("I know it") }
+  if left == :meaning {
+    tab.type("My meaning", "estacionamiento")
+    tab.click("Remove the mark")
+  }
+
+  tab.click("My texts")
+  tab.click("Delete One")
+  tab.click("Delete")
+  paste(tab, "Two", "A park.")
+  tap(tab, 1)
+  expect tab.is_visible("park · parking") and tab.is_visible("Not the same word?")
+}
