@@ -1,13 +1,19 @@
 // Lists the forms of a word that the reader has met, and works out how to separate some of them.
 import ./books { Book }
 import ./glossary { Glossary }
-import ./grouping { Grouping }
+import ./notebook { Notebook }
 
 // The forms that are in her texts or her notebook, shortest first.
-pub fn met(form: Text, all: [Book], grouping: Grouping, glossary: Glossary) -> List<Text> {
+pub fn met(form: Text, all: [Book], notebook: Notebook, glossary: Glossary) -> List<Text> {
+  grouping = notebook.words.grouping
   word = grouping.word(form)
-  found =
-    Set.of([form] + glossary.forms_of(word) + all.flat_map(book => book.forms_of(word, grouping)))
+  in_texts = all.flat_map(book => book.forms_of(word, grouping))
+
+  // The glossary has only the forms that are marked or known.
+  noted = notebook.meanings.by_form.keys() + notebook.phrases.all.keys().flat_map(pieces => pieces)
+  in_notes = noted.filter(other => grouping.word(other) == word)
+
+  found = Set.of([form] + glossary.forms_of(word) + in_notes + in_texts)
   found.keys().sorted_by(other => (other.size, other[..]))
 }
 

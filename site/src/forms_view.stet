@@ -8,7 +8,7 @@ import ./wording { say }
 
 pub view FormList(form: Text) {
   var ticked: Set<Text>? = none
-  live group = forms.met(form, shelf.all, study.grouping, study.glossary)
+  live group = forms.met(form, shelf.all, study.current, study.glossary)
 
   action separate(chosen: Set<Text>) {
     skip if running
