@@ -5,7 +5,7 @@ import ./finder { Finder }
 import ./grouping
 import ./meanings { Meaning, Meanings }
 import ./pages { Page, Sentence }
-import ./phrases { Phrases, Pieces }
+import ./phrases { Phrase, Phrases, Pieces }
 import ./words { Standing, Tick, Words }
 
 // Only its methods can change a Notebook, and each has to keep these rules, even one that's added
@@ -36,6 +36,18 @@ pub type Notebook {
     }
   }
   claim every method except [separate, merge] { identical(@words.grouping, old @words.grouping) }
+  // What she has written is changed only by typing, and a phrase goes only when she removes it.
+  claim every method except [write_meaning] {
+    every form, text in old @meanings.by_form {
+      text.is_blank() or @meanings.by_form.get(form) == text
+    }
+  }
+  claim every method except [write_phrase_meaning, remove_phrase] {
+    every pieces, phrase in old @phrases.all {
+      @phrases.all.get(pieces) is some(kept)
+        and (phrase.meaning.is_blank() or kept.meaning == phrase.meaning)
+    }
+  }
 
 pub Notebook is Json
 
@@ -136,6 +148,11 @@ pub fn Notebook.set_phrase_known(edit self, pieces: Pieces, is_known: Bool) {
 }
 
 pub fn Notebook.write_phrase_meaning(edit self, pieces: Pieces, text: Text) {
+  claim every name, phrase in old @phrases.all {
+    @phrases.all.get(name)
+      == if name == pieces { Phrase { ..phrase, meaning: text } } else { phrase }
+  }
+
   @phrases.write_meaning(pieces, text)
 }
 
@@ -143,7 +160,13 @@ pub fn Notebook.set_separable(edit self, pieces: Pieces, is_separable: Bool) {
   @phrases.set_separable(pieces, is_separable)
 }
 
-pub fn Notebook.remove_phrase(edit self, pieces: Pieces) { @phrases.remove(pieces) }
+pub fn Notebook.remove_phrase(edit self, pieces: Pieces) {
+  claim every name: Pieces {
+    @phrases.all.get(name) == if name == pieces { none } else { (old @phrases.all).get(name) }
+  }
+
+  @phrases.remove(pieces)
+}
 
 pub fn Notebook.forget_progress(edit self, text_id: Text) {
   claim identical(self, Notebook { ..old self, finished: @finished })

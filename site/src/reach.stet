@@ -83,6 +83,9 @@ pub fn best_tips(usages: Map<Item, Usage>, glossary: Glossary, limit: Size) -> L
   }
 
   claim every i in 1..result.size { result[i - 1].times >= result[i].times }
+  claim every i in 0..result.size {
+    every j in 0..i { result[j].item != result[i].item }
+  }
 
   // Whatever is left out would help no more than anything that's listed.
   claim every item, usage in usages {
