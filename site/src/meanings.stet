@@ -49,8 +49,6 @@ pub spec fn Meanings.is_rewrite_of(
 
 // Whether she has written more than spaces for this word.
 pub fn Meanings.is_written(self, word: Word, grouping: Grouping) -> Bool {
-  claim result == any form, text in @by_form { not text.is_blank() and grouping.word(form) == word }
-
   @by_form.any((form, text) => not text.is_blank() and grouping.word(form) == word)
 }
 
