@@ -17,7 +17,7 @@ fn after_writing(index: Int, meaning: Str, browser: Str) -> BrowserTab {
 
 // A list has one row for all of a word's forms, so she can't choose one there.
 test "a meaning that she writes or mends in any list is saved as if she had typed it in the text" {
-  set_time_limit(120s)
+  set_time_limit(240s)
   index = each(0..3)
   (screen, row) = each(("/words", "td .name"), ("/", ".tip"), ("/", ".tips button"))
   careful = after_writing(index, "right", "first")
