@@ -52,6 +52,32 @@ pub fn Book.next_unfinished(self, finished: Set<Int>, position: Int) -> Int? {
   left.first_where(at => at >= position) else try left.first()
 }
 
+// The page to open when she comes back to this text, or none if she has finished them all.
+pub fn Book.resume_at(self, finished: Set<Int>) -> Int? {
+  // She's never sent to a page that she has finished, or left without one while any is unfinished.
+  claim if result is some(at) {
+    0 <= at < @pages.size and not finished.has(at)
+  } else {
+    every at in 0..@pages.size { finished.has(at) }
+  }
+
+  // It's the page after the highest one that she has finished, if the text has such a page.
+  claim every at in 0..@pages.size - 1 {
+    if finished.has(at) and every later in at + 1..@pages.size { not finished.has(later) } {
+      result == at + 1
+    }
+  }
+
+  // Otherwise it's the first unfinished one.
+  claim if finished.has(@pages.size - 1) or every at in 0..@pages.size { not finished.has(at) } {
+    every at in 0..(result else 0) { finished.has(at) }
+  }
+
+  var position = @pages.size
+  while position > 0 and not finished.has(position - 1) { position -= 1 }
+  @next_unfinished(finished, position)
+}
+
 // Returns none if there's no word to read. A text with no title is named by its first words.
 pub fn prepare(title: Str, body: Str) -> SavedText? {
   first_page = try pages.paginate(body).first()

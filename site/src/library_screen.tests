@@ -59,6 +59,40 @@ test "a text that she has begun is measured by what's left, and opens where she 
   expect tab.is_visible("Page 2 of 2")
 }
 
+fn page_that_opens(tab: BrowserTab, title: Str) -> Text {
+  tab.click("My texts")
+  tab.click(title)
+  tab.texts(css(".pager span"))[0]
+}
+
+test "a text opens after the highest page that she has finished, and at last on those she skipped" {
+  tab = open_tab("/")
+  paste(tab, "Book", "Go{" on".repeat(69)}. ".repeat(10))
+  address = tab.address().trim_suffix("/1")
+  for number in [4, 5] {
+    tab.visit("{address}/{number}")
+    tab.click("Finish this page")
+  }
+
+  tab.click("My texts")
+  expect tab.texts(css("#started .facts")) == ["Easy for you · 560 words · 8 pages left"]
+  expect page_that_opens(tab, "Book") == "Page 6 of 10"
+
+  tab.visit("{address}/8")
+  expect page_that_opens(tab, "Book") == "Page 6 of 10"
+
+  tab.visit("{address}/8")
+  tab.click("Finish this page")
+  tab.click("Undo")
+  expect page_that_opens(tab, "Book") == "Page 6 of 10"
+
+  tab.visit("{address}/10")
+  tab.click("Finish this page")
+  expect page_that_opens(tab, "Book") == "Page 1 of 10"
+  tab.click("Finish this page")
+  expect page_that_opens(tab, "Book") == "Page 2 of 10"
+}
+
 test "deleting a text keeps the words that she learned from it" {
   tab = library()
   tab.click("Delete Read")

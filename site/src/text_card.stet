@@ -19,8 +19,9 @@ pub view TextCard(outlook: Outlook, on.open: Tip) {
   live level = reach.level(@percent)
 
   book = shelf.find(outlook.text_id) else return
-  unfinished = book.unfinished(study.current.finished_pages(book.id))
-  next = unfinished.first() else return
+  finished = study.current.finished_pages(book.id)
+  unfinished = book.unfinished(finished)
+  next = book.resume_at(finished) else return
 
   <li class="sheet text level-{@level.name}">
     <Ring percent={@percent} with_tips={outlook.with_tips.percent()}/>
