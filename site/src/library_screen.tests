@@ -37,6 +37,51 @@ test "a marked phrase lowers a text whose words are all known" {
   expect tab.texts(css(".tips button")).has("gives up")
 }
 
+// The percentage of the only text, its tips, and what they promise.
+fn outlook(tab: BrowserTab) -> List<Text> {
+  tab.click("My texts")
+  tab.texts(css(".ring, .tips > *"))
+}
+
+test "a phrase that she knows counts as understood, but its words don't elsewhere" {
+  tab = open_tab("/")
+  paste(tab, "One", "She smiled in spite of it.")
+  link(tab, [2, 3, 4], "")
+  for index in [0, 1, 5] {
+    tap(tab, index)
+    tab.click("I know it")
+  }
+
+  expect outlook(tab) == ["50%", "Learn these to reach 100%:", "in spite of"]
+  tab.click("I know “in spite of”")
+  expect outlook(tab) == ["100%"] and tab.count(css(".tip")) == 0
+
+  paste(tab, "Two", "It was spite.")
+  tab.click("My texts")
+  expect tab.texts(css("#unread .ring")) == ["100%", "33%"]
+  expect tab.texts(css(".tip .name")) == ["was", "spite"]
+  expect tab.texts(css(".tip .times")) == ["once", "once"]
+  tab.click("One")
+  expect drawn(tab, "new") == "in spite of"
+}
+
+test "a known phrase covers a marked word, but not the words between or a marked phrase" {
+  tab = open_tab("/")
+  paste(tab, "One", "Pick the box up.")
+  link(tab, [0, 3], "")
+  tab.click("I know it")
+  expect outlook(tab) == ["50%", "Learn these to reach 100%:", "the", "box"]
+
+  tab.click("One")
+  tap(tab, 0)
+  expect drawn(tab, "marked") == "Pick"
+  expect outlook(tab) == ["50%", "Learn these to reach 100%:", "the", "box"]
+
+  tab.click("One")
+  link(tab, [2, 3], "")
+  expect outlook(tab) == ["25%", "Learn these to reach 100%:", "box up", "the"]
+}
+
 test "learning a tip from its card moves the text up" {
   tab = library()
   tab.click(css(".tips button", text: "rain"))

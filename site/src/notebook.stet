@@ -135,6 +135,8 @@ pub fn Notebook.link(edit self, pieces: Pieces, gap: Size) -> Pieces {
 }
 
 pub fn Notebook.set_phrase_known(edit self, pieces: Pieces, is_known: Bool) {
+  // Its pieces count as understood where it's found, but no word's standing changes.
+  claim identical(self, Notebook { ..old self, phrases: @phrases })
   claim every other: Pieces {
     @phrases.is_known(other)
       == if other == pieces {

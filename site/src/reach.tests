@@ -41,7 +41,7 @@ test "a marked phrase counts against a text, though she knows all of its words" 
   expect look_at(text, notebook).now.percent() == 100
 }
 
-test "a marked phrase is a tip in place of its words, until she knows it" {
+test "a marked phrase is a tip in place of its words, and once she knows it neither is" {
   var notebook = Notebook()
   text = "Look after her. Look after him. Look after them."
   name = notebook.link(["look", "after"], 0)
@@ -51,7 +51,8 @@ test "a marked phrase is a tip in place of its words, until she knows it" {
   expect described(look_at("{text} Look. Look.", notebook).tips)[..2] == ["look after 3", "look 2"]
 
   notebook.set_phrase_known(name, true)
-  expect described(look_at(text, notebook).tips) == ["look 3", "after 3", "her 1", "him 1"]
+  expect described(look_at(text, notebook).tips) == ["her 1", "him 1", "them 1"]
+  expect described(look_at("{text} Look. Look.", notebook).tips)[0] == "look 2"
 }
 
 test "texts are ranked by their share, and then by how little is left to learn" {
@@ -108,6 +109,17 @@ fn Learner.statuses(self) -> Map<Text, Status> {
   ])
 }
 
+fn Learner.after_learning(self, names: [Text]) -> Learner {
+  Learner {
+    look: if names.has("look") { :known } else { @look },
+    up: if names.has("up") { :known } else { @up },
+    after: if names.has("after") { :known } else { @after },
+    cat: if names.has("cat") { :known } else { @cat },
+    look_up: if names.has("look up") { :known } else { @look_up },
+    look_after: if names.has("look after") { :known } else { @look_after },
+  }
+}
+
 fn Learner.notebook(self) -> Notebook {
   var notebook = Notebook()
   for name, status in @statuses() {
@@ -123,8 +135,9 @@ fn Learner.notebook(self) -> Notebook {
   notebook
 }
 
-// One running word, and the marked phrases that it's a piece of.
-data Place { word: Text, phrases: List<Text> = [] }
+// One running word, the marked phrases that it's a piece of, and whether it's one of a known
+// phrase.
+data Place { word: Text, phrases: List<Text> = [], is_in_known_phrase: Bool = false }
 data Count { places: List<Place> = [], times: Map<Text, Int> = Map() }
 
 fn plain_count(story: [Clause], learner: Learner) -> Count {
@@ -132,18 +145,27 @@ fn plain_count(story: [Clause], learner: Learner) -> Count {
   for clause in story {
     var places = clause.map(form => Place { word: form.word })
     for (name, last, reach) in [("look up", Form.up, 3), ("look after", Form.after, 0)] {
-      if learner.statuses()[name] != :marked { continue }
+      status = learner.statuses()[name]
+      if status == :new { continue }
       for start, form in clause {
         if form.word != "look" { continue }
         gap = clause[start + 1..].find(last) else continue
         if gap > reach { continue }
         all.times.get_or_insert(name, 0) += 1
-        for at in [start, start + 1 + gap] { places[at].phrases.push(name) }
+        for at in [start, start + 1 + gap] {
+          if status == :known {
+            places[at].is_in_known_phrase = true
+          } else {
+            places[at].phrases.push(name)
+          }
+        }
       }
     }
 
     for place in places {
-      if place.phrases.is_empty() { all.times.get_or_insert(place.word, 0) += 1 }
+      if place.phrases.is_empty() and not place.is_in_known_phrase {
+        all.times.get_or_insert(place.word, 0) += 1
+      }
     }
 
     all.places.append(places)
@@ -153,10 +175,10 @@ fn plain_count(story: [Clause], learner: Learner) -> Count {
   all
 }
 
-fn Count.share(self, learner: Learner, learned: [Text]) -> Share {
+fn Count.share(self, learner: Learner) -> Share {
   known = @places.count(
-    place => (learner.statuses()[place.word] == :known or learned.has(place.word))
-      and place.phrases.all(name => learned.has(name))
+    place => place.phrases.is_empty()
+      and (place.is_in_known_phrase or learner.statuses()[place.word] == :known)
   )
   Share { known, total: @places.size }
 }
@@ -170,13 +192,32 @@ fn name_of(tip: Tip) -> Text { Form.from_name(tip.label)?.word else tip.label }
 test "a text's percentage and tips agree with a plain count" (story: Story, learner: Learner) {
   expected = plain_count(story, learner)
   seen = look_at(written(story), learner.notebook())
-  expect seen.now == expected.share(learner, [])
-  expect seen.with_tips == expected.share(learner, seen.tips.map(name_of))
+  expect seen.now == expected.share(learner)
+  wiser = learner.after_learning(seen.tips.map(name_of))
+  expect seen.with_tips == plain_count(story, wiser).share(wiser)
   expect seen.unknown_items == expected.times.size
 
   most = expected.times.values().sorted().reversed()
   expect seen.tips.map(tip => tip.times) == most[..min(most.size, 4)]
   expect seen.tips.all(tip => expected.times.get(name_of(tip)) == tip.times)
+}
+
+test "learning just a text's tips brings it to the share that they promised" (
+  story: Story,
+  learner: Learner,
+  has_separated: Bool,
+) {
+  var notebook = learner.notebook()
+  if has_separated { notebook.separate(["looked"]) }
+  promised = look_at(written(story), notebook)
+  for tip in promised.tips {
+    match tip.item {
+      :word(_) => _ = notebook.tick(tip.label)
+      :phrase(pieces) => notebook.set_phrase_known(pieces, true)
+    }
+  }
+
+  expect look_at(written(story), notebook).now == promised.with_tips
 }
 
 test "the tips for two texts agree with a plain count" (a: Story, b: Story, learner: Learner) {

@@ -1,4 +1,4 @@
-// Counts the words and the marked phrases on some pages. That's the slow half of measuring a text,
+// Counts the words and the phrases on some pages. That's the slow half of measuring a text,
 // and it doesn't depend on which words are known, so it needn't be done again as she learns them.
 import ./finder { Finder, Occurrence }
 import ./glossary { Glossary }
@@ -9,15 +9,16 @@ import ./phrases { Pieces }
 // Something that she can learn.
 pub type Item = word(Word) | phrase(Pieces)
 
-// All that she has to know to understand one place in a text.
-data Spot { word: Word, marked_phrases: List<Pieces> }
+// All that she has to know to understand one place in a text. A piece of a phrase is understood
+// through its phrases alone, so it needs just those that are marked, which may be none.
+type Spot = alone(Word) | piece(marked_phrases: List<Pieces>)
 
 // `label` is how the item is shown. For a word, that's its shortest form on these pages.
 pub data Usage { label: Text, times: Int }
 
 pub type Tally {
   pub readonly word_count: Int = 0,
-  // A word isn't counted here where it's part of a marked phrase, since it's no help there.
+  // A word isn't counted here where it's a piece of a phrase, since it's no help there.
   pub readonly usages: Map<Item, Usage> = Map(),
   spots: Map<Spot, Int> = Map(),
 }
@@ -40,13 +41,10 @@ pub fn Tally.new(counted: [Page], grouping: Grouping, finder: Finder) -> Tally {
   tally
 }
 
-// How often this word stands among the first `size` words, outside the marked phrases that were
-// found.
+// How often this word stands among the first `size` words, outside the phrases that were found.
 spec fn times_free(word: Word, words: [Word], size: Int, found: [Occurrence]) -> Int {
-  range_list(0, size).count(
-    at => words.get(at) == word
-      and not found.any(phrase => not phrase.is_known and phrase.positions.has(at))
-  )
+  range_list(0, size)
+    .count(at => words.get(at) == word and not found.any(phrase => phrase.positions.has(at)))
 }
 
 fn Tally.add_sentence(edit self, sentence: Sentence, words: [Word], finder: Finder) {
@@ -64,7 +62,8 @@ fn Tally.add_sentence(edit self, sentence: Sentence, words: [Word], finder: Find
         + found.filter(phrase => not phrase.is_known).count(phrase => phrase.pieces == pieces)
   }
 
-  marked = finder.find(words).filter(phrase => not phrase.is_known)
+  occurrences = finder.find(words)
+  marked = occurrences.filter(phrase => not phrase.is_known)
   for done, phrase in marked {
     invariant every pieces: Pieces {
       times_in(@usages, :phrase(pieces))
@@ -89,14 +88,12 @@ fn Tally.add_sentence(edit self, sentence: Sentence, words: [Word], finder: Find
         == times_in(before, :word(other)) + times_free(other, words, at, found)
     }
 
-    marked_phrases = marked.filter(phrase => phrase.holds_back(at)).map(phrase => phrase.pieces)
-    prove marked_phrases.is_empty()
-      == not found.any(phrase => not phrase.is_known and phrase.positions.has(at))
-    if marked_phrases.is_empty() {
+    spot = Spot(word, at, occurrences)
+    if spot is :alone(_) {
       add_usage(edit @usages, :word(word), Usage { label: sentence.tokens[at].form, times: 1 })
     }
 
-    @spots.get_or_insert(Spot { word, marked_phrases }, 0) += 1
+    @spots.get_or_insert(spot, 0) += 1
   }
 
   @word_count += words.size
@@ -130,12 +127,59 @@ pub fn Tally.understood(self, glossary: Glossary, learned: [Item] = []) -> Int {
   count
 }
 
-fn Spot.is_understood(self, glossary: Glossary, learned: [Item]) -> Bool {
-  // Knowing every word of a marked phrase isn't enough.
-  claim if learned.is_empty() {
-    result == (@marked_phrases.is_empty() and glossary.standing(@word) == :known)
-  }
+fn Spot.new(word: Word, at: Int, found: [Occurrence]) -> Spot {
+  here = found.filter(phrase => phrase.positions.has(at))
+  if here.is_empty() { return :alone(word) }
 
-  knows_word = glossary.standing(@word) == :known or learned.has(:word(@word))
-  knows_word and @marked_phrases.all(pieces => learned.has(:phrase(pieces)))
+  :piece(here.filter(phrase => not phrase.is_known).map(phrase => phrase.pieces))
+}
+
+fn Spot.is_understood(self, glossary: Glossary, learned: [Item]) -> Bool {
+  match self {
+    :alone(word) => glossary.standing(word) == :known or learned.has(:word(word))
+    :piece(marked_phrases) => marked_phrases.all(pieces => learned.has(:phrase(pieces)))
+  }
+}
+
+// A piece of a phrase is understood when every phrase there is known or learned, whatever its own
+// standing. Any other word has to be known or learned itself.
+pub proof fn understood_by_phrases_or_word(
+  word: Word,
+  at: Int,
+  found: [Occurrence],
+  glossary: Glossary,
+  learned: [Item],
+) {
+  claim Spot(word, at, found).is_understood(glossary, learned)
+    == if found.any(phrase => phrase.positions.has(at)) {
+      every phrase in found {
+        not phrase.positions.has(at) or phrase.is_known or learned.has(:phrase(phrase.pieces))
+      }
+    } else {
+      glossary.standing(word) == :known or learned.has(:word(word))
+    }
+}
+
+// What "Learn these to reach" counts at a place is what's counted there once she has learned them.
+pub proof fn promise_is_kept(
+  word: Word,
+  at: Int,
+  found: [Occurrence],
+  learned: [Item],
+  before: Glossary,
+  after: Glossary,
+) {
+  require (after.standing(word) == :known)
+    == (before.standing(word) == :known or learned.has(:word(word)))
+
+  spec found_after = found.map(phrase => Occurrence {
+    ..phrase,
+    is_known: phrase.is_known or learned.has(:phrase(phrase.pieces)),
+  })
+
+  claim Spot(word, at, found).is_understood(before, learned)
+    == Spot(word, at, found_after).is_understood(after, [])
+
+  understood_by_phrases_or_word(word, at, found, before, learned)
+  understood_by_phrases_or_word(word, at, found_after, after, [])
 }
