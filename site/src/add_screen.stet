@@ -20,7 +20,7 @@ view AddScreen() at "/add" in Layout {
       return
     }
 
-    id = shelf.add(saved)
+    id = shelf.add(saved, @body)
     (@title, @body) = ("", "")
     router.replace("/read/{id}/1")
   }

@@ -1,5 +1,5 @@
 import test_tabs { css, open_tab, role }
-import ./helpers { paste }
+import ./helpers { notes, paste, tap }
 
 with test_tabs
 
@@ -14,6 +14,20 @@ test "a pasted text is kept, and pasting it again doesn't make a second" {
   paste(tab, "Again", "The rain stops.\n")
   tab.reload()
   expect titles(tab) == ["The rain stops"]
+}
+
+test "a backtick or an opening quote inside a word is an apostrophe" {
+  tab = open_tab("/")
+  for _ in 0..2 {
+    paste(tab, "One", "I don't know. I don`t know. I don‘t know. She said ‘know’.")
+  }
+
+  tap(tab, 1)
+  tab.type("My meaning", "no")
+  expect notes(tab) == ["no", "no", "no"]
+  expect tab.texts(css("#word-11")) == ["know"]
+  tab.click("My texts")
+  expect tab.texts(css(".facts")) == ["Many new words · 12 words"]
 }
 
 test "a text with no words is refused, and a half-filled form waits for her" {

@@ -1,3 +1,4 @@
+import json
 import test_tabs { BrowserTab, css, open_tab }
 import ./helpers { drawn, link, notes, paste, tap }
 
@@ -81,6 +82,36 @@ test "this device wins over a copy, which fills in only what's missing here" {
     == ["falls", "fox", "of course", "park"]
   tab.click("My texts")
   expect tab.texts(css("#finished h3")) == ["Fox"]
+}
+
+// An earlier release read this as 130 words, on two pages. With apostrophes it's 104, on one.
+const backticks = "I don`t know it. I don‘t know it. ".repeat(13).trim_suffix(" ")
+
+// That release's copy of it, with the first page finished.
+fn copy_with_backticks() -> Text {
+  json.fill(
+    `{"notebook": {"finished": {"fbe22c0ed54a4476": [0]}}, "texts": {"fbe22c0ed54a4476": {"title": "Old", "body": ?}}}`,
+    backticks,
+  )
+}
+
+test "a text that was saved with backticks keeps its pages, through copies and a second paste" {
+  tab = open_tab("/")
+  open_copy(tab, copy_with_backticks().bytes)
+  paste(tab, "Again", "{backticks}\n")
+  expect tab.is_visible("Page 1 of 2") and tab.count(css(".passage .word")) == 120
+  tab.click("My words")
+  tab.click("Save a copy")
+
+  // The other phone has the same text from after the change, and neither takes the other's pages.
+  other = open_tab("/", browser: "phone")
+  paste(other, "New", backticks)
+  open_copy(other, tab.downloads()[0].body)
+  other.visit("/")
+  expect other.texts(css("#started .facts")) == ["Many new words · 10 words · 1 page left"]
+  expect other.texts(css("#unread .facts")) == ["Many new words · 104 words"]
+  other.click("Old")
+  expect other.is_visible("Page 2 of 2")
 }
 
 test "another file is refused" {

@@ -6,6 +6,7 @@ import unicode
 import ./grouping { Grouping, Word }
 import ./pages { Page }
 import ./stems
+import ./tokens
 
 const max_title_chars = 80
 
@@ -15,7 +16,12 @@ pub SavedText is Json
 pub data Book { key id: Text, title: Text, pages: List<Page>, forms_by_stem: Map<Text, List<Text>> }
 
 // The id comes from the text, so a backup from another phone doesn't bring a second copy of it.
-pub fn SavedText.id(self) -> Text { codec.hex(sha256.sha256(@body)[..8]) }
+pub fn SavedText.id(self) -> Text { id_of(@body) }
+
+// An earlier release saved a text without mending its apostrophes, and so under this id.
+pub fn unmended_id(pasted: Str) -> Text { id_of(unicode.trim(pasted)) }
+
+fn id_of(body: Str) -> Text { codec.hex(sha256.sha256(body)[..8]) }
 
 pub fn Book.new(id: Text, saved: SavedText) -> Book {
   all = pages.paginate(saved.body)
@@ -79,7 +85,8 @@ pub fn Book.resume_at(self, finished: Set<Int>) -> Int? {
 }
 
 // Returns none if there's no word to read. A text with no title is named by its first words.
-pub fn prepare(title: Str, body: Str) -> SavedText? {
+pub fn prepare(title: Str, pasted: Str) -> SavedText? {
+  body = tokens.with_apostrophes(pasted)
   first_page = try pages.paginate(body).first()
   given = unicode.trim(title)
   name = if given.is_empty() { opening_words(first_page) } else { Text(given) }

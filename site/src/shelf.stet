@@ -12,7 +12,10 @@ pub live all = @saved.map((id, text) => Book(id, text)).sorted_by(book => book.t
 pub fn find(id: Str) -> Book? { @all.first_where(book => book.id == id) }
 
 // Returns the text's id. Pasting the same text again leads to the one that's already there.
-pub fn add(text: SavedText) -> Text {
+pub fn add(text: SavedText, pasted: Str) -> Text {
+  earlier = books.unmended_id(pasted)
+  if @saved.has(earlier) { return earlier }
+
   id = text.id()
   add_missing(Map.of_pairs([(id, text)]))
   id

@@ -72,8 +72,28 @@ fn first_run(text: Str) -> Str {
   text[..text.size - rest.size]
 }
 
-fn is_in_run(c: Char) -> Bool {
-  if c <= '\u{7f}' { return c is 'a'..='z' | 'A'..='Z' | '0'..='9' }
+// Puts an apostrophe in place of each backtick or opening quote that's between two letters.
+//
+// That joins two words into one, which can move a page's end. So it's done to a text before it's
+// saved, and not by `read`, which also reads the texts that she has begun.
+pub fn with_apostrophes(text: Str) -> Text {
+  var mended = "", at = 0, follows_letter = false
+  for c in text.chars {
+    at += c.utf8_size()
+    is_apostrophe = c is '`' | '‘' and follows_letter and starts_with_letter(text[at..])
+    mended.push_char(if is_apostrophe { '\'' } else { c })
+    follows_letter = is_letter_or_accent(c)
+  }
+
+  mended
+}
+
+fn starts_with_letter(text: Str) -> Bool { text.first_chars(1).chars.any(unicode.is_letter) }
+
+fn is_in_run(c: Char) -> Bool { c is '0'..='9' or is_letter_or_accent(c) }
+
+fn is_letter_or_accent(c: Char) -> Bool {
+  if c <= '\u{7f}' { return c is 'a'..='z' | 'A'..='Z' }
 
   unicode.is_letter(c) or c is '\u{300}'..='\u{36f}'  // Those are accents that follow their letter.
 }

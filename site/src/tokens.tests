@@ -11,6 +11,34 @@ expect forms("* * * 12") == []
 // Text from a PDF may have ligatures, and accents that are separate from their letters.
 expect forms("ﬁsh cafe\u{301}") == ["fish", "café"]
 
+expect with_apostrophes("don`t don‘t rock`n‘roll José`s cafe\u{301}‘s l`été")
+  == "don't don't rock'n'roll José's cafe\u{301}'s l'été"
+
+test "a backtick or an opening quote is left alone unless a letter is on each side" {
+  text = each("`", "‘know’", "said ‘no", "dogs` ", "a``b", "1990`s", "a`1", "said,‘no’", "end‘")
+  expect with_apostrophes(text) == text
+}
+
+table Sign | text: Str | is_letter: Bool {
+  letter   | "a"       | true
+  accented | "é"       | true
+  digit    | "1"       | false
+  space    | " "       | false
+  backtick | "`"       | false
+  opening  | "‘"       | false
+  closing  | "’"       | false
+}
+
+test "mending changes each such sign between two letters, and nothing else" (signs: List<Sign>) {
+  var expected = ""
+  for at, sign in signs {
+    is_between = 0 < at < signs.size - 1 and signs[at - 1].is_letter and signs[at + 1].is_letter
+    expected.add(if is_between and sign is :backtick | :opening { "'" } else { sign.text })
+  }
+
+  expect with_apostrophes(signs.map(sign => sign.text).join("")) == expected
+}
+
 test "punctuation stays with the word that it touches" {
   line = read(`He said - "Go!" 12`)
   expect line.tokens[2]
