@@ -5,6 +5,7 @@ import uploads
 import ./app { Layout }
 import ./books
 import ./shelf
+import ./text_files
 import ./wording { Say, say }
 
 // These outlast the screen, so that a look at another one doesn't lose what she pasted.
@@ -29,7 +30,7 @@ view AddScreen() at "/add" in Layout {
     restart if running
 
     bytes = await Files.read_bytes(file) else []
-    text = books.decode(bytes) else {
+    text = text_files.decode(bytes) else {
       @problem = :unreadable_file
       return
     }

@@ -1,3 +1,4 @@
+import codec
 import test_tabs { css, open_tab, role }
 import ./helpers { notes, paste, tap }
 
@@ -6,6 +7,11 @@ with test_tabs
 fn titles(tab: test_tabs.BrowserTab) -> List<Text> {
   tab.visit("/")
   tab.texts(css("h3"))
+}
+
+fn open_file(tab: test_tabs.BrowserTab, name: Str, in_hex: Str) {
+  tab.add_file(name, "text/plain", codec.from_hex(in_hex) else panic("it's hex"))
+  tab.type(css("input[type=file]"), name)
 }
 
 test "a pasted text is kept, and pasting it again doesn't make a second" {
@@ -47,6 +53,22 @@ test "a text file fills the form, and another kind of file is explained" {
   tab.type(css("input[type=file]"), "book.pdf")
   expect tab.has_text(css(".alert"), "That file isn't plain text.")
   expect tab.value("Title (optional)") == "Fox" and tab.value("English text") == "A fox ran."
+}
+
+test "a file from Windows opens as it was written, and a renamed PDF or picture doesn't" {
+  tab = open_tab("/add")
+  in_utf8 = "536865206469646ee280997420676f20746f2074686520636166c3a92e"
+  in_utf16 = "fffe53006800650020006400690064006e0019207400200067006f00"
+    + "200074006f0020007400680065002000630061006600e9002e00"
+  in_windows_1252 = "536865206469646e927420676f20746f2074686520636166e92e"
+  open_file(tab, "Cafe.txt", each(in_utf8, in_utf16, in_windows_1252))
+  expect tab.value("English text") == "She didn’t go to the café." and tab.count(css(".alert")) == 0
+
+  pdf = "255044462d312e370a25e2e3cfd30a"
+  png = "89504e470d0a1a0a0000000d49484452"
+  open_file(tab, "Renamed.txt", each(pdf, png))
+  expect tab.has_text(css(".alert"), "That file isn't plain text.")
+  expect tab.value("English text") == "She didn’t go to the café."
 }
 
 test "the stories can be added, and a text is deleted only once she's sure" {

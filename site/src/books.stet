@@ -100,10 +100,3 @@ fn opening_words(page: Page) -> Text {
   more = if shown.size < sentence.tokens.size { "…" } else { "" }
   shown.map(token => token.spelling).join(" ") + more
 }
-
-// Reads a text file. Returns none for an empty one, or one of another kind, such as a PDF.
-pub fn decode(bytes: [u8]) -> Text? {
-  if bytes.is_empty() or bytes.has(0) or bytes.starts_with("%PDF") { return none }
-
-  Text(try bytes.utf8()).trim_prefix("\u{feff}")
-}
