@@ -123,6 +123,8 @@
   "site/src/wording.Say.no_words_yet: No words yet. Open a text, and tap a word that you don't know.": "Todavía no hay palabras. Abre un texto y toca una que no conozcas.",
   "site/src/wording.Say.backup_title: Keep a copy": "Guarda una copia",
   "site/src/wording.Say.backup_hint: Your texts and words are only in this browser. Save them in a file to keep them safe, or to take them to another phone. Opening a copy adds what is missing here, and erases nothing.": "Tus textos y tus palabras están solo en este navegador. Guárdalos en un archivo para no perderlos o para llevarlos a otro celular. Abrir una copia agrega lo que falta aquí y no borra nada.",
+  "site/src/wording.Say.is_kept: This browser has agreed to keep your texts and words.": "Este navegador aceptó conservar tus textos y tus palabras.",
+  "site/src/wording.Say.may_be_erased: This browser may erase your texts and words, so you should save a copy.": "Este navegador podría borrar tus textos y tus palabras, así que guarda una copia.",
   "site/src/wording.Say.save_backup: Save a copy": "Guardar una copia",
   "site/src/wording.Say.open_backup: Open a copy": "Abrir una copia",
   "site/src/wording.Say.backup_restored: The copy was added.": "Se agregó la copia.",

@@ -1,8 +1,9 @@
 import codec
 import test_tabs { css, open_tab, role }
-import ./helpers { notes, paste, tap }
+import ./helpers { FakeKeeper, notes, paste, tap }
+import ./keeping { Keeper }
 
-with test_tabs
+with test_tabs, Keeper = FakeKeeper {}
 
 fn titles(tab: test_tabs.BrowserTab) -> List<Text> {
   tab.visit("/")

@@ -7,6 +7,7 @@ import site
 import widgets/dialog
 import widgets/toasts
 import ./add_screen
+import ./keeping { BrowserKeeper, Keeper }
 import ./library_screen
 import ./page_footer
 import ./phrase_card
@@ -23,6 +24,8 @@ const config = site.Config {
   install: site.Install { name: "Words I Know", icon: "icon.png", theme_color: "#b5402a" },
 }
 
+with Keeper = BrowserKeeper {}
+
 // A separation can't be undone, so she's always asked first.
 claim before study.separate(_) { dialog.confirm returned true }
 
@@ -32,6 +35,9 @@ claim before shelf.remove(_) { dialog.confirm returned true }
 // Nothing else finishes a page for her, or says that she knows a phrase.
 claim never uses study.finish_page except [page_footer.PageFooter]
 claim never uses study.set_phrase_known except [phrase_card.PhraseCard, tips_view.mark_known]
+
+// Nothing else asks the browser to keep her data, which may put a question in front of her.
+claim never uses Keeper.ask except [keeping.ask_to_keep]
 
 pub view Layout(children: view()) {
   live section = router.segments().first() else ""

@@ -5,6 +5,7 @@ import locale
 import uploads
 import widgets/toasts
 import ./backup { Backup }
+import ./keeping
 import ./shelf
 import ./study
 import ./wording { say }
@@ -33,6 +34,9 @@ pub view BackupSection() {
   <section>
     <h2>{say(:backup_title)}</h2>
     <p class="muted">{say(:backup_hint)}</p>
+    <p class="alert {if keeping.is_kept { "success" } else { "warning" }}">
+      {say(if keeping.is_kept { :is_kept } else { :may_be_erased })}
+    </p>
     <div class="row">
       // A copy that's saved before the texts have loaded would leave them out.
       <button disabled={shelf.is_loading} on.click={download()}>

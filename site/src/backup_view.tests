@@ -1,8 +1,9 @@
 import json
 import test_tabs { BrowserTab, css, open_tab }
-import ./helpers { drawn, link, notes, paste, tap }
+import ./helpers { FakeKeeper, drawn, link, notes, paste, tap }
+import ./keeping { Keeper }
 
-with test_tabs
+with test_tabs, Keeper = FakeKeeper {}
 
 fn open_copy(tab: BrowserTab, bytes: [u8]) {
   tab.visit("/words")

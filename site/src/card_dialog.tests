@@ -1,7 +1,8 @@
 import test_tabs { BrowserTab, css, open_tab }
-import ./helpers { paste, tap }
+import ./helpers { FakeKeeper, paste, tap }
+import ./keeping { Keeper }
 
-with test_tabs
+with test_tabs, Keeper = FakeKeeper {}
 
 // She knows "build", and marks and explains the form at this place in another text.
 fn after_writing(index: Int, meaning: Str, browser: Str) -> BrowserTab {

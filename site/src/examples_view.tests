@@ -1,7 +1,8 @@
 import test_tabs { css, open_tab }
-import ./helpers { link, paste, tap }
+import ./helpers { FakeKeeper, link, paste, tap }
+import ./keeping { Keeper }
 
-with test_tabs
+with test_tabs, Keeper = FakeKeeper {}
 
 test "a card shows where its word or phrase comes back, and leads there" {
   tab = open_tab("/")

@@ -1,7 +1,8 @@
 import test_tabs { css, open_tab }
-import ./helpers { drawn, link, notes, paste, separate, tap }
+import ./helpers { FakeKeeper, drawn, link, notes, paste, separate, tap }
+import ./keeping { Keeper }
 
-with test_tabs
+with test_tabs, Keeper = FakeKeeper {}
 
 test "a separated form keeps its own meaning, in every later text too" {
   tab = open_tab("/")

@@ -1,5 +1,20 @@
 // Steps that the page tests share.
 import test_tabs { BrowserTab, css }
+import ./keeping { Keeper }
+
+// A page test that uses the real one has to run in Chromium, which is several times slower.
+pub data FakeKeeper { is_willing: Bool = false, is_persistent: Bool = false }
+
+pub FakeKeeper is Keeper {
+  fn has_agreed(self) -> Keeper.has_agreed {
+    if @is_persistent { :yes } else { :no }
+  }
+
+  fn ask(edit self) -> Keeper.ask {
+    @is_persistent = @is_willing
+    if @is_willing { :yes } else { :no }
+  }
+}
 
 pub fn paste(tab: BrowserTab, title: Str, body: Str) {
   tab.visit("/add")

@@ -1,7 +1,8 @@
 import test_tabs { BrowserTab, css, open_tab, wait }
-import ./helpers { drawn, link, paste, separate, tap }
+import ./helpers { FakeKeeper, drawn, link, paste, separate, tap }
+import ./keeping { Keeper }
 
-with test_tabs
+with test_tabs, Keeper = FakeKeeper {}
 
 // She has read one text, so she knows "the", "dog", "gives", "it" and "up", and has three to go.
 fn library() -> BrowserTab {

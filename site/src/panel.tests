@@ -1,7 +1,8 @@
 import test_tabs { css, open_tab }
-import ./helpers { drawn, link, notes, paste, tap }
+import ./helpers { FakeKeeper, drawn, link, notes, paste, tap }
+import ./keeping { Keeper }
 
-with test_tabs
+with test_tabs, Keeper = FakeKeeper {}
 
 test "pieces that are apart become one phrase, which comes back in other forms" {
   tab = open_tab("/")

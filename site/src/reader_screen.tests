@@ -1,7 +1,8 @@
 import test_tabs { css, open_tab }
-import ./helpers { drawn, notes, paste, tap }
+import ./helpers { FakeKeeper, drawn, notes, paste, tap }
+import ./keeping { Keeper }
 
-with test_tabs
+with test_tabs, Keeper = FakeKeeper {}
 
 test "a meaning shows on every form of its word, here and in other texts" {
   tab = open_tab("/")

@@ -2,9 +2,10 @@
 // rules in README.md. That checks what no proof does: that each button makes the right change.
 import random
 import test_tabs { BrowserTab, css, open_tab }
-import ./helpers { drawn, notes, paste, tap }
+import ./helpers { FakeKeeper, drawn, notes, paste, tap }
+import ./keeping { Keeper }
 
-with test_tabs
+with test_tabs, Keeper = FakeKeeper {}
 
 // "Up" is only ever inside the phrase "give up", and "give" also stands alone.
 const text = "build builds building. give up. give."

@@ -109,6 +109,8 @@ pub table Say                                 | text: Literal? {
   no_words_yet                                | `No words yet. Open a text, and tap a word that you don't know.`
   backup_title                                | `Keep a copy`
   backup_hint                                 | `Your texts and words are only in this browser. Save them in a file to keep them safe, or to take them to another phone. Opening a copy adds what is missing here, and erases nothing.`
+  is_kept                                     | `This browser has agreed to keep your texts and words.`
+  may_be_erased                               | `This browser may erase your texts and words, so you should save a copy.`
   save_backup                                 | `Save a copy`
   open_backup                                 | `Open a copy`
   backup_restored                             | `The copy was added.`

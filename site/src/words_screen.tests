@@ -1,7 +1,8 @@
 import test_tabs { BrowserTab, css, open_tab, wait }
-import ./helpers { link, paste, tap }
+import ./helpers { FakeKeeper, link, paste, tap }
+import ./keeping { Keeper }
 
-with test_tabs
+with test_tabs, Keeper = FakeKeeper {}
 
 fn after_one_page() -> BrowserTab {
   tab = open_tab("/")
