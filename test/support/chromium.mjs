@@ -1,0 +1,100 @@
+// What the scripts share, for driving the built site in Chromium.
+import assert from "node:assert/strict";
+import { spawn } from "node:child_process";
+import { once } from "node:events";
+import { readFileSync, statSync } from "node:fs";
+import { createServer } from "node:http";
+import { extname, join } from "node:path";
+import { setTimeout as sleep } from "node:timers/promises";
+
+const patienceMs = 30_000;
+const types = {
+  ".html": "text/html; charset=utf-8",
+  ".js": "text/javascript",
+  ".json": "application/json",
+  ".png": "image/png",
+  ".svg": "image/svg+xml",
+};
+
+// Answers unknown paths with index.html, as README.md asks of a host. `no-store` keeps the browser's
+// own cache from standing in for the service worker.
+export async function serve(folder) {
+  const server = createServer((request, response) => {
+    const asked = join(folder, new URL(request.url, "http://site").pathname);
+    const isFile = statSync(asked, { throwIfNoEntry: false })?.isFile();
+    const file = isFile ? asked : join(folder, "index.html");
+    const type = types[extname(file)] ?? "text/plain";
+    response.writeHead(200, { "content-type": type, "cache-control": "no-store" });
+    response.end(readFileSync(file));
+  });
+  await once(server.listen(0, "127.0.0.1"), "listening");
+  return server;
+}
+
+// Runs `steps` on a tab of a new Chromium, which it talks to by the DevTools protocol.
+export async function withTab(profile, origin, steps) {
+  const flags = ["--headless", "--remote-debugging-pipe", `--user-data-dir=${profile}`];
+  if (process.env.STET_NO_BROWSER_SANDBOX) flags.push("--no-sandbox");
+  const chromium = spawn(process.env.CHROME_PATH || "chromium", flags, {
+    stdio: ["ignore", "ignore", "ignore", "pipe", "pipe"],
+    timeout: 4 * patienceMs,
+  });
+  await once(chromium, "spawn");
+  const exited = once(chromium, "exit");
+
+  const waiting = new Map();
+  let lastId = 0, unread = "";
+  chromium.stdio[4].setEncoding("utf8").on("data", (chunk) => {
+    const messages = (unread + chunk).split("\0");
+    unread = messages.pop();
+    for (const message of messages.map((text) => JSON.parse(text))) waiting.get(message.id)?.(message);
+  });
+  const send = (method, params, sessionId) => {
+    chromium.stdio[3].write(JSON.stringify({ id: ++lastId, method, params, sessionId }) + "\0");
+    const reply = new Promise((resolve) => waiting.set(lastId, resolve));
+    return Promise.race([reply, exited.then(() => assert.fail(`Chromium ended during ${method}`))]);
+  };
+
+  try {
+    const { targetId } = (await send("Target.createTarget", { url: "about:blank" })).result;
+    const { sessionId } = (await send("Target.attachToTarget", { targetId, flatten: true })).result;
+    const evaluate = async (expression) => {
+      const reply = await send("Runtime.evaluate", { expression, awaitPromise: true }, sessionId);
+      return reply.result?.exceptionDetails ? undefined : reply.result?.result.value;
+    };
+
+    // The page may still be loading, so this tries again if the expression throws or isn't true.
+    const until = async (expression) => {
+      const deadline = Date.now() + patienceMs;
+      while (await evaluate(expression) !== true) {
+        if (Date.now() > deadline) {
+          assert.fail(`Never true: ${expression}\nThe page shows: ${await evaluate("document.body.innerText")}`);
+        }
+        await sleep(50);
+      }
+    };
+
+    const find = (selector) => `document.querySelector(${JSON.stringify(selector)})`;
+    await steps({
+      evaluate,
+      until,
+      beforeEachLoad: async (source) => {
+        await send("Page.enable", {}, sessionId);
+        await send("Page.addScriptToEvaluateOnNewDocument", { source }, sessionId);
+      },
+      visit: async (path) => {
+        const reply = await send("Page.navigate", { url: origin + path }, sessionId);
+        assert.equal(reply.result.errorText, undefined, `${path} didn't open`);
+      },
+      shows: (selector, text) => until(`${find(selector)}.textContent === ${JSON.stringify(text)}`),
+      click: (selector) => until(`${find(selector)}.click(), true`),
+      type: async (selector, text) => {
+        await until(`${find(selector)}.focus(), true`);
+        await send("Input.insertText", { text }, sessionId);
+      },
+    });
+  } finally {
+    send("Browser.close").catch(() => {});
+    await exited;
+  }
+}
