@@ -47,3 +47,27 @@ test "a meaning can still be found after its mark is removed" {
   tab.click("Remove the mark")
   expect tab.texts(css("tbody tr:has(.standing-new) .meaning")) == ["cebras"]
 }
+
+test "on a phone, a long meaning doesn't cut another row's word in two" {
+  set_time_limit(120s)
+  meaning = "empinado, que sube mucho como el cerro de mi casa"
+  tab = open_tab("/")
+  tab.resize(360, 740)
+  paste(tab, "One", "Although responsibility is steep.")
+  for index in [0, 1, 3] { tap(tab, index) }
+  tab.type("My meaning", meaning)
+
+  for language in ["en", "es"] {
+    tab.visit("/words?lang={language}")
+    expect tab.texts(css("td .name")) == ["although", "responsibility", "steep"]
+    one_line = tab.bounding_box(css("td .name", text: "steep")).height
+    expect one_line < 30.0
+      and tab.bounding_boxes(css("td .name")).all(box => box.height == one_line)
+
+    table = tab.bounding_box(css("table"))
+    written = tab.bounding_box(css("td .meaning", text: meaning))
+    expect table.x <= written.x and written.x + written.width <= table.x + table.width <= 360.0
+    expect not tab.overflows_horizontally(css(":has(> table)"))
+    expect not tab.overflows_horizontally(css("html"))
+  }
+}
