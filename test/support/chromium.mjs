@@ -82,6 +82,8 @@ export async function withTab(profile, origin, steps) {
         await send("Page.enable", {}, sessionId);
         await send("Page.addScriptToEvaluateOnNewDocument", { source }, sessionId);
       },
+      resize: (width, height) =>
+        send("Emulation.setDeviceMetricsOverride", { width, height, deviceScaleFactor: 1, mobile: true }, sessionId),
       visit: async (path) => {
         const reply = await send("Page.navigate", { url: origin + path }, sessionId);
         assert.equal(reply.result.errorText, undefined, `${path} didn't open`);

@@ -1,0 +1,118 @@
+#!/usr/bin/env node
+// Checks that no screen cuts a word of up to 14 letters, hides part of one, or scrolls sideways. She
+// learns spelling from what she sees. A page test can't measure one word of a line, so this does.
+import assert from "node:assert/strict";
+import { mkdtempSync, rmSync } from "node:fs";
+import { tmpdir } from "node:os";
+import { join } from "node:path";
+import { serve, withTab } from "./support/chromium.mjs";
+
+// These are among the widest real words of their size.
+const body = "Although recommendation commonwealths, acknowledgment. Accomplishment misunderstands steep.";
+const meanings = {
+  steep: "empinado, que sube mucho como el cerro de mi casa",
+  recommendation: "recomendación, ".repeat(20),
+  commonwealths: "x".repeat(100),
+};
+
+// My words also gets the widest letters at every size, and a word that's too long for any line.
+const extremes = [...Array.from({ length: 14 }, (_, at) => "m".repeat(at + 1)), "w".repeat(14), "long".repeat(30)];
+
+const copy = (marked) => ({
+  texts: { one: { title: "Recommendation", body } },
+  notebook: {
+    words: { marked, known: ["acknowledgment", "acknowledgments"] },
+    meanings: { by_form: meanings },
+    phrases: { all: [[["accomplishment", "misunderstands"], { meaning: "dos palabras largas" }]] },
+  },
+});
+
+// This runs in the page.
+function faults() {
+  const found = [];
+  const texts = document.createTreeWalker(document.querySelector("dialog") ?? document.querySelector("main"), NodeFilter.SHOW_TEXT);
+  while (texts.nextNode()) {
+    const text = texts.currentNode;
+    if (!text.parentElement.closest("td, [lang=en]:not(html)")) continue;
+
+    for (const { 0: word, index } of text.data.matchAll(/\p{L}+/gu)) {
+      const range = new Range();
+      range.setStart(text, index);
+      range.setEnd(text, index + word.length);
+      const parts = [...range.getClientRects()];
+      if (word.length <= 14 && new Set(parts.map((part) => part.top)).size > 1) found.push(`${word} is cut`);
+
+      // A long tip, or a long meaning under a text, is shortened on purpose.
+      if (text.parentElement.closest(".tip, .note")) continue;
+      for (let box = text.parentElement; box; box = box.parentElement) {
+        const clips = box === document.documentElement || getComputedStyle(box).overflowX !== "visible";
+        const edge = box.getBoundingClientRect().right + 1;
+        if (clips && parts.some((part) => part.right > edge)) found.push(`${word} is partly hidden`);
+      }
+    }
+  }
+
+  const scrolls = (box) => box === document.documentElement || /auto|scroll/.test(getComputedStyle(box).overflowX);
+  if ([...document.querySelectorAll("*")].some((box) => scrolls(box) && box.scrollWidth > box.clientWidth)) {
+    found.push("it scrolls sideways");
+  }
+  return [...new Set(found)].join(", ");
+}
+
+const profile = mkdtempSync(join(tmpdir(), "words-whole-"));
+const server = await serve(process.env.SITE);
+const origin = `http://127.0.0.1:${server.address().port}`;
+
+try {
+  await withTab(profile, origin, async (tab) => {
+    const found = [];
+    const check = async (screen) => {
+      for (const width of [360, 412, 580, 660, 780, 1200]) {
+        await tab.resize(width, 740);
+        await tab.evaluate("Promise.allSettled(document.getAnimations().map(it => it.finished)).then(() => new Promise(requestAnimationFrame))");
+        const here = await tab.evaluate(`(${faults})()`);
+        if (here !== "") found.push(`${screen}, ${width} wide: ${here}`);
+      }
+    };
+    const openCopy = async (marked) => {
+      await tab.visit("/words?lang=en");
+      await tab.until(`{
+        const field = document.querySelector("input[type=file]"), chosen = new DataTransfer();
+        chosen.items.add(new File([${JSON.stringify(JSON.stringify(copy(marked)))}], "copy.json"));
+        field.files = chosen.files;
+        field.dispatchEvent(new Event("change", { bubbles: true }));
+      }`);
+      await tab.until("document.body.innerText.includes('The copy was added.')");
+    };
+
+    await openCopy(["although", "steep", "recommendation", "recommendations", "commonwealths"]);
+    for (const language of ["en", "es"]) {
+      if (language === "es") await tab.visit("/words?lang=es");
+      await tab.click("nav a[href='/']");
+      await tab.until("document.querySelector('.tip') !== null");
+      await check(`My texts (${language})`);
+
+      await tab.click("h3 a");
+      await tab.click("#word-1");
+      await tab.shows(".word-card h2", "recommendation");
+      await check(`A text and a card (${language})`);
+
+      await tab.click("nav a[href='/words']");
+      await tab.click("td .name");
+      await tab.shows("dialog h2", "accomplishment misunderstands");
+      await check(`A card in My words (${language})`);
+    }
+
+    await openCopy(extremes);
+    for (const language of ["en", "es"]) {
+      await tab.visit(`/words?lang=${language}`);
+      await tab.until("document.querySelectorAll('td .name').length === 22");
+      await check(`My words (${language})`);
+    }
+
+    assert.ok(found.length === 0, found.join("\n"));
+  });
+} finally {
+  server.close().closeAllConnections();
+  rmSync(profile, { recursive: true, force: true, maxRetries: 5 });
+}
