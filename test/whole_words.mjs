@@ -67,7 +67,7 @@ try {
   await withTab(profile, origin, async (tab) => {
     const found = [];
     const check = async (screen) => {
-      for (const width of [360, 412, 580, 660, 780, 1200]) {
+      for (const width of [360, 412, 580, 768, 769, 1200]) {
         await tab.resize(width, 740);
         await tab.evaluate("Promise.allSettled(document.getAnimations().map(it => it.finished)).then(() => new Promise(requestAnimationFrame))");
         const here = await tab.evaluate(`(${faults})()`);

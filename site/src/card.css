@@ -1,4 +1,6 @@
 .card-header { display: flex; align-items: center; gap: 0.6rem; }
+/* The status goes under a long word, and doesn't take its room. */
+.card-header .row { min-width: 0; gap: 0.2rem 0.6rem; }
 .card-header h2 { min-width: 0; margin: 0; font-size: 1.6rem; overflow-wrap: anywhere; }
 .card-header button { flex: none; margin-inline-start: auto; }
 

@@ -15,8 +15,10 @@ pub view StandingBadge(standing: Standing) {
 
 pub view CardHeader(name: Str, standing: Standing, on.close) {
   <div class="card-header">
-    <h2 lang="en" translate="no">{name}</h2>
-    <StandingBadge standing={standing}/>
+    <div class="row">
+      <h2 lang="en" translate="no">{name}</h2>
+      <StandingBadge standing={standing}/>
+    </div>
     <button class="ghost icon" aria-label={say(:close)} on.click={on.close()}>
       <Icon name={icons.x}/>
     </button>

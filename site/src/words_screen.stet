@@ -29,12 +29,7 @@ view WordsScreen() at "/words" in Layout {
         <data_table.Search table={@table}/>
         <data_table.Filter table={@table} field="standing"/>
       </div>
-      <data_table.Table
-        table={@table}
-        label={say(:my_words)}
-        empty={say(:no_words_yet)}
-        cards={false}
-      >
+      <data_table.Table table={@table} label={say(:my_words)} empty={say(:no_words_yet)}>
         view cell(entry, field) {
           match field {
             "name" => {
