@@ -77,18 +77,21 @@ fn first_run(text: Str) -> Str {
 // That joins two words into one, which can move a page's end. So it's done to a text before it's
 // saved, and not by `read`, which also reads the texts that she has begun.
 pub fn with_apostrophes(text: Str) -> Text {
-  var mended = "", at = 0, follows_letter = false
-  for c in text.chars {
-    at += c.utf8_size()
-    is_apostrophe = c is '`' | '‘' and follows_letter and starts_with_letter(text[at..])
-    mended.push_char(if is_apostrophe { '\'' } else { c })
-    follows_letter = is_letter_or_accent(c)
+  with_apostrophe_for("‘", with_apostrophe_for("`", text))
+}
+
+fn with_apostrophe_for(sign: Str, text: Str) -> Text {
+  parts = text.split_text(sign).list()
+  var mended = Text(parts[0])
+  for at in 1..parts.size {
+    before = unicode.split_suffix_where(parts[at - 1], is_letter_or_accent).1
+    after = unicode.split_prefix_where(parts[at], unicode.is_letter).0
+    mended.add(if before.is_empty() or after.is_empty() { sign } else { "'" })
+    mended.add(parts[at])
   }
 
   mended
 }
-
-fn starts_with_letter(text: Str) -> Bool { text.first_chars(1).chars.any(unicode.is_letter) }
 
 fn is_in_run(c: Char) -> Bool { c is '0'..='9' or is_letter_or_accent(c) }
 
