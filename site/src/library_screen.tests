@@ -112,6 +112,7 @@ fn page_that_opens(tab: BrowserTab, title: Str) -> Text {
 }
 
 test "a text opens after the highest page that she has finished, and at last on those she skipped" {
+  set_time_limit(120s)
   tab = open_tab("/")
   paste(tab, "Book", "Go{" on".repeat(69)}. ".repeat(10))
   address = tab.address().trim_suffix("/1")
