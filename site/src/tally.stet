@@ -181,5 +181,7 @@ pub proof fn promise_is_kept(
     == Spot(word, at, found_after).is_understood(after, [])
 
   understood_by_phrases_or_word(word, at, found, before, learned)
+
+  // By the same rule, a phrase that was learned there is one that's known here.
   understood_by_phrases_or_word(word, at, found_after, after, [])
 }
