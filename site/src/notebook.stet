@@ -1,11 +1,14 @@
-// All that the reader has learned, and which pages she has finished. It's saved as one value, so a
-// page is never finished without its words, or the other way round.
+// All that the reader has learned and practiced, and which pages she has finished. It's saved as
+// one value, so a page is never finished without its words, or the other way round.
 import json { Json }
+import time { DayNumber }
 import ./finder { Finder }
 import ./grouping
 import ./meanings { Meaning, Meanings }
 import ./pages { Page, Sentence }
 import ./phrases { Phrase, Phrases, Pieces }
+import ./progress { Answer, Progress }
+import ./schedule { Schedule, Subject }
 import ./words { Standing, Tick, Words }
 
 // Only its methods can change a Notebook, and each has to keep these rules, even one that's added
@@ -16,6 +19,7 @@ pub type Notebook {
   pub readonly phrases: Phrases = Phrases(),
   // For each text's id, the positions of its finished pages.
   pub readonly finished: Map<Text, Set<Int>> = Map(),
+  pub readonly schedule: Schedule = Schedule(),
 }
   // A form is known only because she said so or finished a page, here or where a copy was made.
   claim every method except [set_standing, tick, finish_page, merge] {
@@ -48,11 +52,29 @@ pub type Notebook {
         and (phrase.meaning.is_blank() or kept.meaning == phrase.meaning)
     }
   }
+  // What stops being marked loses its progress, so it starts afresh if it's marked again.
+  claim every method except [separate, merge] {
+    not (old self).schedules_only_marked() or @schedules_only_marked()
+  }
+  // Writing a meaning, linking a phrase, finishing a page and deleting a text all keep her
+  // progress.
+  claim every method except [
+    answer,
+    set_standing,
+    tick,
+    undo_tick,
+    set_phrase_known,
+    undo_phrase_tick,
+    remove_phrase,
+  ] { identical(@schedule, old @schedule) }
 
 pub Notebook is Json
 
 // What finishing a page changed, for undoing it.
 pub data Receipt { text_id: Text, position: Int, was_finished: Bool, added: Set<Text> }
+
+// What saying that she knows a word changed, with the progress that it lost.
+pub data WordTick { change: Tick, dropped: Schedule }
 
 pub fn Notebook.new() -> Notebook { Notebook {} }
 
@@ -64,8 +86,68 @@ spec fn Notebook.is_finished(self, text_id: Text, position: Int) -> Bool {
   @finished.get(text_id) is some(positions) and positions.has(position)
 }
 
+spec fn Notebook.schedules_only_marked(self) -> Bool {
+  every subject, _ in @schedule.all { subject.is_marked(@words, @phrases) }
+}
+
+// What's marked has the progress that it had in `earlier`, and nothing else has any.
+spec fn Notebook.keeps_marked_of(self, earlier: Schedule) -> Bool {
+  every subject: Subject {
+    @schedule.all.get(subject)
+      == if subject.is_marked(@words, @phrases) { earlier.all.get(subject) } else { none }
+  }
+}
+
+// Whether it's marked and has a meaning, which makes it something to practice.
+pub fn Notebook.is_item(self, subject: Subject) -> Bool {
+  match subject {
+    :word(form) =>
+      @words.is_marked(form) and @meanings.is_written(@words.grouping.word(form), @words.grouping)
+    :phrase(pieces) => not @phrases.is_known(pieces) and not @phrases.meaning(pieces).is_blank()
+  }
+}
+
+pub fn Notebook.progress_of(self, subject: Subject) -> Progress? {
+  @schedule.by_item(@words.grouping).get(subject.item(@words.grouping))
+}
+
+// Returns the item's new progress, or none if the answer doesn't count.
+pub fn Notebook.answer(edit self, subject: Subject, given: Answer, today: DayNumber) -> Progress? {
+  spec before = old self
+
+  // Practice never decides what she knows.
+  claim identical(self, Notebook { ..before, schedule: @schedule })
+
+  claim (result is not none)
+    == (before.is_item(subject) and progress.is_due(before.progress_of(subject), today))
+  claim if result is some(made) {
+    made == progress.after(before.progress_of(subject), given, today)
+      and @progress_of(subject) == made
+  } else {
+    identical(self, before)
+  }
+
+  claim every other: Subject {
+    other.item(@words.grouping) == subject.item(@words.grouping)
+      or @schedule.all.get(other) == before.schedule.all.get(other)
+  }
+
+  earlier = @progress_of(subject)
+  if not @is_item(subject) or not progress.is_due(earlier, today) { return none }
+
+  made = progress.after(earlier, given, today)
+  @schedule.set(subject, made, @words.grouping)
+  made
+}
+
 pub fn Notebook.set_standing(edit self, form: Text, standing: Standing) {
-  claim identical(self, Notebook { ..old self, words: @words })
+  claim identical(self, Notebook { ..old self, words: @words, schedule: @schedule })
+  claim if standing == :marked {
+    @schedule == old @schedule
+  } else {
+    @keeps_marked_of(old @schedule)
+  }
+
   claim every other: Text {
     @words.standing(other)
       == if @words.grouping.are_grouped(other, form) {
@@ -80,10 +162,12 @@ pub fn Notebook.set_standing(edit self, form: Text, standing: Standing) {
   }
 
   @words.set_standing(form, standing)
+  if standing != :marked { @schedule.drop_unmarked(@words, @phrases) }
 }
 
-pub fn Notebook.tick(edit self, form: Text) -> Tick {
-  claim identical(self, Notebook { ..old self, words: @words })
+pub fn Notebook.tick(edit self, form: Text) -> WordTick {
+  claim identical(self, Notebook { ..old self, words: @words, schedule: @schedule })
+  claim @keeps_marked_of(old @schedule)
   claim every other: Text {
     @words.standing(other)
       == if @words.grouping.are_grouped(other, form) {
@@ -95,16 +179,22 @@ pub fn Notebook.tick(edit self, form: Text) -> Tick {
 
   claim every other in @words.known { (old @words.known).has(other) or other == form }
 
-  claim @words.known.has_all(old @words.known) and result.form == form
-  claim result.was_known == (old @words.known).has(form)
+  claim @words.known.has_all(old @words.known) and result.change.form == form
+  claim result.change.was_known == (old @words.known).has(form)
   claim every other: Text {
-    (old @words.marked).has(other) == (@words.marked.has(other) or result.marks.has(other))
+    (old @words.marked).has(other) == (@words.marked.has(other) or result.change.marks.has(other))
   }
 
-  @words.tick(form)
+  change = @words.tick(form)
+  WordTick { change, dropped: @schedule.drop_unmarked(@words, @phrases) }
 }
 
-pub fn Notebook.undo_tick(edit self, made: Tick) { @words.undo_tick(made) }
+// Progress that she has made since is kept, as a mark is.
+pub fn Notebook.undo_tick(edit self, made: WordTick) {
+  @words.undo_tick(made.change)
+  @schedule.add_missing(made.dropped, @words.grouping)
+  @schedule.drop_unmarked(@words, @phrases)
+}
 
 // Undoing a tick at once leaves every form as it was.
 pub fn undo_tick_restores(before: Notebook, form: Text) -> Bool {
@@ -134,9 +224,11 @@ pub fn Notebook.link(edit self, pieces: Pieces, gap: Size) -> Pieces {
   @phrases.link(pieces, gap, @words.grouping)
 }
 
-pub fn Notebook.set_phrase_known(edit self, pieces: Pieces, is_known: Bool) {
+// Returns the progress that the phrase lost.
+pub fn Notebook.set_phrase_known(edit self, pieces: Pieces, is_known: Bool) -> ignorable Schedule {
   // Its pieces count as understood where it's found, but no word's standing changes.
-  claim identical(self, Notebook { ..old self, phrases: @phrases })
+  claim identical(self, Notebook { ..old self, phrases: @phrases, schedule: @schedule })
+  claim @keeps_marked_of(old @schedule)
   claim every other: Pieces {
     @phrases.is_known(other)
       == if other == pieces {
@@ -147,6 +239,14 @@ pub fn Notebook.set_phrase_known(edit self, pieces: Pieces, is_known: Bool) {
   }
 
   @phrases.set_known(pieces, is_known)
+  @schedule.drop_unmarked(@words, @phrases)
+}
+
+// Undoes saying that she knows a phrase, given what `set_phrase_known` returned.
+pub fn Notebook.undo_phrase_tick(edit self, pieces: Pieces, dropped: Schedule) {
+  @phrases.set_known(pieces, false)
+  @schedule.add_missing(dropped, @words.grouping)
+  @schedule.drop_unmarked(@words, @phrases)
 }
 
 pub fn Notebook.write_phrase_meaning(edit self, pieces: Pieces, text: Text) {
@@ -167,7 +267,10 @@ pub fn Notebook.remove_phrase(edit self, pieces: Pieces) {
     @phrases.all.get(name) == if name == pieces { none } else { (old @phrases.all).get(name) }
   }
 
+  claim @keeps_marked_of(old @schedule)
+
   @phrases.remove(pieces)
+  @schedule.drop_unmarked(@words, @phrases)
 }
 
 pub fn Notebook.forget_progress(edit self, text_id: Text) {

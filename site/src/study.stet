@@ -3,11 +3,12 @@
 import storage
 import ./finder { Finder }
 import ./glossary { Glossary }
-import ./notebook { Notebook, Receipt }
+import ./notebook { Notebook, Receipt, WordTick }
 import ./pages { Page }
 import ./phrases { Pieces }
+import ./schedule { Schedule }
 import ./tally { Item }
-import ./words { Standing, Tick }
+import ./words { Standing }
 
 // A phone often kills its browser without warning, and the area :unsent survives that.
 live saved = storage.slot("notebook", Notebook(), area: :unsent)
@@ -45,9 +46,9 @@ pub fn set_standing(form: Text, chosen: Standing) {
   @saved.change(it => it.set_standing(form, chosen))
 }
 
-pub fn tick(form: Text) -> Tick { @saved.change(it => it.tick(form)) }
+pub fn tick(form: Text) -> WordTick { @saved.change(it => it.tick(form)) }
 
-pub fn undo_tick(made: Tick) { @saved.change(it => it.undo_tick(made)) }
+pub fn undo_tick(made: WordTick) { @saved.change(it => it.undo_tick(made)) }
 
 pub fn write_meaning(form: Text, text: Text) { @saved.change(it => it.write_meaning(form, text)) }
 
@@ -56,8 +57,13 @@ pub fn separate(forms: List<Text>) { @saved.change(it => it.separate(forms)) }
 // Returns the phrase's name, which may be another form of it that she linked before.
 pub fn link(pieces: Pieces, gap: Size) -> Pieces { @saved.change(it => it.link(pieces, gap)) }
 
-pub fn set_phrase_known(pieces: Pieces, is_known: Bool) {
+// Returns the progress that the phrase lost.
+pub fn set_phrase_known(pieces: Pieces, is_known: Bool) -> ignorable Schedule {
   @saved.change(it => it.set_phrase_known(pieces, is_known))
+}
+
+pub fn undo_phrase_tick(pieces: Pieces, dropped: Schedule) {
+  @saved.change(it => it.undo_phrase_tick(pieces, dropped))
 }
 
 pub fn write_phrase_meaning(pieces: Pieces, text: Text) {

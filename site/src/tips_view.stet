@@ -64,8 +64,8 @@ action mark_known(tip: Tip) {
       if await wants_undo(tip) { study.undo_tick(tick) }
     }
     :phrase(pieces) => {
-      study.set_phrase_known(pieces, true)
-      if await wants_undo(tip) { study.set_phrase_known(pieces, false) }
+      dropped = study.set_phrase_known(pieces, true)
+      if await wants_undo(tip) { study.undo_phrase_tick(pieces, dropped) }
     }
   }
 }
