@@ -53,7 +53,7 @@ pub type Notebook {
     }
   }
   // What stops being marked loses its progress, so it starts afresh if it's marked again.
-  claim every method except [separate, merge] {
+  claim every method {
     not (old self).schedules_only_marked() or @schedules_only_marked()
   }
   // Writing a meaning, linking a phrase, finishing a page and deleting a text all keep her
@@ -63,9 +63,11 @@ pub type Notebook {
     set_standing,
     tick,
     undo_tick,
+    separate,
     set_phrase_known,
     undo_phrase_tick,
     remove_phrase,
+    merge,
   ] { identical(@schedule, old @schedule) }
 
 pub Notebook is Json
@@ -186,7 +188,10 @@ pub fn Notebook.tick(edit self, form: Text) -> WordTick {
   }
 
   change = @words.tick(form)
-  WordTick { change, dropped: @schedule.drop_unmarked(@words, @phrases) }
+  dropped = @schedule.drop_unmarked(@words, @phrases)
+
+  // She may separate its forms before she presses Undo.
+  WordTick { change, dropped: dropped.beside(@meanings, @words.grouping) }
 }
 
 // Progress that she has made since is kept, as a mark is.
@@ -206,14 +211,16 @@ pub fn undo_tick_restores(before: Notebook, form: Text) -> Bool {
 }
 
 pub fn Notebook.separate(edit self, forms: List<Text>) {
-  claim identical(self, Notebook { ..old self, words: @words })
+  claim identical(self, Notebook { ..old self, words: @words, schedule: @schedule })
   claim identical(@words.known, old @words.known) and identical(@words.marked, old @words.marked)
   claim every a: Text, b: Text {
     @words.grouping.are_separated(a, b)
       == ((old @words.grouping).are_separated(a, b) or forms.has(a) != forms.has(b))
   }
 
+  @schedule = @schedule.beside(@meanings, @words.grouping)
   @words.separate(forms)
+  @schedule.drop_unmarked(@words, @phrases)
 }
 
 // Returns the phrase's name, which may be another form of it that she linked before.
@@ -504,9 +511,13 @@ pub fn Notebook.merge(edit self, other: Notebook) {
       == (before.is_finished(text_id, position) or other.is_finished(text_id, position))
   }
 
+  @schedule = @schedule.beside(@meanings, @words.grouping)
   @words.merge(other.words)
   @meanings.merge(other.meanings, @words.grouping)
   @phrases.merge(other.phrases, @words.grouping)
+  offered = other.schedule.beside(other.meanings, other.words.grouping)
+  @schedule.add_missing(offered.named_as(@phrases, @words.grouping), @words.grouping)
+  @schedule.drop_unmarked(@words, @phrases)
   for text_id, positions in other.finished {
     invariant every id: Text, position: Int {
       @is_finished(id, position)

@@ -1,6 +1,7 @@
 // Her progress with each word and phrase that she has practiced.
 import json { Json }
 import ./grouping { Grouping }
+import ./meanings { Meanings }
 import ./phrases { Phrases, Pieces }
 import ./progress { Progress }
 import ./tally { Item }
@@ -20,10 +21,10 @@ pub fn Subject.item(self, grouping: Grouping) -> Item {
   }
 }
 
-pub spec fn Subject.is_marked(self, words: Words, phrases: Phrases) -> Bool {
+pub spec fn Subject.is_marked(self, words: Words, linked: Phrases) -> Bool {
   match self {
     :word(form) => words.standing(form) == :marked
-    :phrase(pieces) => phrases.all.has(pieces) and not phrases.is_known(pieces)
+    :phrase(pieces) => linked.all.has(pieces) and not linked.is_known(pieces)
   }
 }
 
@@ -65,10 +66,10 @@ pub fn Schedule.set(edit self, subject: Subject, made: Progress, grouping: Group
 }
 
 // Takes out the progress of whatever isn't marked, and returns it for an Undo.
-pub fn Schedule.drop_unmarked(edit self, words: Words, phrases: Phrases) -> ignorable Schedule {
+pub fn Schedule.drop_unmarked(edit self, words: Words, linked: Phrases) -> ignorable Schedule {
   claim every subject: Subject {
     had = (old @all).get(subject)
-    if subject.is_marked(words, phrases) {
+    if subject.is_marked(words, linked) {
       @all.get(subject) == had and not result.all.has(subject)
     } else {
       result.all.get(subject) == had and not @all.has(subject)
@@ -78,7 +79,7 @@ pub fn Schedule.drop_unmarked(edit self, words: Words, phrases: Phrases) -> igno
   marked = Set.of(words.marked.map(form => words.grouping.word(form)))
   dropped = @all.filter((subject, _) => match subject {
     :word(form) => not marked.has(words.grouping.word(form))
-    :phrase(pieces) => not phrases.all.has(pieces) or phrases.is_known(pieces)
+    :phrase(pieces) => not linked.all.has(pieces) or linked.is_known(pieces)
   })
 
   @all.retain((subject, _) => not dropped.has(subject))
@@ -100,4 +101,30 @@ pub fn Schedule.add_missing(edit self, other: Schedule, grouping: Grouping) {
   for subject, made in other.all {
     if not here.has(subject.item(grouping)) { @all[subject] = made }
   }
+}
+
+// The same progress, with each word's on the form that has its meaning. That's where it has to be
+// when forms are separated.
+pub fn Schedule.beside(self, meanings: Meanings, grouping: Grouping) -> Schedule {
+  written = meanings.by_word(grouping)
+  @renamed(subject => match subject {
+    :word(form)
+      if written.get(grouping.word(form)) is some(meaning) and not meaning.text.is_blank() =>
+        :word(meaning.form)
+    else => subject
+  })
+}
+
+// The same progress, with each phrase's under the name that it has among these. One phone may have
+// linked "pick up", and another "picked up".
+pub fn Schedule.named_as(self, here: Phrases, grouping: Grouping) -> Schedule {
+  names = Map.of(here.all.keys(), pieces => (phrases.words_of(pieces, grouping), pieces))
+  @renamed(subject => match subject {
+    :phrase(pieces) => :phrase(names.get(phrases.words_of(pieces, grouping)) else pieces)
+    :word(_) => subject
+  })
+}
+
+fn Schedule.renamed(self, name: fn(Subject) -> Subject) -> Schedule {
+  Schedule { all: Map.of_pairs(@all.map((subject, made) => (name(subject), made))) }
 }

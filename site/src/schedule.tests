@@ -94,3 +94,71 @@ test "retyping, linking again, finishing a page and deleting a text keep her pro
   expect both(notebook) == (twice, twice)
   expect json.try_decode<Notebook>(json.encode(notebook)) == notebook
 }
+
+// She has moved the meaning from "building" to "build" since she last answered.
+fn with_meaning_moved() -> Notebook {
+  var notebook = practiced()
+  notebook.write_meaning("build", "construir")
+  notebook
+}
+
+fn sides(notebook: Notebook) -> (Progress?, Progress?) {
+  (notebook.progress_of(:word("build")), notebook.progress_of(word))
+}
+
+test "progress stays with the side that has the meaning, whichever side leaves" {
+  var notebook = with_meaning_moved()
+  notebook.separate([each("build", "building")])
+  expect sides(notebook) == (twice, none) and notebook.progress_of(phrase) == twice
+}
+
+test "that holds for a separation that a copy brings, in either direction" {
+  var separated = Notebook()
+  separated.separate(["building"])
+  var (here, other) = each((with_meaning_moved(), separated), (separated, with_meaning_moved()))
+  here.merge(other)
+  expect sides(here) == (twice, none)
+}
+
+test "that holds for a separation between a tick and its Undo" {
+  var notebook = with_meaning_moved()
+  tick = notebook.tick("build")
+  notebook.separate(["building"])
+  notebook.undo_tick(tick)
+  expect sides(notebook) == (twice, none)
+}
+
+test "if the side with the meaning has no mark, both start afresh" {
+  var notebook = Notebook()
+  notebook.write_meaning("building", "edificio")
+  notebook.set_standing("building", :known)
+  notebook.set_standing("build", :marked)
+  expect notebook.answer(word, :remembered, 1) is not none
+  notebook.separate(["building"])
+  notebook.set_standing("building", :marked)
+  expect sides(notebook) == (none, none)
+}
+
+test "a copy's progress goes to items that have none here, in whatever form they are" {
+  var here = Notebook()
+  here.write_meaning("builds", "construye")
+  name = here.link(["picked", "up"], 0)
+  here.merge(practiced())
+  expect here.progress_of(word) == twice and here.progress_of(:phrase(name)) == twice
+
+  // Now they have their own, which wins even though it's the worse.
+  for subject in [word, :phrase(name)] { _ = here.answer(subject, :not_yet, 5) }
+  here.merge(practiced())
+  failed = Progress { successes: 0, due: 6 }
+  expect here.progress_of(word) == failed and here.progress_of(:phrase(name)) == failed
+}
+
+test "a copy brings no progress for what she knows here" {
+  var here = Notebook()
+  here.set_standing("build", :known)
+  here.set_phrase_known(here.link(pick_up, 0), true)
+  here.merge(practiced())
+  here.set_standing("building", :marked)
+  here.set_phrase_known(pick_up, false)
+  expect both(here) == (none, none)
+}
