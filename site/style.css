@@ -38,6 +38,9 @@ body, .shell { background: var(--paper); }
   background: var(--weave) 0 0 / auto 100%;
 }
 
+/* With nothing due, the menu's number doesn't call for attention. */
+.due-count:not(.primary) { background: var(--muted); color: var(--muted-foreground); }
+
 .sheet {
   border: 1px solid var(--border);
   border-radius: var(--radius);

@@ -136,6 +136,14 @@
   "site/src/wording.Say.step_return_text: Your note shows in every text, and on every regular form: walk, walks, walked.": "Tu nota aparece en todos los textos y en cada forma regular: walk, walks, walked.",
   "site/src/wording.Say.step_next: Choose well": "Elige bien",
   "site/src/wording.Say.step_next_text: Finish a page, and its unmarked words count as known. Then see which text is within reach.": "Al terminar una página, las palabras sin marcar cuentan como conocidas. Luego mira qué texto está a tu alcance.",
+  "site/src/wording.Say.practice: Practice": "Practicar",
+  "site/src/wording.Say.due_count: {count, plural, =0 {Nothing is due today} one {# is due today} other {# are due today}}": "{count, plural, =0 {Hoy no toca ninguna} one {Hoy toca #} other {Hoy tocan #}}",
+  "site/src/wording.Say.practice_hint: You will see each word or phrase without your meaning. Try to remember it, and then look.": "Verás cada palabra o frase sin tu significado. Intenta recordarlo y luego míralo.",
+  "site/src/wording.Say.nothing_to_practice: There is nothing to practice": "No hay nada para practicar",
+  "site/src/wording.Say.how_to_get_practice: Mark a word or a phrase in a text, and write its meaning. Then it will come here.": "Marca una palabra o una frase en un texto y escribe su significado. Así aparecerá aquí.",
+  "site/src/wording.Say.next_practice: Next practice: {day}": "Próxima práctica: {day}",
+  "site/src/wording.Say.due_now: now": "ahora",
+  "site/src/wording.Say.due_tomorrow: tomorrow": "mañana",
   "document: Words I Know": "Words I Know",
   "text: This page changed before you could answer “{text}”": "La página cambió antes de que respondieras “{text}”",
   "text: Your changes couldn't be saved on this device.": "No se pudieron guardar tus cambios en este dispositivo.",

@@ -11,10 +11,12 @@ import ./keeping { BrowserKeeper, Keeper }
 import ./library_screen
 import ./page_footer
 import ./phrase_card
+import ./practice_screen
 import ./reader_screen
 import ./shelf
 import ./tips_view
 import ./study
+import ./today { PhoneClock, RealClock }
 import ./wording { say }
 import ./words_screen
 
@@ -24,7 +26,7 @@ const config = site.Config {
   install: site.Install { name: "Words I Know", icon: "icon.png", theme_color: "#b5402a" },
 }
 
-with Keeper = BrowserKeeper {}
+with Keeper = BrowserKeeper {}, PhoneClock = RealClock {}
 
 // A separation can't be undone, so she's always asked first.
 claim before study.separate(_) { dialog.confirm returned true }
@@ -48,6 +50,12 @@ pub view Layout(children: view()) {
       <nav>
         <a href="/" aria-current={if @section == "" { "page" }}>
           <Icon name={icons.library_big}/>{say(:my_texts)}
+        </a>
+        <a href="/practice" aria-current={if @section == "practice" { "page" }}>
+          <Icon name={icons.repeat}/>{say(:practice)}
+          <span class="badge due-count" class.primary={study.due_count > 0}>
+            {locale.number(study.due_count)}
+          </span>
         </a>
         <a href="/words" aria-current={if @section == "words" { "page" }}>
           <Icon name={icons.notebook_pen}/>{say(:my_words)}

@@ -1,5 +1,10 @@
 // The parts that a word's card and a phrase's card share.
 import icons { Icon }
+import locale
+import time
+import ./study
+import ./tally { Item }
+import ./today
 import ./wording { Say, say }
 import ./words { Standing }
 
@@ -42,4 +47,18 @@ pub view MeaningField(meaning: Text, takes_focus: Bool, on.write: Text, on.done)
       />
     </label>
   </form>
+}
+
+// Draws nothing for what isn't being practiced.
+pub view NextPractice(item: Item) {
+  exercise = study.to_practice.get(item) else return
+
+  <small class="muted due">{say(:next_practice(when(exercise.due_day(today.day))))}</small>
+}
+
+pub fn when(due: Int) -> Text {
+  if due <= today.day { return say(:due_now) }
+  if due == today.day + 1 { return say(:due_tomorrow) }
+
+  locale.date(time.Date.from_day_number(due), :long)
 }

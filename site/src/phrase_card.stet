@@ -1,7 +1,7 @@
 // All that she can say about one phrase.
 import icons { Icon }
 import widgets/dialog
-import ./card { CardHeader, MeaningField }
+import ./card { CardHeader, MeaningField, NextPractice }
 import ./examples { Place }
 import ./examples_view { ExampleList }
 import ./phrases { Pieces }
@@ -62,6 +62,7 @@ pub view PhraseCard(pieces: Pieces, here: Place? = none, takes_focus: Bool = fal
         <Icon name={icons.eraser}/>{say(:remove_phrase)}
       </button>
     </div>
+    <NextPractice item={:phrase(pieces)}/>
     // A phrase that she linked across a gap has to stay separable, or it would vanish from that
     // place.
     if phrase.widest_gap == 0 {

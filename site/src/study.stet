@@ -1,6 +1,7 @@
 // The reader's notebook, which is saved in this browser, and every change that the page makes to
 // it.
 import storage
+import ./exercises
 import ./finder { Finder }
 import ./glossary { Glossary }
 import ./notebook { Notebook, Receipt, WordTick }
@@ -8,6 +9,7 @@ import ./pages { Page }
 import ./phrases { Pieces }
 import ./schedule { Schedule }
 import ./tally { Item }
+import ./today
 import ./words { Standing }
 
 // A phone often kills its browser without warning, and the area :unsent survives that.
@@ -22,6 +24,12 @@ pub live grouping = @standings.grouping
 pub live glossary = Glossary(@standings)
 pub live meanings = @current.meanings.by_word(@grouping)
 pub live finder = Finder(@current.phrases, @grouping)
+
+// As with the glossary, typing a meaning doesn't index this again.
+live practiced = @current.schedule
+live progress_by_item = @practiced.by_item(@grouping)
+pub live to_practice = exercises.list(@glossary, @meanings, @current.phrases, @progress_by_item)
+pub live due_count = @to_practice.count((_, exercise) => exercise.is_due(today.day))
 
 pub fn standing(form: Text) -> Standing { @glossary.standing(@grouping.word(form)) }
 

@@ -1,10 +1,11 @@
 // All that she can say about one word.
 import icons { Icon }
-import ./card { CardHeader, MeaningField }
+import ./card { CardHeader, MeaningField, NextPractice }
 import ./examples { Place }
 import ./examples_view { ExampleList }
 import ./forms_view { FormList }
 import ./study
+import ./tally { Item }
 import ./wording { say }
 
 pub view WordCard(
@@ -15,6 +16,7 @@ pub view WordCard(
   children: view(),
 ) {
   live standing = study.standing(form)
+  live item = Item.word(study.grouping.word(form))
 
   fn remove_mark() {
     study.set_standing(form, :new)
@@ -46,7 +48,8 @@ pub view WordCard(
       }
       children()
     </div>
+    <NextPractice item={@item}/>
     <FormList form={form}/>
-    <ExampleList item={:word(study.grouping.word(form))} here={here}/>
+    <ExampleList item={@item} here={here}/>
   </div>
 }

@@ -124,6 +124,16 @@ pub table Say                                 | text: Literal? {
   step_return_text                            | `Your note shows in every text, and on every regular form: walk, walks, walked.`
   step_next                                   | `Choose well`
   step_next_text                              | `Finish a page, and its unmarked words count as known. Then see which text is within reach.`
+
+  // Practice.
+  practice | `Practice`
+  due_count(count: Int) | `{count, plural, =0 {Nothing is due today} one {# is due today} other {# are due today}}`
+  practice_hint | `You will see each word or phrase without your meaning. Try to remember it, and then look.`
+  nothing_to_practice | `There is nothing to practice`
+  how_to_get_practice | `Mark a word or a phrase in a text, and write its meaning. Then it will come here.`
+  next_practice(day: Text) | `Next practice: {day}`
+  due_now | `now`
+  due_tomorrow | `tomorrow`
 }
 
 pub Say is translated
