@@ -144,6 +144,11 @@
   "site/src/wording.Say.next_practice: Next practice: {day}": "Próxima práctica: {day}",
   "site/src/wording.Say.due_now: now": "ahora",
   "site/src/wording.Say.due_tomorrow: tomorrow": "mañana",
+  "site/src/wording.Say.left_out: {count, plural, one {# is left out, because it has no meaning.} other {# are left out, because they have no meaning.}}": "{count, plural, one {# queda fuera porque no tiene significado.} other {# quedan fuera porque no tienen significado.}}",
+  "site/src/wording.Say.write_meanings: {count, plural, one {Write its meaning} other {Write their meanings}}": "{count, plural, one {Escribir su significado} other {Escribir sus significados}}",
+  "site/src/wording.Say.only_unexplained: You are learning these, but they have no meaning. Tap one to write it.": "Estás aprendiendo estas, pero no tienen significado. Toca una para escribirlo.",
+  "site/src/wording.Say.all_explained: Everything that you are learning has a meaning.": "Todo lo que estás aprendiendo tiene significado.",
+  "site/src/wording.Say.show_all_words: Show all my words": "Ver todas mis palabras",
   "document: Words I Know": "Words I Know",
   "text: This page changed before you could answer “{text}”": "La página cambió antes de que respondieras “{text}”",
   "text: Your changes couldn't be saved on this device.": "No se pudieron guardar tus cambios en este dispositivo.",

@@ -17,6 +17,9 @@ pub data Entry {
 
 pub Entry is fields.Fields
 
+// Practice leaves these out.
+pub fn Entry.needs_meaning(self) -> Bool { @standing == :marked and @meaning.is_blank() }
+
 pub fn list(glossary: Glossary, meanings: Map<Word, Meaning>, all: Phrases) -> List<Entry> {
   var entries = glossary.forms.map((word, forms) => {
     sorted = forms.sorted_by(form => (form.size, form[..]))

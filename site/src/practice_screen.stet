@@ -15,6 +15,8 @@ view PracticeScreen() at "/practice" in Layout {
 }
 
 view Overview() {
+  live left_out = study.marked_count - study.to_practice.size
+
   <div class="sheet overview">
     if exercises.next_day(study.to_practice, today.day) is some(day) {
       <h2>{say(:due_count(study.due_count))}</h2>
@@ -26,4 +28,10 @@ view Overview() {
       <p>{say(:how_to_get_practice)}</p>
     }
   </div>
+  if @left_out > 0 {
+    <div class="sheet overview left-out">
+      <p>{say(:left_out(@left_out))}</p>
+      <a class="button" href="/words?only=no-meaning">{say(:write_meanings(@left_out))}</a>
+    </div>
+  }
 }

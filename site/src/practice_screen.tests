@@ -1,5 +1,5 @@
 import test_tabs { css }
-import ./helpers { FakeKeeper }
+import ./helpers { FakeKeeper, link, tap }
 import ./keeping { Keeper }
 import ./practice_helpers { FakeClock, due_count, due_days, go_to, in_lima, set_clock, with_hill }
 import ./today { PhoneClock }
@@ -41,4 +41,27 @@ test "a page that comes back into sight reads the date at once" {
   expect due_count(tab) == "0"
   tab.show()
   expect due_count(tab) == "1"
+}
+
+test "it says how many have no meaning, and leads her to just those" {
+  tab = with_hill()
+  link(tab, [9, 10], " ")
+  tap(tab, 1)
+  tab.click("I know it")
+  go_to(tab, "/practice")
+  expect tab.is_visible("2 are left out, because they have no meaning.")
+
+  tab.click("Write their meanings")
+  expect tab.texts(css("td .name")) == ["aunt", "the road"]
+  for name in ["aunt", "the road"] {
+    tab.click(name)
+    tab.type("My meaning", "algo")
+    tab.click("Close")
+  }
+
+  expect tab.is_visible("Everything that you are learning has a meaning.")
+  tab.click("Show all my words")
+  expect tab.count(css("td .name")) == 6
+  go_to(tab, "/practice")
+  expect tab.is_visible("5 are due today") and tab.count(css(".left-out")) == 0
 }

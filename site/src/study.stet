@@ -30,6 +30,7 @@ live practiced = @current.schedule
 live progress_by_item = @practiced.by_item(@grouping)
 pub live to_practice = exercises.list(@glossary, @meanings, @current.phrases, @progress_by_item)
 pub live due_count = @to_practice.count((_, exercise) => exercise.is_due(today.day))
+pub live marked_count = @glossary.marked_count() + @current.phrases.marked_count()
 
 pub fn standing(form: Text) -> Standing { @glossary.standing(@grouping.word(form)) }
 

@@ -9,11 +9,10 @@ import ./wording { say }
 
 pub view Totals() {
   live known = study.glossary.known_count()
-  live marked = study.glossary.marked_count() + study.current.phrases.marked_count()
 
   <div class="totals">
     <p class="known"><b>{locale.number(@known)}</b>" "{say(:known_total(@known))}</p>
-    <p class="marked"><b>{locale.number(@marked)}</b>" "{say(:marked_total)}</p>
+    <p class="marked"><b>{locale.number(study.marked_count)}</b>" "{say(:marked_total)}</p>
   </div>
 }
 

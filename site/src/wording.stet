@@ -134,6 +134,11 @@ pub table Say                                 | text: Literal? {
   next_practice(day: Text) | `Next practice: {day}`
   due_now | `now`
   due_tomorrow | `tomorrow`
+  left_out(count: Int) | `{count, plural, one {# is left out, because it has no meaning.} other {# are left out, because they have no meaning.}}`
+  write_meanings(count: Int) | `{count, plural, one {Write its meaning} other {Write their meanings}}`
+  only_unexplained | `You are learning these, but they have no meaning. Tap one to write it.`
+  all_explained | `Everything that you are learning has a meaning.`
+  show_all_words | `Show all my words`
 }
 
 pub Say is translated

@@ -1,4 +1,5 @@
 // The screen that lists all of her words and phrases.
+import router
 import extra/data_table { FilterOption }
 import ./app { Layout }
 import ./backup_view { BackupSection }
@@ -11,7 +12,9 @@ import ./words { Standing }
 
 view WordsScreen() at "/words" in Layout {
   var opened: Entry? = none
-  live rows = entries.list(study.glossary, study.meanings, study.current.phrases)
+  live is_narrowed = router.query("only") == "no-meaning"
+  live all = entries.list(study.glossary, study.meanings, study.current.phrases)
+  live rows = if @is_narrowed { @all.filter(entry => entry.needs_meaning()) } else { @all }
   live standings =
     Standing.all.map(it => FilterOption { value: it.name, label: say(standing_name(it)) })
   live columns = [
@@ -23,13 +26,24 @@ view WordsScreen() at "/words" in Layout {
 
   <title>{say(:my_words)}</title>
   <main class="flow">
-    <hgroup><h1>{say(:my_words)}</h1><p>{say(:my_words_hint)}</p></hgroup>
+    <hgroup>
+      <h1>{say(:my_words)}</h1>
+      if @is_narrowed {
+        <p>{say(:only_unexplained)}" "<a href="/words">{say(:show_all_words)}</a></p>
+      } else {
+        <p>{say(:my_words_hint)}</p>
+      }
+    </hgroup>
     <div class="sheet stack">
       <div class="row tools">
         <data_table.Search table={@table}/>
         <data_table.Filter table={@table} field="standing"/>
       </div>
-      <data_table.Table table={@table} label={say(:my_words)} empty={say(:no_words_yet)}>
+      <data_table.Table
+        table={@table}
+        label={say(:my_words)}
+        empty={say(if @is_narrowed { :all_explained } else { :no_words_yet })}
+      >
         view cell(entry, field) {
           match field {
             "name" => {
