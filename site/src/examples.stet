@@ -61,9 +61,9 @@ fn positions_in(
   occurrences.first_where(phrase => phrase.pieces == pieces)?.positions
 }
 
-fn excerpt(sentence: Sentence, wanted: [Int]) -> List<Part> {
-  start = max(wanted[0] - words_around, 0)
-  end = min(wanted[wanted.size - 1] + words_around + 1, sentence.tokens.size)
+pub fn excerpt(sentence: Sentence, wanted: [Int], around: Int = words_around) -> List<Part> {
+  start = max(wanted[0] - around, 0)
+  end = min(wanted[wanted.size - 1] + around + 1, sentence.tokens.size)
 
   var parts = List<Part>()
   if start > 0 { parts.push(Part { text: "…" }) }

@@ -13,12 +13,7 @@ pub data Exercise { subject: Subject, meaning: Text, progress: Progress? }
 
 pub type Exercises = Map<Item, Exercise>
 
-pub fn Exercise.name(self) -> Text {
-  match @subject {
-    :word(form) => form
-    :phrase(pieces) => pieces.join(" ")
-  }
-}
+pub fn Exercise.name(self) -> Text { @subject.forms().join(" ") }
 
 pub fn Exercise.due_day(self, today: DayNumber) -> Int { progress.due_day(@progress, today) }
 

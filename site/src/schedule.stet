@@ -14,6 +14,13 @@ pub Subject is Json
 pub type Schedule { pub readonly all: Map<Subject, Progress> = Map() }
 pub Schedule is Json
 
+pub fn Subject.forms(self) -> List<Text> {
+  match self {
+    :word(form) => [form]
+    :phrase(pieces) => pieces
+  }
+}
+
 pub fn Subject.item(self, grouping: Grouping) -> Item {
   match self {
     :word(form) => :word(grouping.word(form))

@@ -1,0 +1,79 @@
+// Chooses the sentence in which she's asked about a word or a phrase.
+import text_search
+import ./books { Book }
+import ./examples { Part }
+import ./exercises { Exercise }
+import ./finder { Finder, Occurrence }
+import ./grouping { Grouping, Word }
+import ./pages { Sentence }
+import ./schedule { Subject }
+import ./tokens
+
+// The first sentence where its pieces are closest together, or else the item alone.
+pub fn sentence_for(
+  asked: Exercise,
+  all: [Book],
+  grouping: Grouping,
+  finder: Finder,
+) -> List<Part> {
+  pieces = asked.subject.forms().map(form => grouping.word(form))
+  var best: List<Part> = [Part { text: asked.name(), is_wanted: true }], best_span = Int.max_value()
+  var stemmed = Map<Text, Word>()
+  for book in all {
+    spellings = pieces.map(word => book.forms_of(word, grouping))
+    if spellings.any(forms => forms.is_empty()) { continue }
+
+    for page in book.pages {
+      for sentence in page.sentences {
+        // Finding phrases is the slow part, and most sentences lack a piece.
+        if not spellings.all(forms => sentence.tokens.any(token => forms.has(token.form))) {
+          continue
+        }
+
+        words = sentence.tokens.map(
+          token => stemmed.get_or_insert_by(token.form, () => grouping.word(token.form))
+        )
+        for wanted in places(asked.subject, words, finder.find(words), grouping) {
+          span = wanted[wanted.size - 1] - wanted[0] + 1
+          if span >= best_span or gives_away(sentence, wanted, asked.meaning) { continue }
+
+          (best, best_span) = (examples.excerpt(sentence, wanted, around: words.size), span)
+          if span == pieces.size { return best }
+        }
+      }
+    }
+  }
+
+  best
+}
+
+// Each place has the positions to highlight.
+fn places(
+  subject: Subject,
+  words: [Word],
+  found: [Occurrence],
+  grouping: Grouping,
+) -> List<List<Int>> {
+  match subject {
+    :phrase(pieces) =>
+      found.filter(phrase => phrase.pieces == pieces).map(phrase => phrase.positions)
+    :word(form) => {
+      word = grouping.word(form)
+      List
+        .filled_by(words.size, at => at)
+        .filter(at => words[at] == word and not found.any(phrase => phrase.positions.has(at)))
+        .map(at => [at])
+    }
+  }
+}
+
+// A lesson may have the answer in it, as in "The hill is steep (empinado)". A word that's spelled
+// like its meaning, such as "hotel", can't help that.
+fn gives_away(sentence: Sentence, wanted: [Int], meaning: Str) -> Bool {
+  answer = tokens.read(meaning).tokens.map(token => text_search.fold(token.form))
+  shown = sentence.tokens.map(token => text_search.fold(token.form))
+  any start in 0..shown.size - answer.size + 1 {
+    shown[start..start + answer.size] == answer[..]
+      and any at in start..start + answer.size { not wanted.has(at) }
+  }
+}

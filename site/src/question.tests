@@ -1,0 +1,64 @@
+import ./books { SavedText }
+import ./notebook { Notebook }
+
+const put_on: Subject = :phrase(["put", "on"])
+
+// What's highlighted is in brackets. She has linked "put on".
+fn asked(subject: Subject, bodies: [Str], meaning: Str = "algo", is_known: Bool = false) -> Text {
+  var notebook = Notebook()
+  notebook.set_phrase_known(notebook.link(["put", "on"], 0), is_known)
+  notebook.separate(["building"])
+  all = bodies.map(body => Book("id", SavedText { title: "Title", body }))
+  grouping = notebook.words.grouping
+  exercise = Exercise { subject, meaning, progress: none }
+  parts = sentence_for(exercise, all, grouping, Finder(notebook.phrases, grouping))
+  Text(parts.map(part => if part.is_wanted { "[{part.text}]" } else { part.text }).join("").trim())
+}
+
+test "a word is asked where it isn't a piece of a phrase, marked or known" {
+  is_known = each(true, false)
+  expect asked(
+    :word("put"),
+    ["Put the book on it. Put on your hat.", "He puts it here."],
+    is_known: is_known,
+  ) == "He [puts] it here."
+  expect asked(:word("put"), ["Put on a hat and put it away."], is_known: is_known)
+    == "Put on a hat and [put] it away."
+  expect asked(:word("put"), ["Put on your hat."], is_known: is_known) == "[put]"
+}
+
+test "a word between the pieces of a phrase is asked there" {
+  expect asked(:word("hat"), ["“Put your hat on!”"]) == "“Put your [hat] on!”"
+}
+
+test "a separated form isn't taken for the word" {
+  expect asked(:word("build"), ["A building. He builds."]) == "He [builds]."
+}
+
+test "a phrase is asked at the first place where its pieces are closest, in any text" {
+  expect asked(put_on, ["Put the book on it.", "Put a hat on, and put it on. Put that on."])
+    == "Put a hat on, and [put] it [on]."
+  expect asked(put_on, ["Put it on.", "She puts on a hat. Put on yours."])
+    == "She [puts] [on] a hat."
+}
+
+test "with no place for it, the item is asked alone" {
+  expect asked(put_on, ["Put it. On we go."]) == "[put on]" and asked(:word("hat"), []) == "[hat]"
+}
+
+test "the whole sentence is shown, however long" {
+  sentence = "{"and so ".repeat(20)}hat{" and so".repeat(20)}."
+  expect asked(:word("hat"), [sentence]) == sentence.replace("hat", "[hat]")
+}
+
+test "a sentence that has her meaning in it is passed over" {
+  lesson = "Hat: el Sombrero de paja."
+  expect asked(
+    :word("hat"),
+    [lesson, "My hat."],
+    meaning: each("sombrero", " el sombrero de pája!"),
+  ) == "My [hat]."
+  expect asked(:word("hat"), [lesson], meaning: "paja") == "[hat]"
+  expect asked(:word("hat"), [lesson], meaning: each("sombra", "el gorro", "?", "hat"))
+    == "[Hat]: el Sombrero de paja."
+}
