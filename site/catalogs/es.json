@@ -149,6 +149,14 @@
   "site/src/wording.Say.only_unexplained: You are learning these, but they have no meaning. Tap one to write it.": "Estás aprendiendo estas, pero no tienen significado. Toca una para escribirlo.",
   "site/src/wording.Say.all_explained: Everything that you are learning has a meaning.": "Todo lo que estás aprendiendo tiene significado.",
   "site/src/wording.Say.show_all_words: Show all my words": "Ver todas mis palabras",
+  "site/src/wording.Say.start_round: Start": "Empezar",
+  "site/src/wording.Say.another_round: Another round": "Otra ronda",
+  "site/src/wording.Say.stop_round: Stop": "Parar",
+  "site/src/wording.Say.questions_left: {count, plural, one {# left} other {# left}}": "{count, plural, one {Queda #} other {Quedan #}}",
+  "site/src/wording.Say.show_meaning: Show my meaning": "Mostrar mi significado",
+  "site/src/wording.Say.remembered: I remembered": "Lo recordé",
+  "site/src/wording.Say.not_yet: Not yet": "Todavía no",
+  "site/src/wording.Say.round_result: You remembered {count, number} of {total, number} the first time.": "Recordaste {count, number} de {total, number} a la primera.",
   "document: Words I Know": "Words I Know",
   "text: This page changed before you could answer “{text}”": "La página cambió antes de que respondieras “{text}”",
   "text: Your changes couldn't be saved on this device.": "No se pudieron guardar tus cambios en este dispositivo.",

@@ -61,3 +61,27 @@ pub fn due_days(tab: BrowserTab, names: [Str]) -> List<Text> {
 
   days
 }
+
+pub fn start_round(tab: BrowserTab) {
+  go_to(tab, "/practice")
+  tab.click(css(".choices button"))
+}
+
+// What's highlighted in the question.
+pub fn asked(tab: BrowserTab) -> Text { tab.texts(css("#question mark")).join(" ") }
+
+// Presses this answer for the question that's showing, and returns what was asked.
+pub fn answer(tab: BrowserTab, button: Str = "I remembered") -> Text {
+  name = asked(tab)
+  tab.click("Show my meaning")
+  tab.click(button)
+  name
+}
+
+// Starts a round and remembers all of it. Returns what was asked.
+pub fn remember_all(tab: BrowserTab) -> List<Text> {
+  start_round(tab)
+  var names = List<Text>()
+  while tab.count(css("#question")) == 1 { names.push(answer(tab)) }
+  names
+}

@@ -2,22 +2,71 @@
 import ./app { Layout }
 import ./card { when }
 import ./exercises
+import ./progress { Answer }
+import ./question_view { Question }
+import ./rounds { Round }
+import ./shelf
 import ./study
+import ./survey
 import ./today
 import ./wording { say }
 
 view PracticeScreen() at "/practice" in Layout {
+  var round = Round()
+
+  fn start() {
+    day = today.now()
+    @round = Round(rounds.choose(study.to_practice, survey.usages, day))
+  }
+
+  fn answer(given: Answer) {
+    // Another tab may have taken away the question that she was answering.
+    if not @round.shows_meaning { return }
+
+    turn = copy @round.turns[0]
+    saved = if turn.is_repeat { none } else { study.answer(turn.subject, given) }
+    @round.answer(given, saved)
+  }
+
+  task keep_up {
+    restart on study.to_practice, today.day
+
+    @round.keep_up(study.to_practice, study.grouping, today.day)
+  }
+
   <title>{say(:practice)}</title>
-  <main class="practice">
-    <h1>{say(:practice)}</h1>
-    <Overview/>
+  // The focus moves on at each press, so a key that's held down would press the next button too.
+  <main class="practice" on.keydown.enter={if event.repeat { event.prevent_default() }}>
+    <header>
+      <h1>{say(:practice)}</h1>
+      if not @round.is_over() {
+        <span class="muted left">{say(:questions_left(@round.turns.size))}</span>
+        <button class="ghost" on.click={@round = Round()}>{say(:stop_round)}</button>
+      }
+    </header>
+    if @round.turns.first() is some(turn) {
+      if study.to_practice.get(turn.subject.item(study.grouping)) is some(asked) {
+        <Question
+          asked={asked}
+          shows_meaning={@round.shows_meaning}
+          on.show={@round.show_meaning()}
+          on.answer={answer(value)}
+        />
+      }
+    } else {
+      <Overview last={@round} on.start={start()}/>
+    }
   </main>
 }
 
-view Overview() {
+// What she sees before a round and after it.
+view Overview(last: Round, on.start) {
   live left_out = study.marked_count - study.to_practice.size
 
-  <div class="sheet overview">
+  <div class="sheet overview" tabindex="-1" autofocus>
+    if last.answered > 0 {
+      <p class="result">{say(:round_result(last.remembered, last.answered))}</p>
+    }
     if exercises.next_day(study.to_practice, today.day) is some(day) {
       <h2>{say(:due_count(study.due_count))}</h2>
       <p>
@@ -32,6 +81,14 @@ view Overview() {
     <div class="sheet overview left-out">
       <p>{say(:left_out(@left_out))}</p>
       <a class="button" href="/words?only=no-meaning">{say(:write_meanings(@left_out))}</a>
+    </div>
+  }
+  if study.due_count > 0 {
+    <div class="choices">
+      // The order of a round and its sentences come from her texts.
+      <button class="primary" disabled={shelf.is_loading} on.click={on.start()}>
+        {say(if last.answered > 0 { :another_round } else { :start_round })}
+      </button>
     </div>
   }
 }

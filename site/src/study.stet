@@ -7,7 +7,8 @@ import ./glossary { Glossary }
 import ./notebook { Notebook, Receipt, WordTick }
 import ./pages { Page }
 import ./phrases { Pieces }
-import ./schedule { Schedule }
+import ./progress { Answer, Progress }
+import ./schedule { Schedule, Subject }
 import ./tally { Item }
 import ./today
 import ./words { Standing }
@@ -94,3 +95,9 @@ pub fn forget_progress(text_id: Text) { @saved.change(it => it.forget_progress(t
 pub fn undo_finish(receipt: Receipt) { @saved.change(it => it.undo_finish(receipt)) }
 
 pub fn merge(other: Notebook) { @saved.change(it => it.merge(other)) }
+
+// This goes by the newest saved notebook and by the clock, and not by what this tab last drew.
+pub fn answer(subject: Subject, given: Answer) -> Progress? {
+  day = today.now()
+  @saved.change(it => it.answer(subject, given, day))
+}

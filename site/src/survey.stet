@@ -14,7 +14,7 @@ live tallies = shelf.all.filter_map(book => tally_what_is_left(book))
 live outlooks =
   reach.ranked(@tallies.map(((id, counts)) => reach.outlook(id, counts, study.glossary)))
 
-live usages = reach.combined_usages(@tallies.map(((_, counts)) => counts))
+pub live usages = reach.combined_usages(@tallies.map(((_, counts)) => counts))
 
 pub live tips = reach.best_tips(@usages, study.glossary, tip_count)
 pub live started = @outlooks.filter(text => is_started(text.text_id))

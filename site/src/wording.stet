@@ -139,6 +139,14 @@ pub table Say                                 | text: Literal? {
   only_unexplained | `You are learning these, but they have no meaning. Tap one to write it.`
   all_explained | `Everything that you are learning has a meaning.`
   show_all_words | `Show all my words`
+  start_round | `Start`
+  another_round | `Another round`
+  stop_round | `Stop`
+  questions_left(count: Int) | `{count, plural, one {# left} other {# left}}`
+  show_meaning | `Show my meaning`
+  remembered | `I remembered`
+  not_yet | `Not yet`
+  round_result(count: Int, total: Int) | `You remembered {count, number} of {total, number} the first time.`
 }
 
 pub Say is translated

@@ -1,0 +1,108 @@
+// Rounds as she meets them.
+import test_tabs { BrowserTab, css }
+import ./helpers { FakeKeeper, link, paste, separate, tap }
+import ./keeping { Keeper }
+import ./practice_helpers {
+  FakeClock, answer, asked, due_count, due_days, go_to, in_lima, remember_all, set_clock,
+  start_round, with_hill, write_meaning,
+}
+import ./today { PhoneClock }
+
+with test_tabs, Keeper = FakeKeeper {}, PhoneClock = FakeClock {}
+
+const hill_items: List<Str> = ["steep", "basket", "picked up"]
+
+fn sentence(tab: BrowserTab) -> Text { tab.texts(css("#question")).join("") }
+
+test "a round asks each item in a sentence, hides her meanings, and changes nothing that she knows" {
+  tab = with_hill()
+  go_to(tab, "/practice")
+  expect tab.is_visible("3 are due today")
+    and tab.is_visible("1 is left out, because it has no meaning.")
+  tab.click("Start")
+  expect [answer(tab), answer(tab)] == ["steep", "basket"]
+  expect sentence(tab) == "She picked the basket up." and tab.texts(css("mark")) == ["picked", "up"]
+  expect not tab.screen().contains("recoger") and not tab.screen().contains("canasta")
+  expect tab.is_disabled("I remembered") and tab.is_disabled("Not yet")
+  tab.click("Show my meaning")
+  expect tab.screen().contains("recoger") and not tab.screen().contains("canasta")
+  tab.click("I remembered")
+
+  expect tab.texts(css(".overview:not(.left-out) > *"))
+    == ["You remembered 3 of 3 the first time.", "Nothing is due today", "Next practice: tomorrow"]
+  expect due_count(tab) == "0" and tab.count(css(".choices")) == 0
+  go_to(tab, "/words")
+  expect tab.texts(css("tr:has(.standing-marked) .name"))
+    == ["aunt", "basket", "picked up", "steep"]
+  go_to(tab, "/")
+  expect tab.texts(css(".ring")) == ["0%"]
+}
+
+test "a word is asked apart from its phrase, and both are asked alone once the text is gone" {
+  tab = in_lima()
+  paste(tab, "Put", "Put the book on the table. Put on your hat. Put it here.")
+  link(tab, [6, 7], "ponerse")
+  write_meaning(tab, 10, "poner")
+  start_round(tab)
+  expect sentence(tab) == "Put on your hat." and answer(tab, "Not yet") == "Put on"
+  expect sentence(tab) == "Put it here." and asked(tab) == "Put"
+
+  set_clock("2027-03-02")
+  go_to(tab, "/")
+  tab.click("Delete Put")
+  tab.click(css("dialog button", text: "Delete"))
+  expect due_count(tab) == "2"
+  start_round(tab)
+  expect sentence(tab) == "put on" and answer(tab) == "put on" and sentence(tab) == "put"
+}
+
+test "not yet brings an item back until she remembers it, and the repeats don't count" {
+  tab = with_hill()
+  start_round(tab)
+  answers = ["Not yet", "I remembered", "Not yet", "I remembered", "Not yet", "I remembered"]
+  expect answers.map(button => answer(tab, button))
+    == ["steep", "basket", "picked up", "steep", "picked up", "picked up"]
+  expect tab.is_visible("You remembered 1 of 3 the first time.")
+
+  set_clock("2027-03-02")
+  expect due_count(tab) == "3" and remember_all(tab).size == 3
+  expect due_days(tab, hill_items) == ["tomorrow", "March 5, 2027", "tomorrow"]
+}
+
+test "a repeat doesn't count even after midnight" {
+  tab = with_hill()
+  start_round(tab)
+  for button in ["Not yet", "I remembered", "I remembered"] { _ = answer(tab, button) }
+  set_clock("2027-03-02", "00:05")
+  expect answer(tab) == "steep" and due_count(tab) == "3"
+}
+
+test "a round takes ten, and each answer is saved at once" {
+  set_time_limit(120s)
+  tab = in_lima()
+  paste(tab, "Twelve", "One two three four five six seven eight nine ten eleven twelve.")
+  for index in 0..12 { write_meaning(tab, index, "n{index}") }
+  ten = "eight eleven five four nine One seven six ten three"
+  expect remember_all(tab).join(" ") == ten and tab.is_visible("Another round")
+  tab.reload()
+  expect tab.is_visible("2 are due today")
+
+  set_clock("2027-03-02")
+  expect due_count(tab) == "12" and remember_all(tab).join(" ") == ten
+  tab.click("Another round")
+  expect [answer(tab), answer(tab)] == ["twelve", "two"]
+  expect tab.is_visible("You remembered 2 of 2 the first time.")
+    and not tab.is_visible("Another round")
+}
+
+test "a finished page doesn't count towards the order, as it doesn't for the tips" {
+  tab = in_lima()
+  paste(tab, "Read", "Zebras, zebras, zebras, goats.")
+  write_meaning(tab, 0, "cebras")
+  write_meaning(tab, 3, "cabras")
+  start_round(tab)
+  expect asked(tab) == "Zebras"
+  tab.back()
+  tab.click("Finish this page")
+  expect remember_all(tab) == ["goats", "Zebras"]
+}
