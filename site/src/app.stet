@@ -14,8 +14,8 @@ import ./phrase_card
 import ./practice_screen
 import ./reader_screen
 import ./shelf
-import ./tips_view
 import ./study
+import ./ticks
 import ./today { PhoneClock, RealClock }
 import ./wording { say }
 import ./words_screen
@@ -36,7 +36,7 @@ claim before shelf.remove(_) { dialog.confirm returned true }
 
 // Nothing else finishes a page for her, or says that she knows a phrase.
 claim never uses study.finish_page except [page_footer.PageFooter]
-claim never uses study.set_phrase_known except [phrase_card.PhraseCard, tips_view.mark_known]
+claim never uses study.set_phrase_known except [phrase_card.PhraseCard, ticks.mark_known]
 
 // Nothing else asks the browser to keep her data, which may put a question in front of her.
 claim never uses Keeper.ask except [keeping.ask_to_keep]

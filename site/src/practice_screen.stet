@@ -1,13 +1,14 @@
 // The screen where she practices what she's learning.
 import ./app { Layout }
 import ./card { when }
-import ./exercises
+import ./exercises { Exercise }
 import ./progress { Answer }
-import ./question_view { Question }
+import ./question_view { Offer, Question }
 import ./rounds { Round }
 import ./shelf
 import ./study
 import ./survey
+import ./ticks
 import ./today
 import ./wording { say }
 
@@ -28,6 +29,11 @@ view PracticeScreen() at "/practice" in Layout {
     @round.answer(given, saved)
   }
 
+  fn say_known(offered: Exercise) {
+    @round.close_offer()
+    ticks.mark_known(offered.subject.item(study.grouping), offered.name())
+  }
+
   task keep_up {
     restart on study.to_practice, today.day
 
@@ -39,12 +45,16 @@ view PracticeScreen() at "/practice" in Layout {
   <main class="practice" on.keydown.enter={if event.repeat { event.prevent_default() }}>
     <header>
       <h1>{say(:practice)}</h1>
-      if not @round.is_over() {
+      if not @round.turns.is_empty() {
         <span class="muted left">{say(:questions_left(@round.turns.size))}</span>
         <button class="ghost" on.click={@round = Round()}>{say(:stop_round)}</button>
       }
     </header>
-    if @round.turns.first() is some(turn) {
+    if @round.offer is some(subject) {
+      if study.to_practice.get(subject.item(study.grouping)) is some(offered) {
+        <Offer offered={offered} on.keep={@round.close_offer()} on.know={say_known(offered)}/>
+      }
+    } else if @round.turns.first() is some(turn) {
       if study.to_practice.get(turn.subject.item(study.grouping)) is some(asked) {
         <Question
           asked={asked}

@@ -4,7 +4,8 @@
 mark { padding: 0 0.15em; border-radius: 0.25em; background: var(--marked-wash); color: var(--foreground); font-weight: 700; scroll-margin: 3rem; }
 mark.phrase { background: var(--phrase-wash); }
 
-.show, .meaning { flex: none; min-height: 3.5rem; }
+.show, .meaning, .streak { flex: none; min-height: 3.5rem; }
+.streak { display: grid; place-items: center; margin: 0; color: var(--known-ink); text-align: center; }
 
 .meaning {
   max-height: 30%;

@@ -1,4 +1,4 @@
-// One question of a round.
+// One question of a round, and the offer that may follow it.
 import icons { Icon }
 import ./exercises { Exercise }
 import ./progress { Answer }
@@ -49,5 +49,23 @@ pub view Question(asked: Exercise, shows_meaning: Bool, on.show, on.answer: Answ
       {say(:remembered)}
     </button>
     <button disabled={not shows_meaning} on.click={on.answer(:not_yet)}>{say(:not_yet)}</button>
+  </div>
+}
+
+// "I know it" isn't where "I remembered" was, so a double tap can't make a word known.
+pub view Offer(offered: Exercise, on.keep, on.know) {
+  <div id="offer" class="sheet question">
+    <p lang="en" translate="no">
+      <mark class.phrase={offered.subject is :phrase(_)}>{offered.name()}</mark>
+    </p>
+  </div>
+  if offered.progress is some(made) {
+    <p id="streak" class="streak">{say(:times_in_a_row(made.successes))}</p>
+  }
+  <div class="choices">
+    <button aria-describedby="offer streak" autofocus on.click={on.keep()}>
+      {say(:keep_practicing)}
+    </button>
+    <button on.click={on.know()}><Icon name={icons.check}/>{say(:i_know_it)}</button>
   </div>
 }

@@ -106,3 +106,48 @@ test "a finished page doesn't count towards the order, as it doesn't for the tip
   tab.click("Finish this page")
   expect remember_all(tab) == ["goats", "Zebras"]
 }
+
+// One item, which is a word or a phrase, with the name that My words has for it.
+fn with_one(is_phrase: Bool) -> (BrowserTab, Text) {
+  tab = in_lima()
+  paste(tab, "One", "Goats give up.")
+  if is_phrase { link(tab, [1, 2], "rendirse") } else { write_meaning(tab, 0, "cabras") }
+  (tab, if is_phrase { "give up" } else { "goats" })
+}
+
+test "from the third success on she's offered to know it, and Undo brings its progress back" {
+  set_time_limit(120s)
+  (tab, name) = with_one(each(false, true))
+  for (day, due, is_offered) in [
+    ("2027-03-01", "tomorrow", false),
+    ("2027-03-02", "March 5, 2027", false),
+    ("2027-03-05", "March 12, 2027", true),
+    ("2027-03-15", "March 29, 2027", true),
+    ("2027-03-29", "April 28, 2027", true),
+  ] {
+    set_clock(day)
+    expect remember_all(tab).size == 1 and tab.is_visible("I know it") == is_offered
+    if is_offered { tab.click("Keep practicing") }
+    expect tab.is_visible("You remembered 1 of 1 the first time.")
+    expect due_days(tab, [name]) == [due] and tab.texts(css("td .badge")) == ["Learning"]
+  }
+
+  set_clock("2027-04-28")
+  _ = remember_all(tab)
+  expect tab.is_visible("You remembered it 6 times in a row. Do you know it now?")
+  tab.click("I know it")
+  expect tab.is_visible("There is nothing to practice")
+  go_to(tab, "/words")
+  expect tab.texts(css("td .badge")) == ["Known"]
+  tab.click("Undo")
+  expect tab.texts(css("td .badge")) == ["Learning"] and due_days(tab, [name]) == ["May 28, 2027"]
+}
+
+test "undoing a tip's tick brings its progress back too" {
+  (tab, name) = with_one(each(false, true))
+  _ = remember_all(tab)
+  go_to(tab, "/")
+  tab.click("I know “{name}”")
+  tab.click("Undo")
+  expect due_days(tab, [name]) == ["tomorrow"]
+}

@@ -16,6 +16,8 @@ pub type Round {
   // The first is the question that she's on.
   pub readonly turns: List<Turn> = [],
   pub readonly shows_meaning: Bool = false,
+  // What she has just remembered often enough to be offered "I know it", before the next question.
+  pub readonly offer: Subject? = none,
   // These count only first answers.
   pub readonly answered: Int = 0,
   pub readonly remembered: Int = 0,
@@ -58,7 +60,7 @@ fn rank(exercise: Exercise, usage: Usage?, today: DayNumber) -> Rank {
   }
 }
 
-pub fn Round.is_over(self) -> Bool { @turns.is_empty() }
+pub fn Round.close_offer(edit self) { @offer = none }
 
 pub fn Round.show_meaning(edit self) { @shows_meaning = true }
 
@@ -71,10 +73,11 @@ pub fn Round.answer(edit self, given: Answer, saved: Progress?) {
   @shows_meaning = false
   if not turn.is_repeat {
     // Another tab has just answered it, or taken its mark.
-    if saved is none { return }
+    made = saved else return
 
     @answered += 1
     if given == :remembered { @remembered += 1 }
+    if made.may_be_known() { @offer = turn.subject }
   }
 
   if given == :not_yet { @turns.push(Turn { ..turn, is_repeat: true }) }
@@ -87,6 +90,7 @@ pub fn Round.keep_up(edit self, all: Exercises, grouping: Grouping, today: DayNu
   first = copy @turns.first()
   @turns = @turns.filter(turn => turn.can_be_asked(all, grouping, today))
   if @turns.first() != first { @shows_meaning = false }
+  if @offer is some(subject) and not all.has(subject.item(grouping)) { @offer = none }
 }
 
 fn Turn.can_be_asked(self, all: Exercises, grouping: Grouping, today: DayNumber) -> Bool {

@@ -47,7 +47,7 @@ test "not yet sends an item to the end until she remembers it, and only first an
     round.answer(given, if turn.is_repeat { none } else { progress.after(none, given, 100) })
   }
 
-  expect asked == ["ant", "bee", "ant", "ant"] and round.is_over()
+  expect asked == ["ant", "bee", "ant", "ant"] and round.turns.is_empty()
   expect (round.remembered, round.answered) == (1, 2)
 }
 

@@ -1,10 +1,10 @@
 // Her totals, and the few words that would help most in all that she has left to read.
 import icons { Icon }
 import locale
-import widgets/toasts
 import ./reach { Tip }
 import ./study
 import ./survey
+import ./ticks
 import ./wording { say }
 
 pub view Totals() {
@@ -21,7 +21,7 @@ pub view TipList(on.open: Tip) {
   action say_known(tip: Tip) {
     skip if running
 
-    mark_known(tip)
+    ticks.mark_known(tip.item, tip.label)
     await sleep(500ms)
   }
 
@@ -51,24 +51,4 @@ pub view TipList(on.open: Tip) {
       }
     </ol>
   </section>
-}
-
-// Only the latest one can be undone.
-action mark_known(tip: Tip) {
-  restart if running
-
-  match tip.item {
-    :word(_) => {
-      tick = study.tick(tip.label)
-      if await wants_undo(tip) { study.undo_tick(tick) }
-    }
-    :phrase(pieces) => {
-      dropped = study.set_phrase_known(pieces, true)
-      if await wants_undo(tip) { study.undo_phrase_tick(pieces, dropped) }
-    }
-  }
-}
-
-fn wants_undo(tip: Tip) -> Bool {
-  await toasts.show_with_button(say(:now_known(tip.label)), say(:undo), duration: 6s)
 }

@@ -147,6 +147,8 @@ pub table Say                                 | text: Literal? {
   remembered | `I remembered`
   not_yet | `Not yet`
   round_result(count: Int, total: Int) | `You remembered {count, number} of {total, number} the first time.`
+  keep_practicing | `Keep practicing`
+  times_in_a_row(count: Int) | `{count, plural, one {You remembered it once.} other {You remembered it # times in a row.}} Do you know it now?`
 }
 
 pub Say is translated
