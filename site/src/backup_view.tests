@@ -1,15 +1,9 @@
 import json
-import test_tabs { BrowserTab, css, open_tab }
-import ./helpers { FakeKeeper, drawn, link, notes, paste, tap }
+import test_tabs { css, open_tab }
+import ./helpers { FakeKeeper, drawn, link, notes, open_copy, paste, tap }
 import ./keeping { Keeper }
 
 with test_tabs, Keeper = FakeKeeper {}
-
-fn open_copy(tab: BrowserTab, bytes: [u8]) {
-  tab.visit("/words")
-  tab.add_file("copy.json", "application/json", bytes)
-  tab.type(css("input[type=file]"), "copy.json")
-}
 
 test "a copy takes her texts, words, phrases and progress to another phone" {
   tab = open_tab("/")

@@ -47,3 +47,9 @@ pub fn separate(tab: BrowserTab) {
   tab.click("Separate")
   tab.click(css("dialog button", text: "Separate"))
 }
+
+pub fn open_copy(tab: BrowserTab, bytes: [u8]) {
+  tab.visit("/words")
+  tab.add_file("copy.json", "application/json", bytes)
+  tab.type(css("input[type=file]"), "copy.json")
+}

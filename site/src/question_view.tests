@@ -1,6 +1,6 @@
 // Rounds as she meets them.
 import test_tabs { BrowserTab, css }
-import ./helpers { FakeKeeper, link, paste, separate, tap }
+import ./helpers { FakeKeeper, link, open_copy, paste, separate, tap }
 import ./keeping { Keeper }
 import ./practice_helpers {
   FakeClock, answer, asked, due_count, due_days, go_to, in_lima, remember_all, set_clock,
@@ -150,4 +150,115 @@ test "undoing a tip's tick brings its progress back too" {
   tab.click("I know “{name}”")
   tab.click("Undo")
   expect due_days(tab, [name]) == ["tomorrow"]
+}
+
+fn saved(tab: BrowserTab) -> Text {
+  tab.stored(:unsent, "notebook") else panic("nothing is saved")
+}
+
+test "an item that's open in two tabs is answered once, and is due by the phone's own date" {
+  set_clock("2027-03-01", "18:00")
+  (first, name) = with_one(false)
+  second = in_lima()
+  for tab in [first, second] {
+    start_round(tab)
+    tab.click("Show my meaning")
+  }
+
+  first.click("I remembered")
+  expect second.is_visible("Nothing is due today") and not second.is_visible("I remembered")
+  expect saved(first).contains(`"successes":1,`) and due_days(first, [name]) == ["tomorrow"]
+
+  // It's 2 March in UTC by now.
+  set_clock("2027-03-01", "20:00")
+  expect due_count(second) == "0"
+  if each(true, false) { set_clock("2027-03-02", "00:05") } else { set_clock("2020-01-01") }
+  expect second.is_visible("1 is due today") and not second.screen().contains("cabras")
+  expect remember_all(second) == ["Goats"] and saved(first).contains(`"successes":2,`)
+}
+
+test "a tab that missed the other's answer can't move the item again" {
+  (tab, _) = with_one(false)
+  fresh = saved(tab)
+  _ = remember_all(tab)
+  answered = saved(tab)
+  tab.store(:unsent, "notebook", fresh)
+  start_round(tab)
+  tab.store(:unsent, "notebook", answered, is_heard: false)
+  _ = answer(tab, each("I remembered", "Not yet"))
+  expect saved(tab) == answered and tab.is_visible("Nothing is due today")
+}
+
+test "what stops being marked leaves the round, and the next meaning stays hidden" {
+  tab = with_hill()
+  start_round(tab)
+  expect answer(tab, "Not yet") == "steep"
+  tab.click("Show my meaning")
+
+  other = in_lima()
+  go_to(other, "/words")
+  for name in ["basket", "steep"] {
+    other.click(name)
+    other.click("I know it")
+    other.click("Close")
+  }
+
+  expect asked(tab) == "picked up" and not tab.screen().contains("recoger")
+  _ = answer(tab)
+  expect tab.is_visible("You remembered 1 of 2 the first time.")
+}
+
+test "progress follows the meaning through retyping and a separation, but not through knowing it" {
+  tab = in_lima()
+  paste(tab, "Build", "We build a building.")
+  text = tab.address()
+  write_meaning(tab, 3, "edificio")
+  for day in ["2027-03-01", "2027-03-02"] {
+    set_clock(day)
+    expect remember_all(tab).size == 1
+  }
+
+  set_clock("2027-03-03")
+  tab.visit(text)
+  write_meaning(tab, 3, "")
+  tab.type("My meaning", "casa grande")
+  separate(tab)
+  expect tab.is_visible("Next practice: March 5, 2027")
+  write_meaning(tab, 1, "construir")
+  expect tab.is_visible("Next practice: now")
+
+  tap(tab, 3)
+  tab.click("I know it")
+  tab.click("I'm learning it")
+  expect tab.is_visible("Next practice: now") and remember_all(tab) == ["build", "building"]
+  expect due_days(tab, ["building"]) == ["tomorrow"]
+}
+
+// The hill, as the release before practice saved it.
+const old_hill: Str = embed "samples/hill_before_practice.json"
+
+test "a copy brings progress just for what has none here, and an older copy brings none" {
+  set_time_limit(120s)
+  (first, second) = (with_hill("first"), with_hill("second"))
+  for day in ["2027-03-01", "2027-03-02"] {
+    set_clock(day)
+    expect remember_all(first).size == 3
+  }
+
+  go_to(first, "/words")
+  first.click("Save a copy")
+  start_round(second)
+  expect answer(second, "Not yet") == "steep"
+  second.click("Stop")
+  expect second.is_visible("2 are due today")
+
+  open_copy(second, first.downloads()[0].body)
+  expect due_days(second, hill_items) == ["tomorrow", "March 5, 2027", "March 5, 2027"]
+  once = saved(second)
+  open_copy(second, first.downloads()[0].body)
+  expect saved(second) == once
+
+  third = in_lima("third")
+  open_copy(third, old_hill.bytes)
+  expect due_count(third) == "3" and due_days(third, hill_items) == ["now", "now", "now"]
 }
