@@ -38,6 +38,12 @@ body, .shell { background: var(--paper); }
   background: var(--weave) 0 0 / auto 100%;
 }
 
+/* On a tablet, or a phone on its side, the top bar has room for the menu's words and little else. */
+@media (48rem < width <= 64rem) {
+  .shell > header nav svg { display: none; }
+  .shell > header .brand { gap: 0; font-size: 0; }
+}
+
 /* With nothing due, the menu's number doesn't call for attention. */
 .due-count:not(.primary) { background: var(--muted); color: var(--muted-foreground); }
 
@@ -64,3 +70,8 @@ body, .shell { background: var(--paper); }
 /* A part of a card, below its meaning and its buttons. */
 .card-part { display: grid; gap: 0.4rem; padding-top: 0.8rem; border-top: 1px solid var(--border); }
 .card-part h3 { color: var(--muted-foreground); font: 600 0.8rem var(--font-sans); letter-spacing: 0.02em; }
+
+/* On a phone, the toast with Undo would cover the answers to the next question. */
+@media (width <= 48rem) {
+  .toasts.raised { --toasts-inset: auto 1rem calc(13.5rem + env(safe-area-inset-bottom)) auto; }
+}

@@ -37,6 +37,14 @@ try {
     await tab.shows("#finished h3", "Goats jump");
     await tab.visit(readerPath);
     await tab.shows(".passage .note", "cabras");
+    await tab.visit("/practice");
+    await tab.until("document.querySelector('.choices button').disabled === false");
+    await tab.click(".choices button");
+    await tab.shows("#question mark", "Goats");
+    await tab.click(".show");
+    await tab.shows(".meaning", "cabras");
+    await tab.click(".choices button");
+    await tab.shows(".result", "You remembered 1 of 1 the first time.");
     await tab.visit("/words?lang=es");
     await tab.shows("h1", "Mis palabras");
     await tab.shows("td .meaning", "cabras");

@@ -97,6 +97,11 @@ try {
       await tab.shows(".word-card h2", "recommendation");
       await check(`A text and a card (${language})`);
 
+      await tab.click("nav a[href='/practice']");
+      await tab.click(".choices button");
+      await tab.shows("#question mark", "Accomplishment");
+      await check(`A question (${language})`);
+
       await tab.click("nav a[href='/words']");
       await tab.click("td .name");
       await tab.shows("dialog h2", "accomplishment misunderstands");

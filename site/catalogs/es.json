@@ -154,11 +154,11 @@
   "site/src/wording.Say.stop_round: Stop": "Parar",
   "site/src/wording.Say.questions_left: {count, plural, one {# left} other {# left}}": "{count, plural, one {Queda #} other {Quedan #}}",
   "site/src/wording.Say.show_meaning: Show my meaning": "Mostrar mi significado",
-  "site/src/wording.Say.remembered: I remembered": "Lo recordé",
+  "site/src/wording.Say.remembered: I remembered": "La recordé",
   "site/src/wording.Say.not_yet: Not yet": "Todavía no",
   "site/src/wording.Say.round_result: You remembered {count, number} of {total, number} the first time.": "Recordaste {count, number} de {total, number} a la primera.",
   "site/src/wording.Say.keep_practicing: Keep practicing": "Seguir practicando",
-  "site/src/wording.Say.times_in_a_row: {count, plural, one {You remembered it once.} other {You remembered it # times in a row.}} Do you know it now?": "{count, plural, one {Lo recordaste una vez.} other {Lo recordaste # veces seguidas.}} ¿Ya la sabes?",
+  "site/src/wording.Say.times_in_a_row: {count, plural, one {You remembered it once.} other {You remembered it # times in a row.}} Do you know it now?": "{count, plural, one {La recordaste una vez.} other {La recordaste # veces seguidas.}} ¿Ya la sabes?",
   "document: Words I Know": "Words I Know",
   "text: This page changed before you could answer “{text}”": "La página cambió antes de que respondieras “{text}”",
   "text: Your changes couldn't be saved on this device.": "No se pudieron guardar tus cambios en este dispositivo.",

@@ -81,7 +81,7 @@ pub view Layout(children: view()) {
     }
     children()
     <dialog.ConfirmDialog/>
-    <toasts.ToastList/>
+    <toasts.ToastList class.raised={@section == "practice"}/>
   </div>
 }
 

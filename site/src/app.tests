@@ -18,7 +18,7 @@ test "every screen fits a small phone, in both languages" {
   link(tab, [1, 2], "rendirse")
 
   for language in ["en", "es"] {
-    for screen in ["/", "/add", address, "/words"] {
+    for screen in ["/", "/add", "/practice", address, "/words"] {
       tab.visit("{screen}?lang={language}")
       expect (screen, tab.overflows_horizontally(css("html"))) == (screen, false)
     }

@@ -41,6 +41,7 @@ pub fn with_hill(browser: Str = "tab") -> BrowserTab {
   write_meaning(tab, 7, "canasta")
   link(tab, [5, 8], "recoger")
   tap(tab, 14)
+  tab.click("Close")
   tab
 }
 

@@ -41,6 +41,7 @@ view PracticeScreen() at "/practice" in Layout {
   }
 
   <title>{say(:practice)}</title>
+
   // The focus moves on at each press, so a key that's held down would press the next button too.
   <main class="practice" on.keydown.enter={if event.repeat { event.prevent_default() }}>
     <header>
