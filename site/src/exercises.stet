@@ -34,7 +34,9 @@ pub fn list(
 
   claim every pieces: phrases.Pieces {
     result.has(:phrase(pieces))
-      == (linked.all.get(pieces) is some(phrase) and not phrase.is_known and not phrase.meaning.is_blank())
+      == (linked.all.get(pieces) is some(phrase)
+        and not phrase.is_known
+        and not phrase.meaning.is_blank())
   }
 
   claim every item, exercise in result { exercise.progress == practiced.get(item) }
@@ -43,15 +45,21 @@ pub fn list(
   for word, meaning in meanings {
     if meaning.text.is_blank() or glossary.standing(word) != :marked { continue }
     item: Item = :word(word)
-    found[item] =
-      Exercise { subject: :word(meaning.form), meaning: meaning.text, progress: practiced.get(item) }
+    found[item] = Exercise {
+      subject: :word(meaning.form),
+      meaning: meaning.text,
+      progress: practiced.get(item),
+    }
   }
 
   for pieces, phrase in linked.all {
     if phrase.meaning.is_blank() or phrase.is_known { continue }
     item: Item = :phrase(pieces)
-    found[item] =
-      Exercise { subject: :phrase(pieces), meaning: phrase.meaning, progress: practiced.get(item) }
+    found[item] = Exercise {
+      subject: :phrase(pieces),
+      meaning: phrase.meaning,
+      progress: practiced.get(item),
+    }
   }
 
   found

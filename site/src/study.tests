@@ -72,6 +72,12 @@ fn Model.notes(self) -> List<Text> {
   all
 }
 
+// She never practices here, so every item is due.
+fn Model.due_count(self) -> Int {
+  asked = running.filter(form => @status(form) == :marked and @meaning(form) != "")
+  Set.of(asked.map(form => @forms[form].group)).size + if @is_phrase_known { 0 } else { 1 }
+}
+
 // `number` is the step's, and makes each meaning and each new group different from the last.
 fn use_card(tab: BrowserTab, edit model: Model, form: Str, choice: OnCard, number: Int) {
   if model.status(form) == :new { model.mark(form) }
@@ -169,5 +175,6 @@ test "the reader agrees with a plain model, whatever she presses" {
 
     expect drawn(tab, "in-phrase") == if model.is_phrase_known { "" } else { "give up" }
     expect notes(tab) == model.notes()
+    expect tab.texts(css(".due-count")) == ["{model.due_count()}"]
   }
 }

@@ -1,0 +1,149 @@
+// Takes any steps on two phones, and compares what there is to practice with a plain model of the
+// rules in README.md. The model keeps progress on every form of a word. It asks the notebook about
+// marks, meanings and separations, which study.tests compares with a model of their own.
+import ./notebook { Notebook }
+import ./progress { Answer }
+import ./words { Standing }
+import ./pages
+
+// The last is the phrase, which the two phones link in different forms.
+type Name = build | builds | building | phrase
+type Phone = first | second
+
+type Step =
+  | write(Name)
+  | erase(Name)
+  | choose(Name, Standing)
+  | know_and_undo(Name)
+  | answer(Name, Answer)
+  | separate(Name)
+  | open_copy
+  | finish_page
+
+data Device {
+  notebook: Notebook = Notebook(),
+  pieces: List<Text>,
+  model: Map<Name, Progress> = Map(),
+}
+
+fn Device.subject(self, name: Name) -> Subject {
+  if name == :phrase { :phrase(@pieces) } else { :word(name.name) }
+}
+
+fn Device.same(self, name: Name) -> List<Name> {
+  Name.all.filter(other => @notebook.words.grouping.are_grouped(name.name, other.name))
+}
+
+fn Device.is_marked(self, name: Name) -> Bool {
+  if name != :phrase { return @notebook.words.standing(name.name) == :marked }
+
+  @notebook.phrases.all.get(@pieces) is some(phrase) and not phrase.is_known
+}
+
+fn Device.has_meaning(self, name: Name) -> Bool {
+  if name == :phrase { return @notebook.phrases.meaning(@pieces) != "" }
+
+  @same(name).any(form => @notebook.meanings.by_form.has(form.name))
+}
+
+fn Device.is_due(self, name: Name, today: Int) -> Bool {
+  @is_marked(name)
+    and @has_meaning(name)
+    and not (@model.get(name) is some(made) and today < made.due <= today + 30)
+}
+
+// The progress that's left once forms are separated as they are in `later`.
+fn Device.divided(self, later: Device) -> Map<Name, Progress> {
+  @model.filter(
+    (name, _) => name == :phrase or later.same(name).any(form => if @has_meaning(name) {
+      @notebook.meanings.by_form.has(form.name)
+    } else {
+      // The ticket leaves this open: it stays on the form that it's saved under.
+      @notebook.schedule.all.has(:word(form.name))
+    })
+  )
+}
+
+fn Device.take_step(edit self, step: Step, today: DayNumber, other: Device) {
+  before = copy self
+  match step {
+    :write(:phrase) => @notebook.write_phrase_meaning(@pieces, "algo")
+    :write(name) => @notebook.write_meaning(name.name, "algo")
+    :erase(:phrase) => @notebook.write_phrase_meaning(@pieces, "")
+    :erase(name) => @notebook.write_meaning(name.name, "")
+    :choose(:phrase, :new) => @notebook.remove_phrase(@pieces)
+    :choose(:phrase, :known) => @notebook.set_phrase_known(@pieces, true)
+    :choose(:phrase, :marked) => @pieces = @notebook.link(@pieces, 0)
+    :choose(name, standing) => @notebook.set_standing(name.name, standing)
+    :know_and_undo(:phrase) => if @is_marked(:phrase) {
+      dropped = @notebook.set_phrase_known(@pieces, true)
+      @notebook.undo_phrase_tick(@pieces, dropped)
+    }
+    :know_and_undo(name) => @notebook.undo_tick(@notebook.tick(name.name))
+    :answer(name, given) => {
+      expect (@notebook.answer(@subject(name), given, today) is not none)
+        == before.is_due(name, today)
+      if not before.is_due(name, today) { return }
+
+      successes = if given == :remembered { (@model.get(name)?.successes else 0) + 1 } else { 0 }
+      due = today + [1, 1, 3, 7, 14, 30][min(successes, 5)]
+      for form in @same(name) { @model[form] = Progress { successes, due } }
+    }
+    :separate(name) => {
+      @notebook.separate([name.name])
+      @model = before.divided(self)
+    }
+    :open_copy => {
+      @notebook.merge(other.notebook)
+      @pieces = @notebook.phrases.all.keys().first() else @pieces
+      @model = before.divided(self)
+      for name, made in other.divided(self) { _ = @model.get_or_insert(name, made) }
+    }
+    :finish_page => _ = @notebook.finish_page("text", 0, pages.paginate("Build, pick up.")[0])
+  }
+
+  @model = @model.filter((name, _) => @is_marked(name))
+}
+
+// Both phones have practiced a word and the phrase, so that most steps have progress to get wrong.
+fn begun(form: Name, pieces: List<Text>, today: DayNumber) -> Device {
+  var device = Device { pieces }
+  for step in [
+    Step.write(form),
+    :choose(:phrase, :marked),
+    :write(:phrase),
+    :answer(form, :remembered),
+    :answer(:phrase, :remembered),
+  ] {
+    device.take_step(step, today, Device { pieces })
+  }
+
+  device
+}
+
+// The date may go back, as well as forward.
+type Day = Int where 0 <= it <= 70
+
+test "what there is to practice agrees with a plain model" (steps: List<(Phone, Step, Day)>) {
+  var devices = [begun(:building, ["pick", "up"], 0), begun(:build, ["picked", "up"], 1)]
+  for (phone, step, today) in steps {
+    other = copy devices[1 - Int(phone)]
+    edit device = devices[Int(phone)]
+    device.take_step(step, today, other)
+
+    notebook = device.notebook
+    grouping = notebook.words.grouping
+    all = list(
+      Glossary(notebook.words),
+      notebook.meanings.by_word(grouping),
+      notebook.phrases,
+      notebook.schedule.by_item(grouping),
+    )
+    for name in Name.all {
+      listed = all.get(device.subject(name).item(grouping))
+      expect notebook.progress_of(device.subject(name)) == device.model.get(name)
+      expect (listed is not none) == (device.is_marked(name) and device.has_meaning(name))
+      expect (listed is some(exercise) and exercise.is_due(today)) == device.is_due(name, today)
+    }
+  }
+}
