@@ -37,6 +37,7 @@ claim before shelf.remove(_) { dialog.confirm returned true }
 // Nothing else finishes a page for her, or says that she knows a phrase.
 claim never uses study.finish_page except [page_footer.PageFooter]
 claim never uses study.set_phrase_known except [phrase_card.PhraseCard, ticks.mark_known]
+claim never uses study.tick except [ticks.mark_known]
 
 // Nothing else asks the browser to keep her data, which may put a question in front of her.
 claim never uses Keeper.ask except [keeping.ask_to_keep]

@@ -55,6 +55,10 @@ pub fn Meanings.is_written(self, word: Word, grouping: Grouping) -> Bool {
 // A word has several meanings only if a later version of the page groups forms that were apart.
 pub fn Meanings.by_word(self, grouping: Grouping) -> Map<Word, Meaning> {
   claim every word: Word { result.has(word) == @explains(word, grouping) }
+  claim every word, meaning in result {
+    grouping.word(meaning.form) == word and @by_form.has(meaning.form)
+  }
+
   claim every form, text in @by_form {
     if every other, _ in @by_form { other == form or not grouping.are_grouped(other, form) } {
       result.get(grouping.word(form)) == Meaning { form, text }

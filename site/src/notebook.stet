@@ -100,6 +100,20 @@ spec fn Notebook.keeps_marked_of(self, earlier: Schedule) -> Bool {
   }
 }
 
+// What's marked has the progress that it had in `own`, or else what it has in `offered`.
+spec fn Notebook.fills_in(self, own: Schedule, offered: Schedule) -> Bool {
+  every subject: Subject {
+    @schedule.all.get(subject)
+      == if not subject.is_marked(@words, @phrases) {
+        none
+      } else if own.has(subject.item(@words.grouping), @words.grouping) {
+        own.all.get(subject)
+      } else {
+        offered.all.get(subject)
+      }
+  }
+}
+
 // Whether it's marked and has a meaning, which makes it something to practice.
 pub fn Notebook.is_item(self, subject: Subject) -> Bool {
   match subject {
@@ -187,8 +201,19 @@ pub fn Notebook.tick(edit self, form: Text) -> WordTick {
     (old @words.marked).has(other) == (@words.marked.has(other) or result.change.marks.has(other))
   }
 
+  spec before = old self
+  claim every subject, _ in before.schedule.all {
+    subject.is_marked(@words, @phrases)
+      or result.dropped.has(subject.item(@words.grouping), @words.grouping)
+  }
+
+  claim every subject, made in result.dropped.all {
+    before.schedule.gives(subject.item(@words.grouping), made, @words.grouping)
+  }
+
   change = @words.tick(form)
   dropped = @schedule.drop_unmarked(@words, @phrases)
+  prove every subject, made in dropped.all { before.schedule.all.get(subject) == made }
 
   // She may separate its forms before she presses Undo.
   WordTick { change, dropped: dropped.beside(@meanings, @words.grouping) }
@@ -196,6 +221,18 @@ pub fn Notebook.tick(edit self, form: Text) -> WordTick {
 
 // Progress that she has made since is kept, as a mark is.
 pub fn Notebook.undo_tick(edit self, made: WordTick) {
+  claim every form: Text {
+    @words.marked.has(form) == ((old @words.marked).has(form) or made.change.marks.has(form))
+  }
+
+  claim every form: Text {
+    @words.known.has(form)
+      == ((old @words.known).has(form) and (form != made.change.form or made.change.was_known))
+  }
+
+  claim identical(@phrases, old @phrases) and identical(@words.grouping, old @words.grouping)
+  claim @fills_in(old @schedule, made.dropped)
+
   @words.undo_tick(made.change)
   @schedule.add_missing(made.dropped, @words.grouping)
   @schedule.drop_unmarked(@words, @phrases)
@@ -210,6 +247,53 @@ pub fn undo_tick_restores(before: Notebook, form: Text) -> Bool {
   after.words == before.words
 }
 
+// It also brings back the progress of every item, though a word's may be on another of its forms.
+pub fn undo_tick_restores_progress(before: Notebook, form: Text) -> ProofOnly<Bool> {
+  proved require before.schedules_only_marked()
+  claim result
+
+  var after = copy before
+  made = after.tick(form)
+  spec ticked = after
+  after.undo_tick(made)
+  proof schedule.same_marks(after.words, before.words, before.phrases)
+  proof putting_back(after, before.schedule, ticked.schedule, made.dropped)
+  proof_only(after.schedule.is_same_as(before.schedule, before.words.grouping))
+}
+
+// If a schedule was divided into what was kept and what was dropped, the two make it up again.
+proof fn putting_back(after: Notebook, whole: Schedule, kept: Schedule, dropped: Schedule) {
+  spec grouping = after.words.grouping
+
+  require after.fills_in(kept, dropped)
+  require every subject, _ in whole.all {
+    subject.is_marked(after.words, after.phrases)
+      and (kept.all.has(subject) or dropped.has(subject.item(grouping), grouping))
+  }
+
+  require every subject, made in kept.all { whole.all.get(subject) == made }
+  require every subject, made in dropped.all { whole.gives(subject.item(grouping), made, grouping) }
+
+  claim after.schedule.is_same_as(whole, grouping)
+
+  prove every a: Subject, b: Subject {
+    a.item(grouping) != b.item(grouping)
+      or a.is_marked(after.words, after.phrases) == b.is_marked(after.words, after.phrases)
+  }
+
+  prove every subject, _ in kept.all { after.schedule.all.has(subject) }
+  prove every subject, _ in dropped.all { after.schedule.has(subject.item(grouping), grouping) }
+}
+
+pub fn undo_phrase_tick_restores_progress(before: Notebook, pieces: Pieces) -> Bool {
+  proved require before.schedules_only_marked()
+  claim result
+
+  var after = copy before
+  after.undo_phrase_tick(pieces, after.set_phrase_known(pieces, true))
+  after.schedule == before.schedule
+}
+
 pub fn Notebook.separate(edit self, forms: List<Text>) {
   claim identical(self, Notebook { ..old self, words: @words, schedule: @schedule })
   claim identical(@words.known, old @words.known) and identical(@words.marked, old @words.marked)
@@ -217,6 +301,9 @@ pub fn Notebook.separate(edit self, forms: List<Text>) {
     @words.grouping.are_separated(a, b)
       == ((old @words.grouping).are_separated(a, b) or forms.has(a) != forms.has(b))
   }
+
+  // A word's progress goes on the form with its meaning, and lasts if that side is marked.
+  claim @keeps_marked_of((old @schedule).beside(@meanings, old @words.grouping))
 
   @schedule = @schedule.beside(@meanings, @words.grouping)
   @words.separate(forms)
@@ -245,12 +332,26 @@ pub fn Notebook.set_phrase_known(edit self, pieces: Pieces, is_known: Bool) -> i
       }
   }
 
+  claim every other: Pieces { @phrases.all.has(other) == (old @phrases.all).has(other) }
+  claim every subject: Subject {
+    result.all.get(subject)
+      == if subject.is_marked(@words, @phrases) { none } else { (old @schedule.all).get(subject) }
+  }
+
   @phrases.set_known(pieces, is_known)
   @schedule.drop_unmarked(@words, @phrases)
 }
 
 // Undoes saying that she knows a phrase, given what `set_phrase_known` returned.
 pub fn Notebook.undo_phrase_tick(edit self, pieces: Pieces, dropped: Schedule) {
+  claim identical(self, Notebook { ..old self, phrases: @phrases, schedule: @schedule })
+  claim every other: Pieces {
+    @phrases.all.has(other) == (old @phrases.all).has(other)
+      and @phrases.is_known(other) == (other != pieces and (old @phrases).is_known(other))
+  }
+
+  claim @fills_in(old @schedule, dropped)
+
   @phrases.set_known(pieces, false)
   @schedule.add_missing(dropped, @words.grouping)
   @schedule.drop_unmarked(@words, @phrases)
@@ -510,6 +611,12 @@ pub fn Notebook.merge(edit self, other: Notebook) {
     @is_finished(text_id, position)
       == (before.is_finished(text_id, position) or other.is_finished(text_id, position))
   }
+
+  // An item keeps the progress that it has here, and takes the copy's only if it has none.
+  claim @fills_in(
+    before.schedule.beside(before.meanings, before.words.grouping),
+    other.schedule.beside(other.meanings, other.words.grouping).named_as(@phrases, @words.grouping),
+  )
 
   @schedule = @schedule.beside(@meanings, @words.grouping)
   @words.merge(other.words)

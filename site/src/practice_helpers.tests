@@ -36,7 +36,11 @@ pub fn write_meaning(tab: BrowserTab, index: Int, meaning: Str) {
 
 pub fn with_hill(browser: Str = "tab") -> BrowserTab {
   tab = in_lima(browser)
-  paste(tab, "The hill", "The hill is steep. She picked the basket up. The road is steep. Her aunt smiled.")
+  paste(
+    tab,
+    "The hill",
+    "The hill is steep. She picked the basket up. The road is steep. Her aunt smiled.",
+  )
   write_meaning(tab, 3, "empinado")
   write_meaning(tab, 7, "canasta")
   link(tab, [5, 8], "recoger")

@@ -21,6 +21,10 @@ view PracticeScreen() at "/practice" in Layout {
   }
 
   fn answer(given: Answer) {
+    // Practice never decides what she knows. Only "I know it" does.
+    claim never uses study.set_standing
+    claim never uses ticks.mark_known
+
     // Another tab may have taken away the question that she was answering.
     if not @round.shows_meaning { return }
 

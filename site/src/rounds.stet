@@ -31,6 +31,8 @@ pub type Round {
 data Rank { is_new: Bool, due: Int, rarity: Int, spelling: Text }
 Rank is Ordered
 
+data Candidate { item: Item, rank: Rank }
+
 pub fn Round.new(chosen: [Subject] = []) -> Round {
   claim not result.shows_meaning and result.turns == chosen.map(subject => Turn { subject })
 
@@ -39,16 +41,40 @@ pub fn Round.new(chosen: [Subject] = []) -> Round {
 
 // `usages` has the counts that the tips go by.
 pub fn choose(all: Exercises, usages: Map<Item, Usage>, today: DayNumber) -> List<Subject> {
-  var due = List<(Rank, Subject)>()
+  first_due(all, usages, today).map(chosen => all[chosen.item].subject)
+}
+
+fn first_due(all: Exercises, usages: Map<Item, Usage>, today: DayNumber) -> List<Candidate> {
+  claim result.size <= 10
+  claim every chosen in result {
+    all.get(chosen.item) is some(exercise)
+      and exercise.is_due(today)
+      and chosen.rank == rank(exercise, usages.get(chosen.item), today)
+  }
+
+  claim every i in 1..result.size { result[i - 1].rank <= result[i].rank }
+  claim every i in 0..result.size {
+    every j in 0..i { result[j].item != result[i].item }
+  }
+
+  // What's due is left out only of a full round, in which nothing ranks after it.
+  claim every item, exercise in all {
+    not exercise.is_due(today)
+      or result.any(chosen => chosen.item == item)
+      or (result.size == 10
+        and result.all(chosen => chosen.rank <= rank(exercise, usages.get(item), today)))
+  }
+
+  var due = List<Candidate>()
   for item, exercise in all {
     if exercise.is_due(today) {
-      due.push((rank(exercise, usages.get(item), today), exercise.subject))
+      due.push(Candidate { item, rank: rank(exercise, usages.get(item), today) })
     }
   }
 
-  due.sort_by(entry => entry.0)
+  due.sort_by(candidate => candidate.rank)
   due.truncate(items_per_round)
-  due.map(entry => entry.1)
+  due
 }
 
 fn rank(exercise: Exercise, usage: Usage?, today: DayNumber) -> Rank {
@@ -67,7 +93,23 @@ pub fn Round.show_meaning(edit self) { @shows_meaning = true }
 // Takes her answer to the first turn. `saved` is the progress that it made, if it counted.
 pub fn Round.answer(edit self, given: Answer, saved: Progress?) {
   require not @turns.is_empty()
+  spec asked = (old @turns)[0]
+  spec counts = not asked.is_repeat and saved is not none
   claim not @shows_meaning
+  claim @answered == old @answered + if counts { 1 } else { 0 }
+  claim @remembered == old @remembered + if counts and given == :remembered { 1 } else { 0 }
+  claim if given == :not_yet and (counts or asked.is_repeat) {
+    @turns == (old @turns)[1..] + [Turn { ..asked, is_repeat: true }]
+  } else {
+    @turns == (old @turns)[1..]
+  }
+
+  claim @offer
+    == if counts and saved is some(made) and made.successes >= 3 {
+      some(asked.subject)
+    } else {
+      old @offer
+    }
 
   turn = @turns.remove(0)
   @shows_meaning = false

@@ -35,6 +35,13 @@ pub spec fn Subject.is_marked(self, words: Words, linked: Phrases) -> Bool {
   }
 }
 
+// Whether it names a word by the form that has the word's meaning, if there is one.
+pub spec fn Subject.is_beside(self, meanings: Meanings, grouping: Grouping) -> Bool {
+  if self is :word(form) and meanings.by_word(grouping).get(grouping.word(form)) is some(meaning) {
+    meaning.text.is_blank() or form == meaning.form
+  }
+}
+
 pub fn Schedule.new() -> Schedule { Schedule {} }
 
 pub spec fn Schedule.has(self, item: Item, grouping: Grouping) -> Bool {
@@ -43,6 +50,12 @@ pub spec fn Schedule.has(self, item: Item, grouping: Grouping) -> Bool {
 
 pub spec fn Schedule.gives(self, item: Item, made: Progress, grouping: Grouping) -> Bool {
   any subject, saved in @all { subject.item(grouping) == item and saved == made }
+}
+
+// The same items have progress in both, and each has here what the other gives it.
+pub spec fn Schedule.is_same_as(self, other: Schedule, grouping: Grouping) -> Bool {
+  (every subject, _ in other.all { @has(subject.item(grouping), grouping) })
+    and every subject, made in @all { other.gives(subject.item(grouping), made, grouping) }
 }
 
 // A word is here twice only if a later version of the page groups forms that were apart.
@@ -84,10 +97,18 @@ pub fn Schedule.drop_unmarked(edit self, words: Words, linked: Phrases) -> ignor
   }
 
   marked = Set.of(words.marked.map(form => words.grouping.word(form)))
+  prove every form: Text {
+    marked.has(words.grouping.word(form)) == (words.standing(form) == :marked)
+  }
+
   dropped = @all.filter((subject, _) => match subject {
     :word(form) => not marked.has(words.grouping.word(form))
     :phrase(pieces) => not linked.all.has(pieces) or linked.is_known(pieces)
   })
+
+  prove every subject: Subject {
+    dropped.get(subject) == if subject.is_marked(words, linked) { none } else { @all.get(subject) }
+  }
 
   @all.retain((subject, _) => not dropped.has(subject))
   Schedule { all: dropped }
@@ -113,6 +134,9 @@ pub fn Schedule.add_missing(edit self, other: Schedule, grouping: Grouping) {
 // The same progress, with each word's on the form that has its meaning. That's where it has to be
 // when forms are separated.
 pub fn Schedule.beside(self, meanings: Meanings, grouping: Grouping) -> Schedule {
+  claim result.is_same_as(self, grouping)
+  claim every subject, _ in result.all { subject.is_beside(meanings, grouping) }
+
   written = meanings.by_word(grouping)
   @renamed(subject => match subject {
     :word(form)
@@ -134,4 +158,11 @@ pub fn Schedule.named_as(self, here: Phrases, grouping: Grouping) -> Schedule {
 
 fn Schedule.renamed(self, name: fn(Subject) -> Subject) -> Schedule {
   Schedule { all: Map.of_pairs(@all.map((subject, made) => (name(subject), made))) }
+}
+
+// Whether an item is marked doesn't depend on which forms are known.
+pub proof fn same_marks(a: Words, b: Words, linked: Phrases) {
+  require identical(a.grouping, b.grouping)
+  require every form: Text { a.marked.has(form) == b.marked.has(form) }
+  claim every subject: Subject { subject.is_marked(a, linked) == subject.is_marked(b, linked) }
 }

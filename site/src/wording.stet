@@ -126,29 +126,29 @@ pub table Say                                 | text: Literal? {
   step_next_text                              | `Finish a page, and its unmarked words count as known. Then see which text is within reach.`
 
   // Practice.
-  practice | `Practice`
-  due_count(count: Int) | `{count, plural, =0 {Nothing is due today} one {# is due today} other {# are due today}}`
-  practice_hint | `You will see each word or phrase without your meaning. Try to remember it, and then look.`
-  nothing_to_practice | `There is nothing to practice`
-  how_to_get_practice | `Mark a word or a phrase in a text, and write its meaning. Then it will come here.`
-  next_practice(day: Text) | `Next practice: {day}`
-  due_now | `now`
-  due_tomorrow | `tomorrow`
-  left_out(count: Int) | `{count, plural, one {# is left out, because it has no meaning.} other {# are left out, because they have no meaning.}}`
-  write_meanings(count: Int) | `{count, plural, one {Write its meaning} other {Write their meanings}}`
-  only_unexplained | `You are learning these, but they have no meaning. Tap one to write it.`
-  all_explained | `Everything that you are learning has a meaning.`
-  show_all_words | `Show all my words`
-  start_round | `Start`
-  another_round | `Another round`
-  stop_round | `Stop`
-  questions_left(count: Int) | `{count, plural, one {# left} other {# left}}`
-  show_meaning | `Show my meaning`
-  remembered | `I remembered`
-  not_yet | `Not yet`
-  round_result(count: Int, total: Int) | `You remembered {count, number} of {total, number} the first time.`
-  keep_practicing | `Keep practicing`
-  times_in_a_row(count: Int) | `{count, plural, one {You remembered it once.} other {You remembered it # times in a row.}} Do you know it now?`
+  practice                                    | `Practice`
+  due_count(count: Int)                       | `{count, plural, =0 {Nothing is due today} one {# is due today} other {# are due today}}`
+  practice_hint                               | `You will see each word or phrase without your meaning. Try to remember it, and then look.`
+  nothing_to_practice                         | `There is nothing to practice`
+  how_to_get_practice                         | `Mark a word or a phrase in a text, and write its meaning. Then it will come here.`
+  next_practice(day: Text)                    | `Next practice: {day}`
+  due_now                                     | `now`
+  due_tomorrow                                | `tomorrow`
+  left_out(count: Int)                        | `{count, plural, one {# is left out, because it has no meaning.} other {# are left out, because they have no meaning.}}`
+  write_meanings(count: Int)                  | `{count, plural, one {Write its meaning} other {Write their meanings}}`
+  only_unexplained                            | `You are learning these, but they have no meaning. Tap one to write it.`
+  all_explained                               | `Everything that you are learning has a meaning.`
+  show_all_words                              | `Show all my words`
+  start_round                                 | `Start`
+  another_round                               | `Another round`
+  stop_round                                  | `Stop`
+  questions_left(count: Int)                  | `{count, plural, one {# left} other {# left}}`
+  show_meaning                                | `Show my meaning`
+  remembered                                  | `I remembered`
+  not_yet                                     | `Not yet`
+  round_result(count: Int, total: Int)        | `You remembered {count, number} of {total, number} the first time.`
+  keep_practicing                             | `Keep practicing`
+  times_in_a_row(count: Int)                  | `{count, plural, one {You remembered it once.} other {You remembered it # times in a row.}} Do you know it now?`
 }
 
 pub Say is translated
