@@ -5,6 +5,7 @@ import ./notebook { Notebook }
 import ./progress { Answer }
 import ./words { Standing }
 import ./pages
+import ./separations { Separation }
 
 // The last is the phrase, which the two phones link in different forms.
 type Name = build | builds | building | phrase
@@ -90,7 +91,7 @@ fn Device.take_step(edit self, step: Step, today: DayNumber, other: Device) {
       for form in @same(name) { @model[form] = Progress { successes, due } }
     }
     :separate(name) => {
-      @notebook.separate([name.name])
+      @notebook.separate(Separation([name.name]))
       @model = before.divided(self)
     }
     :open_copy => {

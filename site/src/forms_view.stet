@@ -13,7 +13,7 @@ pub view FormList(form: Text) {
   action separate(chosen: Set<Text>) {
     skip if running
 
-    leaving = forms.leaving(@group, chosen)
+    made = forms.separation(@group, chosen)
     question = say(
       :separate_question(
         @group.filter(it => chosen.has(it)).join(", "),
@@ -28,7 +28,7 @@ pub view FormList(form: Text) {
     )
     if not is_sure { return }
 
-    study.separate(leaving)
+    study.separate(made)
     @ticked = none
   }
 

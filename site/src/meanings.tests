@@ -1,3 +1,5 @@
+import ./separations { Separation }
+
 fn meaning(all: Meanings, form: Text, grouping: Grouping = Grouping()) -> Text {
   all.by_word(grouping).get(grouping.word(form))?.text else ""
 }
@@ -14,7 +16,7 @@ test "a meaning leaves with the form that it was last written on" {
   var all = Meanings(), grouping = Grouping()
   all.write("park", "parque", grouping)
   all.write("parking", "estacionamiento", grouping)
-  grouping.separate(["parking"])
+  grouping.separate([Separation(["parking"])])
   expect meaning(all, "parking", grouping: grouping) == "estacionamiento"
   expect meaning(all, "park", grouping: grouping) == ""
 }
@@ -30,7 +32,7 @@ test "an old backup doesn't replace a meaning that she has mended" {
 
 test "meanings that she wrote while two forms were apart both show once they're grouped" {
   var all = Meanings(), apart = Grouping()
-  apart.separate(["means"])
+  apart.separate([Separation(["means"])])
   all.write("mean", "significar", apart)
   all.write("means", "medios", apart)
   expect meaning(all, "mean") == "significar; medios"

@@ -3,12 +3,12 @@
 import json { Json }
 import time { DayNumber }
 import ./finder { Finder }
-import ./grouping
 import ./meanings { Meaning, Meanings }
 import ./pages { Page, Sentence }
 import ./phrases { Phrase, Phrases, Pieces }
 import ./progress { Answer, Progress }
 import ./schedule { Schedule, Subject }
+import ./separations { Separation }
 import ./words { Standing, Tick, Words }
 
 // Only its methods can change a Notebook, and each has to keep these rules, even one that's added
@@ -294,19 +294,19 @@ pub fn undo_phrase_tick_restores_progress(before: Notebook, pieces: Pieces) -> B
   after.schedule == before.schedule
 }
 
-pub fn Notebook.separate(edit self, forms: List<Text>) {
+pub fn Notebook.separate(edit self, made: Separation) {
   claim identical(self, Notebook { ..old self, words: @words, schedule: @schedule })
   claim identical(@words.known, old @words.known) and identical(@words.marked, old @words.marked)
   claim every a: Text, b: Text {
     @words.grouping.are_separated(a, b)
-      == ((old @words.grouping).are_separated(a, b) or forms.has(a) != forms.has(b))
+      == ((old @words.grouping).are_separated(a, b) or made.divides(a, b))
   }
 
   // A word's progress goes on the form with its meaning, and lasts if that side is marked.
   claim @keeps_marked_of((old @schedule).beside(@meanings, old @words.grouping))
 
   @schedule = @schedule.beside(@meanings, @words.grouping)
-  @words.separate(forms)
+  @words.separate(made)
   @schedule.drop_unmarked(@words, @phrases)
 }
 
@@ -422,14 +422,13 @@ pub fn meaning_stays(
   before: Notebook,
   form: Text,
   text: Text,
-  leaving: List<Text>,
+  made: Separation,
 ) -> ProofOnly<Bool> {
   claim result
 
   var after = copy before
   after.write_meaning(form, text)
-  after.separate(leaving)
-  proof grouping.separating_only_divides(before.words.grouping, after.words.grouping)
+  after.separate(made)
   shown = after.meanings.by_word(after.words.grouping).get(after.words.grouping.word(form))
   proof_only(text.is_empty() or shown == Meaning { form, text })
 }

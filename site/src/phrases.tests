@@ -1,3 +1,5 @@
+import ./separations { Separation }
+
 test "linking another form of a phrase marks the same phrase again" {
   var phrases = Phrases()
   name = phrases.link(["pick", "up"], 0, Grouping())
@@ -10,7 +12,7 @@ test "linking another form of a phrase marks the same phrase again" {
 
 test "a phrase with a separated form is another phrase" {
   var phrases = Phrases(), grouping = Grouping()
-  grouping.separate(["building"])
+  grouping.separate([Separation(["building"])])
   _ = phrases.link(["build", "up"], 0, grouping)
   expect phrases.link(["building", "up"], 0, grouping) == ["building", "up"]
 }

@@ -1,5 +1,6 @@
 import ./books { SavedText }
 import ./notebook { Notebook }
+import ./separations { Separation }
 
 const put_on: Subject = :phrase(["put", "on"])
 
@@ -7,7 +8,7 @@ const put_on: Subject = :phrase(["put", "on"])
 fn asked(subject: Subject, bodies: [Str], meaning: Str = "algo", is_known: Bool = false) -> Text {
   var notebook = Notebook()
   notebook.set_phrase_known(notebook.link(["put", "on"], 0), is_known)
-  notebook.separate(["building"])
+  notebook.separate(Separation(["building"]))
   all = bodies.map(body => Book("id", SavedText { title: "Title", body }))
   grouping = notebook.words.grouping
   exercise = Exercise { subject, meaning, progress: none }

@@ -2,6 +2,7 @@ import ./finder { Finder }
 import ./notebook { Notebook }
 import ./pages
 import ./passage { Passage }
+import ./separations { Separation }
 
 fn knowing(forms: Str) -> Notebook {
   var notebook = Notebook()
@@ -208,7 +209,7 @@ test "learning just a text's tips brings it to the share that they promised" (
   has_separated: Bool,
 ) {
   var notebook = learner.notebook()
-  if has_separated { notebook.separate(["looked"]) }
+  if has_separated { notebook.separate(Separation(["looked"])) }
   promised = look_at(written(story), notebook)
   for tip in promised.tips {
     match tip.item {

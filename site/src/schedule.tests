@@ -1,6 +1,7 @@
 import json
 import ./notebook { Notebook }
 import ./pages
+import ./separations { Separation }
 
 const pick_up: Pieces = ["pick", "up"]
 const word: Subject = :word("building")
@@ -108,13 +109,13 @@ fn sides(notebook: Notebook) -> (Progress?, Progress?) {
 
 test "progress stays with the side that has the meaning, whichever side leaves" {
   var notebook = with_meaning_moved()
-  notebook.separate([each("build", "building")])
+  notebook.separate(Separation([each("build", "building")]))
   expect sides(notebook) == (twice, none) and notebook.progress_of(phrase) == twice
 }
 
 test "that holds for a separation that a copy brings, in either direction" {
   var separated = Notebook()
-  separated.separate(["building"])
+  separated.separate(Separation(["building"]))
   var (here, other) = each((with_meaning_moved(), separated), (separated, with_meaning_moved()))
   here.merge(other)
   expect sides(here) == (twice, none)
@@ -123,7 +124,7 @@ test "that holds for a separation that a copy brings, in either direction" {
 test "that holds for a separation between a tick and its Undo" {
   var notebook = with_meaning_moved()
   tick = notebook.tick("build")
-  notebook.separate(["building"])
+  notebook.separate(Separation(["building"]))
   notebook.undo_tick(tick)
   expect sides(notebook) == (twice, none)
 }
@@ -134,7 +135,7 @@ test "if the side with the meaning has no mark, both start afresh" {
   notebook.set_standing("building", :known)
   notebook.set_standing("build", :marked)
   expect notebook.answer(word, :remembered, 1) is not none
-  notebook.separate(["building"])
+  notebook.separate(Separation(["building"]))
   notebook.set_standing("building", :marked)
   expect sides(notebook) == (none, none)
 }

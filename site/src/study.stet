@@ -9,6 +9,7 @@ import ./pages { Page }
 import ./phrases { Pieces }
 import ./progress { Answer, Progress }
 import ./schedule { Schedule, Subject }
+import ./separations { Separation }
 import ./tally { Item }
 import ./today
 import ./words { Standing }
@@ -62,7 +63,7 @@ pub fn undo_tick(made: WordTick) { @saved.change(it => it.undo_tick(made)) }
 
 pub fn write_meaning(form: Text, text: Text) { @saved.change(it => it.write_meaning(form, text)) }
 
-pub fn separate(forms: List<Text>) { @saved.change(it => it.separate(forms)) }
+pub fn separate(made: Separation) { @saved.change(it => it.separate(made)) }
 
 // Returns the phrase's name, which may be another form of it that she linked before.
 pub fn link(pieces: Pieces, gap: Size) -> Pieces { @saved.change(it => it.link(pieces, gap)) }

@@ -5,6 +5,7 @@
 // earned.
 import json { Json }
 import ./grouping { Grouping }
+import ./separations { Separation }
 
 pub type Standing = new | marked | known
 
@@ -155,14 +156,13 @@ pub fn Words.take_back(edit self, forms: Set<Text>) {
   @known.remove_all(forms)
 }
 
-pub fn Words.separate(edit self, forms: List<Text>) {
+pub fn Words.separate(edit self, made: Separation) {
   claim identical(self, Words { ..old self, grouping: @grouping })
   claim every a: Text, b: Text {
-    @grouping.are_separated(a, b)
-      == ((old @grouping).are_separated(a, b) or forms.has(a) != forms.has(b))
+    @grouping.are_separated(a, b) == ((old @grouping).are_separated(a, b) or made.divides(a, b))
   }
 
-  @grouping.separate(forms)
+  @grouping.separate([made])
 }
 
 // Adds what a backup has and this lacks, which includes every separation.
@@ -193,7 +193,7 @@ pub fn Words.merge(edit self, other: Words) {
   }
 
   spec before = self
-  @grouping.merge(other.grouping)
+  @grouping.separate(other.grouping.separations.all)
   known_words = Set.of(@known.map(form => @grouping.word(form)))
 
   // An old copy's mark doesn't take away a word that she has learned since.
@@ -225,12 +225,10 @@ proof fn merged_standings(merged: Words, here: Words, backup: Words) {
 // More separations can't bring a mark to a form that she has learned.
 proof fn dividing_keeps_known(words: Words, finer: Grouping) {
   require every a: Text, b: Text {
-    if words.grouping.are_separated(a, b) { finer.are_separated(a, b) }
+    if finer.are_grouped(a, b) { words.grouping.are_grouped(a, b) }
   }
 
   claim every form in words.known {
     words.standing(form) == :marked or words.standing_under(finer, form) == :known
   }
-
-  grouping.separating_only_divides(words.grouping, finer)
 }

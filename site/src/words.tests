@@ -25,7 +25,7 @@ test "a form that was known only through its group is new again once it's separa
   var words = Words()
   _ = words.read_past(["mean", "means"])
   expect words.standing("meaning") == :known
-  words.separate(["meaning"])
+  words.separate(Separation(["meaning"]))
   expect words.standing("meaning") == :new and words.standing("mean") == :known
 }
 
@@ -35,7 +35,7 @@ test "a mark leaves with the form that it was made on" {
   words.set_standing("parking", :marked)
   expect words.standing("park") == :marked and Glossary(words).known_count() == 0
 
-  words.separate(["parking"])
+  words.separate(Separation(["parking"]))
   expect words.standing("parking") == :marked
   expect words.standing("park") == :known
 }
@@ -48,7 +48,7 @@ test "an old backup doesn't undo what she has done since" {
   var words = copy earlier
   words.set_standing("goats", :known)
   words.set_standing("rain", :marked)
-  words.separate(["parking"])
+  words.separate(Separation(["parking"]))
   words.merge(earlier)
   expect words.standing("goat") == :known
   expect words.standing("rain") == :marked and not words.grouping.are_grouped("park", "parking")
