@@ -43,7 +43,7 @@ fn forms_by_stem(all: [Page]) -> Map<Text, List<Text>> {
 
 // The forms of this word that the text uses.
 pub fn Book.forms_of(self, word: Word, grouping: Grouping) -> List<Text> {
-  related = @forms_by_stem.get(word.stem) else return []
+  related = word.stems().flat_map(stem => @forms_by_stem.get(stem) else [])
   related.filter(form => grouping.word(form) == word)
 }
 

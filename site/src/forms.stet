@@ -14,8 +14,9 @@ pub fn met(form: Text, all: [Book], notebook: Notebook, glossary: Glossary) -> L
   // The glossary has only the forms that are marked or known.
   noted = notebook.meanings.by_form.keys() + notebook.phrases.all.keys().flat_map(pieces => pieces)
   in_notes = noted.filter(other => grouping.word(other) == word)
+  joined: List<Text> = if word is :joined(members) { members } else { [] }
 
-  found = Set.of([form] + glossary.forms_of(word) + in_notes + in_texts)
+  found = Set.of([form] + joined + glossary.forms_of(word) + in_notes + in_texts)
   found.keys().sorted_by(other => (other.size, other[..]))
 }
 

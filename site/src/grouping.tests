@@ -40,3 +40,72 @@ test "an earlier release's separation is from every other form of the stem" {
   made = json.decode<Grouping>(json.encode(grouping)).separations
   expect made.divide("suite", "suits") and not made.divide("suite", "room")
 }
+
+fn Grouping.unite(edit self, form: Text, other: Text) { @join(Join { form, other }) }
+
+// These forms, with a bar between the words that they make.
+fn Grouping.sort(self, all: Str) -> Text {
+  var by_word = Map<Word, List<Text>>()
+  for form in all.words() { by_word.get_or_insert(@word(form), []).push(form) }
+  by_word.values().map(group => group.join(" ")).join(" | ")
+}
+
+fn go_went_gone() -> Grouping {
+  var grouping = Grouping()
+  grouping.unite("went", "go")
+  grouping.unite("gone", "went")
+  grouping
+}
+
+test "a join takes in every form of both words, and is saved" {
+  grouping = go_went_gone()
+  expect grouping.sort("go going went gone goat") == "go going went gone | goat"
+  expect grouping.obstacle(Join { form: "going", other: "gone" }) == :same_word
+  expect json.try_decode<Grouping>(json.encode(grouping)) == grouping
+}
+
+test "separated forms can't be joined, by any of their forms or through a third word" {
+  var grouping = Grouping()
+  if each(true, false) {
+    grouping.part(["leave", "leaves"], ["leaves"])
+  } else {
+    grouping = json.decode<Grouping>(`{"splits":[["leaves"]]}`)
+  }
+
+  grouping.unite("leaves", "leaf")
+  grouping.unite("left", "leave")
+  wanted = Join { form: each("leaves", "leaf"), other: each("leave", "leaving", "left") }
+  expect grouping.obstacle(wanted) == :separated("leaves", "leave")
+  grouping.join(wanted)
+  expect grouping.sort("leaf leaves leave leaving left") == "leaf leaves | leave leaving left"
+}
+
+test "two forms that left a word at different times can be joined, unless she parted them too" {
+  var grouping = Grouping()
+  had_met = each(false, true)
+  grouping.part(if had_met { ["suit", "suite", "suites"] } else { ["suit", "suite"] }, ["suite"])
+  grouping.part(["suit", "suites"], ["suites"])
+  grouping.unite("suites", "suite")
+  expect grouping.sort("suit suits suite suites")
+    == if had_met { "suit suits | suite | suites" } else { "suit suits | suite suites" }
+}
+
+test "separating the form that two were joined through leaves those two together" {
+  var grouping = go_went_gone()
+  grouping.part(["go", "gone", "went"], ["went"])
+  grouping.unite("went", each("go", "going", "gone"))
+  expect grouping.sort("go going gone went") == "go going gone | went"
+}
+
+test "separating joined words leaves each with the regular forms that she meets later" {
+  var grouping = Grouping()
+  grouping.unite("cat", "give")
+  grouping.part(["cat", "give"], [each("cat", "give")])
+  expect grouping.sort("cat cats give giving") == "cat cats | give giving"
+}
+
+test "a joined form can leave with any regular one" {
+  var grouping = go_went_gone()
+  grouping.part(["go", "gone", "went", "going"], ["going", "went"])
+  expect grouping.sort("go goes gone going went") == "go goes gone | going went"
+}

@@ -14,8 +14,15 @@ pub Separation is Json
 // The forms that are one word by their spelling: they have one stem, and no split divides them.
 pub data Family { stem: Text, split_by: List<Separation> }
 
-// Nothing here removes a separation.
-pub type Separations { pub readonly all: List<Separation> = [] }
+pub type Separations {
+  pub readonly all: List<Separation>,
+  // Each form that's on a side, with its family, which is slow to work out for every join.
+  pub readonly on_sides: List<(Text, Family)>,
+}
+  claim every made in @all {
+    every form in made.forms() { @on_sides.has((form, family_under(@all, form))) }
+  }
+  claim every named in @on_sides { named.1 == family_under(@all, named.0) }
 
 pub fn Separation.new(split: List<Text>) -> Separation { Separation { split } }
 
@@ -30,18 +37,28 @@ fn Sides.are_opposite(self, a: Text, b: Text) -> Bool {
   (@ticked.has(a) and @others.has(b)) or (@ticked.has(b) and @others.has(a))
 }
 
-pub fn Separations.new() -> Separations { Separations {} }
+fn Separation.forms(self) -> List<Text> {
+  sides = @sides else return []
+  sides.ticked + sides.others
+}
 
-pub fn Separations.family(self, form: Text) -> Family {
-  Family { stem: stems.stem(form), split_by: @all.filter(made => made.split.has(form)) }
+pub fn Separations.new(all: List<Separation> = []) -> Separations {
+  named = all.flat_map(made => made.forms())
+  Separations { all, on_sides: named.map(form => (form, family_under(all, form))) }
+}
+
+pub fn Separations.family(self, form: Text) -> Family { family_under(@all, form) }
+
+fn family_under(all: [Separation], form: Text) -> Family {
+  Family { stem: stems.stem(form), split_by: all.filter(made => made.split.has(form)) }
 }
 
 pub fn Separations.divide(self, a: Text, b: Text) -> Bool { @all.any(made => made.divides(a, b)) }
 
-pub fn Separations.add(edit self, more: [Separation]) {
+pub fn Separations.plus(self, more: [Separation]) -> Separations {
   claim every a: Text, b: Text {
-    @divide(a, b) == ((old self).divide(a, b) or more.any(made => made.divides(a, b)))
+    result.divide(a, b) == (@divide(a, b) or more.any(made => made.divides(a, b)))
   }
 
-  @all.append(more.filter(made => not @all.has(made)))
+  Separations(@all + more.filter(made => not @all.has(made)))
 }
