@@ -3,6 +3,7 @@
 // They're kept apart from what she knows, so that typing one doesn't make the page index all of
 // her words again.
 import json { Json }
+import text_search
 import ./grouping { Grouping, Word }
 
 // A word's meaning is on the form where she last wrote it, and goes with that form if she separates
@@ -10,7 +11,23 @@ import ./grouping { Grouping, Word }
 pub type Meanings { pub readonly by_form: Map<Text, Text> = Map() }
 pub Meanings is Json
 
-pub data Meaning { form: Text, text: Text }
+// If she has joined words that each had a meaning, `text` is made of `parts`.
+pub data Meaning { form: Text, text: Text, parts: List<Text> = [] }
+
+// Each of the meanings that it shows.
+pub fn Meaning.texts(self) -> List<Text> {
+  if @parts.is_empty() { [@text.trim()] } else { @parts }
+}
+
+fn Meaning.plus(self, form: Text, text: Text) -> Meaning {
+  if text.is_blank() { return self }
+  if @text.is_blank() { return Meaning { form, text } }
+
+  var parts = @texts()
+  if not parts.has(text.trim()) { parts.push(text.trim()) }
+  parts.sort_by(part => (text_search.fold(part), Text(part)))
+  Meaning { form: @form, text: parts.join("; "), parts }
+}
 
 pub fn Meanings.new() -> Meanings { Meanings {} }
 
@@ -47,12 +64,16 @@ pub spec fn Meanings.is_rewrite_of(
   }
 }
 
+pub fn Meanings.is_on(self, form: Text) -> Bool {
+  @by_form.get(form) is some(text) and not text.is_blank()
+}
+
 // Whether she has written more than spaces for this word.
 pub fn Meanings.is_written(self, word: Word, grouping: Grouping) -> Bool {
   @by_form.any((form, text) => not text.is_blank() and grouping.word(form) == word)
 }
 
-// A word has several meanings only if a later version of the page groups forms that were apart.
+// A joined word has the meanings of both, each on its own form, until she writes another.
 pub fn Meanings.by_word(self, grouping: Grouping) -> Map<Word, Meaning> {
   claim every word: Word { result.has(word) == @explains(word, grouping) }
   claim every word, meaning in result {
@@ -67,8 +88,12 @@ pub fn Meanings.by_word(self, grouping: Grouping) -> Map<Word, Meaning> {
 
   var found = Map<Word, Meaning>()
   for form, text in @by_form {
-    edit meaning = found.get_or_insert(grouping.word(form), Meaning { form, text: "" })
-    meaning.text.add(if meaning.text.is_empty() { text } else { "; {text}" })
+    word = grouping.word(form)
+    found[word] = if found.get(word) is some(earlier) {
+      earlier.plus(form, text)
+    } else {
+      Meaning { form, text }
+    }
   }
 
   found

@@ -1,3 +1,4 @@
+import ./grouping { Join }
 import ./separations { Separation }
 
 fn meaning(all: Meanings, form: Text, grouping: Grouping = Grouping()) -> Text {
@@ -35,5 +36,20 @@ test "meanings that she wrote while two forms were apart both show once they're 
   apart.separate([Separation(["means"])])
   all.write("mean", "significar", apart)
   all.write("means", "medios", apart)
-  expect meaning(all, "mean") == "significar; medios"
+  expect meaning(all, "mean") == "medios; significar"
+}
+
+test "joined words show each meaning once, in the alphabet's order, and skip one that's blank" {
+  (written, shown) = each(
+    (["ir", "fue", "ido"], "fue; ido; ir"),
+    (["ir", "fue", "ir "], "fue; ir"),
+    (["ir", " ir", "ir"], "ir"),
+    ([" ", "fue ", " "], "fue "),
+    (["Zorro", "árbol", "barco"], "árbol; barco; Zorro"),
+    (["papá", "papa", ""], "papa; papá"),
+  )
+  var all = Meanings()
+  for at, form in ["go", "went", "gone"] { all.write(form, written[at], Grouping()) }
+  joined = Grouping(joins: [Join { form: "went", other: "go" }, Join { form: "gone", other: "go" }])
+  expect meaning(all, "going", grouping: joined) == shown
 }

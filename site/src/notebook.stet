@@ -3,6 +3,7 @@
 import json { Json }
 import time { DayNumber }
 import ./finder { Finder }
+import ./grouping { Join, Obstacle }
 import ./meanings { Meaning, Meanings }
 import ./pages { Page, Sentence }
 import ./phrases { Phrase, Phrases, Pieces }
@@ -39,7 +40,7 @@ pub type Notebook {
       not (old @words.grouping).are_separated(a, b) or @words.grouping.are_separated(a, b)
     }
   }
-  claim every method except [separate, merge] { identical(@words.grouping, old @words.grouping) }
+  claim every method except [separate, join, merge] { identical(@words.grouping, old @words.grouping) }
   // What she has written is changed only by typing, and a phrase goes only when she removes it.
   claim every method except [write_meaning] {
     every form, text in old @meanings.by_form {
@@ -64,6 +65,7 @@ pub type Notebook {
     tick,
     undo_tick,
     separate,
+    join,
     set_phrase_known,
     undo_phrase_tick,
     remove_phrase,
@@ -308,6 +310,16 @@ pub fn Notebook.separate(edit self, made: Separation) {
   @schedule = @schedule.beside(@meanings, @words.grouping)
   @words.separate(made)
   @schedule.drop_unmarked(@words, @phrases)
+}
+
+// Makes two words one, or else returns why it can't.
+pub fn Notebook.join(edit self, wanted: Join, today: DayNumber) -> Obstacle? {
+  if @words.grouping.obstacle(wanted) is some(obstacle) { return obstacle }
+
+  @schedule = @schedule.beside(@meanings, @words.grouping)
+  @words.join(wanted)
+  @schedule.keep_soonest(@words.grouping, today)
+  none
 }
 
 // Returns the phrase's name, which may be another form of it that she linked before.

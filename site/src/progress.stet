@@ -27,6 +27,12 @@ pub fn due_day(progress: Progress?, today: DayNumber) -> Int {
 
 pub fn is_due(progress: Progress?, today: DayNumber) -> Bool { due_day(progress, today) <= today }
 
+// Whether it's due sooner than the other, or on the same day with a shorter run.
+pub fn Progress.is_before(self, other: Progress, today: DayNumber) -> Bool {
+  (own_day, other_day) = (due_day(self, today), due_day(other, today))
+  own_day < other_day or (own_day == other_day and @successes < other.successes)
+}
+
 pub fn after(before: Progress?, answer: Answer, today: DayNumber) -> Progress {
   spec run = before?.successes else 0
   claim answer == :remembered or result == Progress { successes: 0, due: today + 1 }

@@ -1,5 +1,6 @@
 // Her progress with each word and phrase that she has practiced.
 import json { Json }
+import time { DayNumber }
 import ./grouping { Grouping }
 import ./meanings { Meanings }
 import ./phrases { Phrases, Pieces }
@@ -35,10 +36,10 @@ pub spec fn Subject.is_marked(self, words: Words, linked: Phrases) -> Bool {
   }
 }
 
-// Whether it names a word by the form that has the word's meaning, if there is one.
+// Whether it names a word by a form that has a meaning, if there is one.
 pub spec fn Subject.is_beside(self, meanings: Meanings, grouping: Grouping) -> Bool {
   if self is :word(form) and meanings.by_word(grouping).get(grouping.word(form)) is some(meaning) {
-    meaning.text.is_blank() or form == meaning.form
+    meaning.text.is_blank() or meanings.is_on(form)
   }
 }
 
@@ -114,6 +115,26 @@ pub fn Schedule.drop_unmarked(edit self, words: Words, linked: Phrases) -> ignor
   Schedule { all: dropped }
 }
 
+// Where words have been joined, keeps just the progress that's due first.
+pub fn Schedule.keep_soonest(edit self, grouping: Grouping, today: DayNumber) {
+  claim every subject, made in @all { (old @all).get(subject) == made }
+  claim every subject, _ in old @all { @has(subject.item(grouping), grouping) }
+  claim every subject, kept in @all {
+    every other, made in old @all {
+      other.item(grouping) != subject.item(grouping) or not made.is_before(kept, today)
+    }
+  }
+
+  var soonest = Map<Item, Subject>()
+  for subject, made in @all {
+    item = subject.item(grouping)
+    if soonest.get(item) is some(rival) and not made.is_before(@all[rival], today) { continue }
+    soonest[item] = subject
+  }
+
+  @all.retain((subject, _) => soonest.get(subject.item(grouping)) == subject)
+}
+
 // Adds the other's progress for the items that have none here.
 pub fn Schedule.add_missing(edit self, other: Schedule, grouping: Grouping) {
   claim every subject: Subject {
@@ -139,6 +160,7 @@ pub fn Schedule.beside(self, meanings: Meanings, grouping: Grouping) -> Schedule
 
   written = meanings.by_word(grouping)
   @renamed(subject => match subject {
+    :word(form) if meanings.is_on(form) => subject
     :word(form)
       if written.get(grouping.word(form)) is some(meaning) and not meaning.text.is_blank() =>
         :word(meaning.form)

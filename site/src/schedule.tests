@@ -1,4 +1,6 @@
 import json
+import ./forms
+import ./grouping { Join }
 import ./notebook { Notebook }
 import ./pages
 import ./separations { Separation }
@@ -162,4 +164,43 @@ test "a copy brings no progress for what she knows here" {
   here.set_standing("building", :marked)
   here.set_phrase_known(pick_up, false)
   expect both(here) == (none, none)
+}
+
+const built: Subject = :word("built")
+
+// She has remembered "built" on these days too.
+fn with_built(days: [DayNumber]) -> Notebook {
+  var notebook = practiced()
+  notebook.write_meaning("built", "construyó")
+  for today in days {
+    expect notebook.answer(built, :remembered, today) is not none
+  }
+
+  notebook
+}
+
+fn joined_on(today: DayNumber, days: [DayNumber]) -> Notebook {
+  var notebook = with_built(days)
+  expect notebook.join(Join { form: "built", other: "build" }, today) is none
+  expect notebook.schedule.all.size == 2 and notebook.progress_of(phrase) == twice
+  notebook
+}
+
+test "a join keeps the progress that's due sooner, or has the shorter run, or is the only one" {
+  expect joined_on(5, [2]).progress_of(word) == Progress { successes: 1, due: 3 }
+  expect joined_on(5, [5]).progress_of(built) == twice
+  expect joined_on(5, [4]).progress_of(word) == Progress { successes: 1, due: 5 }
+  expect joined_on(5, [-6, -5, -2]).progress_of(built) == twice
+  expect joined_on(5, []).progress_of(built) == twice
+}
+
+test "what's due now because the phone lost its date is still due after a join" {
+  expect joined_on(3, [400]).progress_of(word) == Progress { successes: 1, due: 401 }
+}
+
+test "if both sides of a separation have a meaning, progress stays with the one that earned it" {
+  var notebook = joined_on(5, [2])
+  notebook.separate(forms.separation(["built", "building"], Set.of(["built"])))
+  expect notebook.progress_of(built) == Progress { successes: 1, due: 3 }
+  expect notebook.progress_of(word) is none
 }

@@ -4,7 +4,7 @@
 // all of its forms. So when she separates "mean" from "meaning", each side keeps just what it
 // earned.
 import json { Json }
-import ./grouping { Grouping }
+import ./grouping { Grouping, Join }
 import ./separations { Separation }
 
 pub type Standing = new | marked | known
@@ -163,6 +163,13 @@ pub fn Words.separate(edit self, made: Separation) {
   }
 
   @grouping.separate([made])
+}
+
+// Every mark and known form stays where it is, and so counts for the whole of the joined word.
+pub fn Words.join(edit self, wanted: Join) {
+  claim identical(self, Words { ..old self, grouping: @grouping })
+
+  @grouping.join(wanted)
 }
 
 // Adds what a backup has and this lacks, which includes every separation.

@@ -53,3 +53,13 @@ test "an old backup doesn't undo what she has done since" {
   expect words.standing("goat") == :known
   expect words.standing("rain") == :marked and not words.grouping.are_grouped("park", "parking")
 }
+
+test "a joined word is marked if either was, or else known if either was" {
+  var words = Words()
+  both = [each(Standing.all), each(Standing.all)]
+  words.set_standing("gives", both[0])
+  words.set_standing("gave", both[1])
+  words.join(Join { form: "gave", other: "give" })
+  expect words.standing(each("giving", "gave"))
+    == if both.has(:marked) { :marked } else if both.has(:known) { :known } else { :new }
+}
