@@ -96,6 +96,16 @@
   "site/src/wording.Say.where_it_appears: In my texts": "En mis textos",
   "site/src/wording.Say.where_it_returns: Where it comes back": "Dónde vuelve a aparecer",
   "site/src/wording.Say.example_source: {title}, page {number}": "{title}, página {number}",
+  "site/src/wording.Say.same_word_as: Same word as…": "La misma palabra que…",
+  "site/src/wording.Say.other_word: The other word": "La otra palabra",
+  "site/src/wording.Say.join: Join": "Juntar",
+  "site/src/wording.Say.join_question: Join “{some}” with “{others}”?": "¿Juntar “{some}” con “{others}”?",
+  "site/src/wording.Say.join_detail: They will be one word in all your texts. You will keep your marks and your meanings.": "Serán una sola palabra en todos tus textos. Conservarás tus marcas y tus significados.",
+  "site/src/wording.Say.typed_nothing: Type the other word first.": "Primero escribe la otra palabra.",
+  "site/src/wording.Say.typed_no_word: That is not a word. Use letters, and no numbers.": "Eso no es una palabra. Usa letras, sin números.",
+  "site/src/wording.Say.typed_several: Type just one word.": "Escribe una sola palabra.",
+  "site/src/wording.Say.already_same: “{form}” is already a form of this word.": "“{form}” ya es una forma de esta palabra.",
+  "site/src/wording.Say.stay_separated: You separated “{form}” from “{other}”, so these can't be joined.": "Separaste “{form}” de “{other}”, así que no se pueden juntar.",
   "site/src/wording.Say.keep_reading: Keep reading": "Sigue leyendo",
   "site/src/wording.Say.read_next: Read next": "Para leer ahora",
   "site/src/wording.Say.read_next_hint: The texts where you know the most come first.": "Primero van los textos de los que más sabes.",

@@ -31,7 +31,8 @@ with Keeper = BrowserKeeper {}, PhoneClock = RealClock {}
 // A separation can't be undone, so she's always asked first.
 claim before study.separate(_) { dialog.confirm returned true }
 
-// Nor can deleting a text.
+// Nor can deleting a text, and a join can be undone only by a separation.
+claim before study.join(_) { dialog.confirm returned true }
 claim before shelf.remove(_) { dialog.confirm returned true }
 
 // Nothing else finishes a page for her, or says that she knows a phrase.

@@ -48,6 +48,18 @@ pub fn separate(tab: BrowserTab) {
   tab.click(css("dialog button", text: "Separate"))
 }
 
+// Types the other word on the card that's open, and stops before any question.
+pub fn offer_join(tab: BrowserTab, typed: Str) {
+  tab.click("Same word as…")
+  tab.type("The other word", typed)
+  tab.click("Join")
+}
+
+pub fn join(tab: BrowserTab, typed: Str) {
+  offer_join(tab, typed)
+  tab.click(css("[role=alertdialog] button", text: "Join"))
+}
+
 pub fn open_copy(tab: BrowserTab, bytes: [u8]) {
   tab.visit("/words")
   tab.add_file("copy.json", "application/json", bytes)

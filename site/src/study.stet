@@ -4,6 +4,7 @@ import storage
 import ./exercises
 import ./finder { Finder }
 import ./glossary { Glossary }
+import ./grouping { Join, Obstacle }
 import ./notebook { Notebook, Receipt, WordTick }
 import ./pages { Page }
 import ./phrases { Pieces }
@@ -64,6 +65,12 @@ pub fn undo_tick(made: WordTick) { @saved.change(it => it.undo_tick(made)) }
 pub fn write_meaning(form: Text, text: Text) { @saved.change(it => it.write_meaning(form, text)) }
 
 pub fn separate(made: Separation) { @saved.change(it => it.separate(made)) }
+
+// Returns why it can't, if it can't.
+pub fn join(wanted: Join) -> Obstacle? {
+  day = today.now()
+  @saved.change(it => it.join(wanted, day))
+}
 
 // Returns the phrase's name, which may be another form of it that she linked before.
 pub fn link(pieces: Pieces, gap: Size) -> Pieces { @saved.change(it => it.link(pieces, gap)) }

@@ -16,6 +16,9 @@ pub data Token {
 // `ending` is whatever follows the last word, which is all of a paragraph that has no words.
 pub data Line { tokens: List<Token> = [], ending: Text = "" }
 
+// What she typed when she was asked for one word.
+pub type Typed = nothing | not_a_word | several | form(Text)
+
 fn form_of(spelling: Str) -> Text {
   lower = if spelling.is_ascii() {
     spelling.lower_ascii()
@@ -40,6 +43,16 @@ pub fn read(paragraph: Str) -> Line {
 
   line.close_last_word()
   line
+}
+
+pub fn read_typed(text: Str) -> Typed {
+  if unicode.trim(text).is_empty() { return :nothing }
+
+  found = read(with_apostrophes(text)).tokens
+  if found.size > 1 { return :several }
+  if found.is_empty() or not is_word(text) { return :not_a_word }
+
+  :form(found[0].form)
 }
 
 fn Line.add_word(edit self, spelling: Str) {

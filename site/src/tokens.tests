@@ -66,3 +66,14 @@ test "every way of writing an English letter has the plain letter's form" {
 
   expect strays.char_count() == 0 and tried > 700
 }
+
+test "a word that she types has the form that it would have in a text" {
+  expect read_typed(each(" Give ", "GIVE", "\u{a0}give.", "“give”")) == :form("give")
+  expect read_typed(each("Don’t", "don`t")) == :form("don't") and read_typed("i") == :form("I")
+}
+
+test "nothing, a number and several words aren't a word" {
+  expect read_typed("") == :nothing and read_typed(" \u{a0}") == :nothing
+  for text in ["42", "3.5", "3rd", "give 2", "?"] { expect read_typed(text) == :not_a_word }
+  for text in ["give up", "go,went", "well-known"] { expect read_typed(text) == :several }
+}

@@ -4,6 +4,7 @@ import ./card { CardHeader, MeaningField, NextPractice }
 import ./examples { Place }
 import ./examples_view { ExampleList }
 import ./forms_view { FormList }
+import ./join_view { SameWord }
 import ./study
 import ./tally { Item }
 import ./wording { say }
@@ -50,6 +51,7 @@ pub view WordCard(
     </div>
     <NextPractice item={@item}/>
     <FormList form={form}/>
+    <SameWord form={form}/>
     <ExampleList item={@item} here={here}/>
   </div>
 }

@@ -1,0 +1,211 @@
+import test_tabs { BrowserTab, css, role }
+import ./helpers { FakeKeeper, drawn, join, link, notes, offer_join, paste, separate, tap }
+import ./keeping { Keeper }
+import ./practice_helpers {
+  FakeClock, due_count, due_days, go_to, in_lima, remember_all, set_clock, write_meaning,
+}
+import ./today { PhoneClock }
+
+with test_tabs, Keeper = FakeKeeper {}, PhoneClock = FakeClock {}
+
+const bread = "They give bread. She gave milk. He gives water."
+const journeys = "I go. I went. I have gone."
+
+fn reading(body: Str, browser: Str = "tab") -> BrowserTab {
+  tab = in_lima(browser)
+  paste(tab, "One", body)
+  tab
+}
+
+fn with_gave_joined() -> BrowserTab {
+  tab = reading(bread)
+  write_meaning(tab, 1, "dar")
+  tap(tab, 4)
+  join(tab, " Give ")
+  tab
+}
+
+fn saved(tab: BrowserTab) -> Text {
+  tab.stored(:unsent, "notebook") else panic("nothing is saved")
+}
+
+test "joined forms share a note, a card, an entry, an item and a tip" {
+  tab = with_gave_joined()
+  if each(false, true) {
+    tab.reload()
+    tap(tab, 4)
+  }
+
+  expect notes(tab) == ["dar", "dar", "dar"] and drawn(tab, "marked") == "give gave gives"
+  expect tab.is_visible("gave · give · gives") and due_count(tab) == "1"
+  go_to(tab, "/words")
+  expect tab.texts(css("td .meaning")) == ["dar"] and tab.count(css("td .name")) == 1
+  go_to(tab, "/")
+  expect tab.texts(css(".helpful li:first-child :is(.name, .times)")) == ["give", "3 times"]
+}
+
+test "a phrase is found through a joined form" {
+  tab = reading("Never give up. She gave it up.")
+  link(tab, [1, 2], "rendirse")
+  tap(tab, 4)
+  join(tab, "give")
+  expect drawn(tab, "in-phrase") == "give up gave up" and notes(tab) == ["rendirse", "rendirse"]
+}
+
+test "a new form that joins a known word is known, and a marked one marks it" {
+  tab = reading("The child sang.")
+  first = tab.address()
+  tab.click("Finish this page")
+  paste(tab, "Two", "The children sang. The children ran.")
+  go_to(tab, "/")
+  expect tab.texts(css(".ring")) == ["50%"]
+
+  is_tapped = each(false, true)
+  if is_tapped {
+    tab.click("Two")
+    tap(tab, 1)
+  } else {
+    tab.click(css(".tip .name", text: "children"))
+    expect tab.texts(css(".word-card .badge")) == ["New"]
+  }
+
+  join(tab, "child")
+  expect tab.texts(css(".word-card .badge")) == [if is_tapped { "Learning" } else { "Known" }]
+  tab.click("Close")
+  go_to(tab, "/")
+  expect tab.texts(css(".ring")) == [if is_tapped { "50%" } else { "83%" }]
+  tab.visit(first)
+  expect drawn(tab, "marked") == if is_tapped { "child" } else { "" }
+}
+
+test "both meanings show on every form, until she types another" {
+  tab = reading(journeys)
+  write_meaning(tab, 1, "ir")
+  write_meaning(tab, 3, "fue")
+  join(tab, "go")
+  expect notes(tab) == ["fue; ir", "fue; ir"] and tab.value("My meaning") == "fue; ir"
+  tap(tab, 6)
+  join(tab, "went")
+  expect notes(tab) == ["fue; ir", "fue; ir", "fue; ir"]
+  tab.type("My meaning", "ir")
+  expect notes(tab) == ["ir", "ir", "ir"]
+}
+
+test "the joined word is one item, with the progress that's due sooner" {
+  tab = reading(journeys)
+  address = tab.address()
+  write_meaning(tab, 1, "ir")
+  expect remember_all(tab) == ["go"]
+  set_clock("2027-03-02")
+  expect remember_all(tab) == ["go"]
+  tab.visit(address)
+  write_meaning(tab, 3, "fue")
+  expect remember_all(tab) == ["went"]
+
+  tab.visit(address)
+  (index, other) = each((1, "went"), (3, "go"))
+  tap(tab, index)
+  join(tab, other)
+  expect due_days(tab, ["go"]) == ["tomorrow"] and due_count(tab) == "0"
+  set_clock("2027-03-03")
+  expect remember_all(tab) == ["go"] and due_days(tab, ["go"]) == ["March 6, 2027"]
+}
+
+test "she's told why what she typed won't do, and neither that nor canceling changes anything" {
+  tab = reading(bread)
+  tap(tab, 1)
+  before = saved(tab)
+  for (typed, reason) in [
+    ("", "Type the other word first."),
+    ("42", "That is not a word. Use letters, and no numbers."),
+    ("give up", "Type just one word."),
+    ("gives", "“gives” is already a form of this word."),
+  ] {
+    offer_join(tab, typed)
+    expect tab.texts(css("#join .alert")) == [reason] and tab.count(css("dialog")) == 0
+    tab.click("Cancel")
+  }
+
+  offer_join(tab, "gave")
+  expect tab.is_visible("Join “give, gives” with “gave”?")
+  tab.click(css("dialog button", text: "Cancel"))
+  expect saved(tab) == before and drawn(tab, "marked") == "give gives"
+}
+
+test "the other word needn't be in her texts, and its forms are found when she meets them" {
+  tab = reading("She gave milk.")
+  write_meaning(tab, 1, "dio")
+  join(tab, "give")
+  expect tab.is_visible("gave · give")
+  paste(tab, "Two", "He is giving.")
+  tap(tab, 2)
+  expect notes(tab) == ["dio"] and tab.texts(css("blockquote")) == ["She gave milk."]
+}
+
+test "she's told that separated forms stay apart, and can still join each with another word" {
+  tab = reading("We leave. He left. Leaves fall.")
+  tap(tab, 4)
+  separate(tab)
+  join(tab, "leaf")
+  tap(tab, 3)
+  join(tab, "leave")
+  before = saved(tab)
+  offer_join(tab, each("leaves", "leaf"))
+  expect tab.is_visible("You separated “leave” from “leaves”, so these can't be joined.")
+  expect tab.count(css("dialog")) == 0 and saved(tab) == before
+}
+
+test "joined forms can be separated, for good, and each has its own meaning again" {
+  tab = reading(bread)
+  write_meaning(tab, 1, "dar")
+  write_meaning(tab, 4, "dio")
+  join(tab, "give")
+  separate(tab)
+  paste(tab, "Two", "Giving, gave.")
+  expect notes(tab) == ["dar", "dio"]
+  tap(tab, 0)
+  offer_join(tab, "gave")
+  expect tab.is_visible("You separated “give” from “gave”, so these can't be joined.")
+}
+
+test "a separation in another tab stops a join that she's being asked about" {
+  tab = reading(bread)
+  tap(tab, 4)
+  offer_join(tab, "give")
+
+  other = in_lima()
+  other.visit(tab.address())
+  tap(other, 4)
+  join(other, "give")
+  separate(other)
+
+  tab.click(css("dialog button", text: "Join"))
+  expect tab.is_visible("You separated “gave” from “give”, so these can't be joined.")
+  expect drawn(tab, "marked") == "gave"
+}
+
+test "she can join by keyboard and in Spanish, beside a text or in a dialog" {
+  tab = reading(bread)
+  tap(tab, 4)
+  (path, opener) = each((tab.address(), "#word-4"), ("/words", "td .name"))
+  tab.visit("{path}?lang=es")
+  tab.press_in(css(opener), "enter")
+  tab.press_in("La misma palabra que…", "enter")
+  expect tab.is_focused("La otra palabra")
+  tab.press("escape")
+  expect tab.is_focused("La misma palabra que…")
+
+  tab.press("enter")
+  tab.press("enter")
+  expect tab.is_visible("Primero escribe la otra palabra.")
+  tab.type("La otra palabra", "give")
+  expect not tab.is_visible("Primero escribe la otra palabra.")
+  tab.press("enter")
+  expect tab.is_visible("¿Juntar “gave” con “give, gives”?")
+  tab.press("escape")
+  expect tab.is_focused("La otra palabra")
+
+  tab.press("enter")
+  tab.press_in(css("[role=alertdialog] button", text: "Juntar"), "enter")
+  expect tab.is_visible("gave · give · gives") and tab.is_focused("La misma palabra que…")
+}
