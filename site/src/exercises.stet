@@ -8,8 +8,8 @@ import ./progress { Progress }
 import ./schedule { Subject }
 import ./tally { Item }
 
-// For a word, `subject` has the form that she wrote the meaning on.
-pub data Exercise { subject: Subject, meaning: Text, progress: Progress? }
+// For a word, `subject` has the form that she wrote the meaning on. For a joined one, `meaning` may be made of `parts`.
+pub data Exercise { subject: Subject, meaning: Text, parts: List<Text> = [], progress: Progress? }
 
 pub type Exercises = Map<Item, Exercise>
 
@@ -48,6 +48,7 @@ pub fn list(
     found[item] = Exercise {
       subject: :word(meaning.form),
       meaning: meaning.text,
+      parts: meaning.parts,
       progress: practiced.get(item),
     }
   }

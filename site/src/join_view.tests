@@ -209,3 +209,60 @@ test "she can join by keyboard and in Spanish, beside a text or in a dialog" {
   tab.press_in(css("[role=alertdialog] button", text: "Juntar"), "enter")
   expect tab.is_visible("gave · give · gives") and tab.is_focused("La misma palabra que…")
 }
+
+// "Give up" is known and "gave up" is marked, and then she joins the two verbs.
+fn with_both_phrases(first_meaning: Str = "rendirse") -> BrowserTab {
+  tab = reading("Never give up. She gave up. They gave.")
+  link(tab, [1, 2], first_meaning)
+  tab.click("I know it")
+  link(tab, [4, 5], "se rindió")
+  tap(tab, 7)
+  join(tab, "give")
+  tab
+}
+
+// The name and the meaning of each entry in My words that has this standing.
+fn entries(tab: BrowserTab, standing: Str) -> List<Text> {
+  go_to(tab, "/words")
+  tab.texts(css("tbody tr:has(.standing-{standing}) :is(.name, .meaning)")).filter(it => it != "")
+}
+
+test "two phrases that now have the same words stay as they are, even if she links one again" {
+  tab = with_both_phrases()
+  if each(false, true) {
+    tap(tab, 4)
+    tab.click(css(".segmented button:last-child"))
+    tab.click("Link it with other words")
+    tap(tab, 5)
+    tab.click("Mark this phrase")
+  }
+
+  expect entries(tab, "known") == ["give up", "rendirse"]
+  expect entries(tab, "marked") == ["gave", "gave up", "se rindió"]
+}
+
+test "linking from the tap that led to a join takes nothing from the other word" {
+  tab = reading("They give. She gave up.")
+  tap(tab, 1)
+  is_known = each(false, true)
+  if is_known { tab.click("I know it") }
+  tap(tab, 3)
+  join(tab, "give")
+  tab.click("Link it with other words")
+  tap(tab, 4)
+  tab.click("Mark this phrase")
+  expect drawn(tab, "marked") == "give gave"
+
+  tap(tab, 1)
+  separate(tab)
+  expect drawn(tab, "known") == if is_known { "give" } else { "" }
+}
+
+test "a question passes over a sentence that has either of the joined meanings" {
+  tab = reading("Go (ir). Went (fue). She went home.")
+  write_meaning(tab, 0, "ir")
+  write_meaning(tab, 2, "fue")
+  join(tab, "go")
+  practice_helpers.start_round(tab)
+  expect tab.texts(css("#question")) == ["She went home."]
+}

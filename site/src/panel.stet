@@ -33,8 +33,10 @@ pub view Panel(
 
   fn link(indexes: [Int]) {
     // Her first tap was the start of this phrase, and didn't mean that the word itself is unknown.
+    // But if she has joined it since, it may have other forms that are marked or known.
     form = copy @shown.token.form
-    if selection.made_mark and @shown.standing == :marked and @shown.meaning.is_empty() {
+    has_only_tap = selection.made_mark and study.glossary.forms_of(@shown.word) == [form]
+    if has_only_tap and @shown.standing == :marked and @shown.meaning.is_empty() {
       study.set_standing(form, :new)
     }
 

@@ -52,10 +52,18 @@ pub fn words_of(pieces: Pieces, grouping: Grouping) -> List<Word> {
 pub fn Phrases.link(edit self, pieces: Pieces, gap: Size, grouping: Grouping) -> Pieces {
   claim @all.get(result) is some(phrase) and not phrase.is_known and phrase.widest_gap >= gap
   claim words_of(result, grouping) == words_of(pieces, grouping)
+  claim result == pieces or not (old @all).has(pieces)
   claim every other: Pieces { other == result or @all.get(other) == (old @all).get(other) }
 
   words = words_of(pieces, grouping)
-  name = @all.keys().first_where(other => words_of(other, grouping) == words) else pieces
+
+  // After a join, she may have both "give up" and "gave up".
+  name = if @all.has(pieces) {
+    pieces
+  } else {
+    @all.keys().first_where(other => words_of(other, grouping) == words) else pieces
+  }
+
   edit phrase = @all.get_or_insert(name, Phrase { is_separable: looks_separable(pieces) })
   phrase.widest_gap = max(phrase.widest_gap, gap)
   phrase.is_known = false

@@ -18,6 +18,7 @@ pub fn sentence_for(
 ) -> List<Part> {
   pieces = asked.subject.forms().map(form => grouping.word(form))
   var best: List<Part> = [Part { text: asked.name(), is_wanted: true }], best_span = Int.max_value()
+  answers = [asked.meaning] + asked.parts
   var stemmed = Map<Text, Word>()
   for book in all {
     spellings = pieces.map(word => book.forms_of(word, grouping))
@@ -35,7 +36,7 @@ pub fn sentence_for(
         )
         for wanted in places(asked.subject, words, finder.find(words), grouping) {
           span = wanted[wanted.size - 1] - wanted[0] + 1
-          if span >= best_span or gives_away(sentence, wanted, asked.meaning) { continue }
+          if span >= best_span or answers.any(it => gives_away(sentence, wanted, it)) { continue }
 
           (best, best_span) = (examples.excerpt(sentence, wanted, around: words.size), span)
           if span == pieces.size { return best }
