@@ -8,7 +8,8 @@ import ./progress { Progress }
 import ./schedule { Subject }
 import ./tally { Item }
 
-// For a word, `subject` has the form that she wrote the meaning on. For a joined one, `meaning` may be made of `parts`.
+// For a word, `subject` has the form that she wrote the meaning on. For a joined one, `meaning` may
+// be made of `parts`.
 pub data Exercise { subject: Subject, meaning: Text, parts: List<Text> = [], progress: Progress? }
 
 pub type Exercises = Map<Item, Exercise>

@@ -95,7 +95,7 @@ fn Device.take_step(edit self, step: Step, today: DayNumber, other: Device) {
       @model = before.divided(self)
     }
     :open_copy => {
-      @notebook.merge(other.notebook)
+      @notebook.merge(other.notebook, today)
       @pieces = @notebook.phrases.all.keys().first() else @pieces
       @model = before.divided(self)
       for name, made in other.divided(self) { _ = @model.get_or_insert(name, made) }

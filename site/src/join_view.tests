@@ -1,5 +1,7 @@
 import test_tabs { BrowserTab, css, role }
-import ./helpers { FakeKeeper, drawn, join, link, notes, offer_join, paste, separate, tap }
+import ./helpers {
+  FakeKeeper, drawn, join, link, notes, offer_join, open_copy, paste, separate, tap,
+}
 import ./keeping { Keeper }
 import ./practice_helpers {
   FakeClock, due_count, due_days, go_to, in_lima, remember_all, set_clock, write_meaning,
@@ -265,4 +267,78 @@ test "a question passes over a sentence that has either of the joined meanings" 
   join(tab, "go")
   practice_helpers.start_round(tab)
   expect tab.texts(css("#question")) == ["She went home."]
+}
+
+fn copy_of(tab: BrowserTab) -> List<u8> {
+  go_to(tab, "/words")
+  tab.click("Save a copy")
+  tab.downloads()[0].body
+}
+
+test "a join travels in a copy, and opening that again changes nothing" {
+  file = copy_of(with_gave_joined())
+  phone = in_lima("phone")
+  open_copy(phone, file)
+  paste(phone, "Two", "We gave. They are giving.")
+  expect notes(phone) == ["dar", "dar"] and drawn(phone, "marked") == "gave giving"
+
+  before = saved(phone)
+  open_copy(phone, file)
+  expect phone.is_visible("The copy was added.") and saved(phone) == before
+}
+
+test "a copy's join loses no mark and no meaning, and this device still wins for each word" {
+  tab = reading(journeys)
+  write_meaning(tab, 1, "ir")
+  write_meaning(tab, 3, "iba")
+  join(tab, "go")
+
+  phone = reading(journeys, browser: "phone")
+  address = phone.address()
+  write_meaning(phone, 3, "fue")
+  if each(false, true) { phone.click("I know it") }
+  open_copy(phone, copy_of(tab))
+  phone.visit(address)
+  expect notes(phone) == ["fue; ir", "fue; ir"] and drawn(phone, "marked") == "go went"
+}
+
+test "a copy from before a join doesn't undo it, or bring back a meaning that she has replaced" {
+  tab = reading(journeys)
+  address = tab.address()
+  write_meaning(tab, 1, "ir")
+  write_meaning(tab, 3, "fue")
+  file = copy_of(tab)
+  tab.visit(address)
+  tap(tab, 1)
+  join(tab, "went")
+  tab.type("My meaning", "andar")
+  open_copy(tab, file)
+  tab.visit(address)
+  expect notes(tab) == ["andar", "andar"]
+}
+
+test "a separation on either phone outranks a join on the other" {
+  joined = with_gave_joined()
+  address = joined.address()
+  parted = reading(bread, browser: "phone")
+  tap(parted, 4)
+  join(parted, "gives")
+  separate(parted)
+
+  (from, to) = if each(false, true) { (joined, parted) } else { (parted, joined) }
+  open_copy(to, copy_of(from))
+  to.visit(address)
+  expect drawn(to, "has-meaning") == "give gives"
+}
+
+const old_copy: Str = embed "samples/old_copy.json"
+
+test "a separation in the first release's copy still holds against a join" {
+  tab = reading("A park, a parking.")
+  address = tab.address()
+  open_copy(tab, old_copy.bytes)
+  tab.visit(address)
+  tap(tab, 3)
+  offer_join(tab, "park")
+  expect tab.is_visible("You separated “parking” from “park”, so these can't be joined.")
 }

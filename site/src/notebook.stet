@@ -3,7 +3,7 @@
 import json { Json }
 import time { DayNumber }
 import ./finder { Finder }
-import ./grouping { Join, Obstacle }
+import ./grouping { Grouping, Join, Obstacle }
 import ./meanings { Meaning, Meanings }
 import ./pages { Page, Sentence }
 import ./phrases { Phrase, Phrases, Pieces }
@@ -23,13 +23,13 @@ pub type Notebook {
   pub readonly schedule: Schedule = Schedule(),
 }
   // A form is known only because she said so or finished a page, here or where a copy was made.
-  claim every method except [set_standing, tick, finish_page, merge] {
+  claim every method except [set_standing, tick, finish_page, merge, add_missing] {
     (old @words.known).has_all(@words.known)
   }
   // A word that lost its mark could count as known.
   claim every method except [set_standing, tick] { @words.marked.has_all(old @words.marked) }
   // A phrase is known only because she said so.
-  claim every method except [set_phrase_known, merge] {
+  claim every method except [set_phrase_known, merge, add_missing] {
     every pieces: Pieces {
       not @phrases.is_known(pieces) or (old @phrases).is_known(pieces)
     }
@@ -40,7 +40,7 @@ pub type Notebook {
       not (old @words.grouping).are_separated(a, b) or @words.grouping.are_separated(a, b)
     }
   }
-  claim every method except [separate, join, merge] { identical(@words.grouping, old @words.grouping) }
+  claim every method except [separate, join, merge, add_missing] { identical(@words.grouping, old @words.grouping) }
   // What she has written is changed only by typing, and a phrase goes only when she removes it.
   claim every method except [write_meaning] {
     every form, text in old @meanings.by_form {
@@ -70,6 +70,7 @@ pub type Notebook {
     undo_phrase_tick,
     remove_phrase,
     merge,
+    add_missing,
   ] { identical(@schedule, old @schedule) }
 
 pub Notebook is Json
@@ -579,8 +580,25 @@ pub fn undo_finish_restores(
   )
 }
 
-// Opens a copy. Where the two disagree, this device wins.
-pub fn Notebook.merge(edit self, other: Notebook) {
+// Opens a copy, and then makes its joins as if she had made them here. In the other order, what's
+// here for one of two words would hide the copy's mark and meaning for the other.
+pub fn Notebook.merge(edit self, other: Notebook, today: DayNumber) {
+  @add_missing(other)
+
+  // The copy's progress may be on a form that's marked only once it's joined.
+  @schedule.add_missing(other.progress_for(@phrases, @words.grouping), @words.grouping)
+  for wanted in other.words.grouping.joins { @words.join(wanted) }
+  @schedule.drop_unmarked(@words, @phrases)
+  @schedule.keep_soonest(@words.grouping, today)
+}
+
+// A copy's progress, for a device that has these phrases and groups forms this way.
+fn Notebook.progress_for(self, here: Phrases, grouping: Grouping) -> Schedule {
+  @schedule.beside(@meanings, @words.grouping).named_as(here, @phrases, grouping)
+}
+
+// Takes all of a copy but its joins. Where the two disagree, this device wins.
+fn Notebook.add_missing(edit self, other: Notebook) {
   spec before = old self
   claim every a: Text, b: Text {
     @words.grouping.are_separated(a, b)
@@ -626,15 +644,14 @@ pub fn Notebook.merge(edit self, other: Notebook) {
   // An item keeps the progress that it has here, and takes the copy's only if it has none.
   claim @fills_in(
     before.schedule.beside(before.meanings, before.words.grouping),
-    other.schedule.beside(other.meanings, other.words.grouping).named_as(@phrases, @words.grouping),
+    other.progress_for(@phrases, @words.grouping),
   )
 
   @schedule = @schedule.beside(@meanings, @words.grouping)
   @words.merge(other.words)
   @meanings.merge(other.meanings, @words.grouping)
   @phrases.merge(other.phrases, @words.grouping)
-  offered = other.schedule.beside(other.meanings, other.words.grouping)
-  @schedule.add_missing(offered.named_as(@phrases, @words.grouping), @words.grouping)
+  @schedule.add_missing(other.progress_for(@phrases, @words.grouping), @words.grouping)
   @schedule.drop_unmarked(@words, @phrases)
   for text_id, positions in other.finished {
     invariant every id: Text, position: Int {

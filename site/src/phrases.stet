@@ -101,8 +101,26 @@ pub fn Phrases.remove(edit self, pieces: Pieces) {
   @all.swap_remove(pieces)
 }
 
-pub spec fn Phrases.has_in_any_form(self, pieces: Pieces, grouping: Grouping) -> Bool {
-  any name, _ in @all { words_of(name, grouping) == words_of(pieces, grouping) }
+// Those that the other doesn't have under the same name. Only these are matched by their words,
+// since a join can leave two phrases with the same ones.
+pub fn Phrases.without(self, other: Phrases) -> Phrases {
+  claim every name: Pieces {
+    result.all.get(name) == if other.all.has(name) { none } else { @all.get(name) }
+  }
+
+  Phrases { all: @all.filter((name, _) => not other.all.has(name)) }
+}
+
+// Whether a backup's phrase is here in a form that the backup doesn't have.
+spec fn Phrases.has_in_other_form(
+  self,
+  pieces: Pieces,
+  backup: Phrases,
+  grouping: Grouping,
+) -> Bool {
+  any name, _ in @all {
+    not backup.all.has(name) and words_of(name, grouping) == words_of(pieces, grouping)
+  }
 }
 
 // Whether she has written more than spaces for this phrase, in any of its forms.
@@ -128,7 +146,7 @@ pub spec fn Phrases.is_merge_of(self, here: Phrases, backup: Phrases, grouping: 
         and (merged.meaning == own.meaning
           or (own.meaning.is_blank()
             and backup.has_meaning(words_of(pieces, grouping), merged.meaning, grouping)))
-    } else if here.has_in_any_form(pieces, grouping) {
+    } else if here.has_in_other_form(pieces, backup, grouping) {
       not @all.has(pieces)
     } else {
       @all.get(pieces) == backup.all.get(pieces)
@@ -146,8 +164,17 @@ pub fn Phrases.merge(edit self, other: Phrases, grouping: Grouping) {
     phrase.meaning.is_blank() or @is_explained(pieces, grouping)
   }
 
-  here = Set.of(@all.keys().map(pieces => words_of(pieces, grouping)))
-  @fill_meanings(other.meanings_by_words(grouping), grouping)
+  // A phrase that both have under one name never takes another's meaning.
+  claim every pieces, own in old @all {
+    if other.all.get(pieces) is some(theirs) {
+      @all.get(pieces) is some(merged)
+        and (merged.meaning == own.meaning or merged.meaning == theirs.meaning)
+    }
+  }
+
+  here = Set.of(@without(other).all.keys().map(pieces => words_of(pieces, grouping)))
+  by_words = other.without(self).meanings_by_words(grouping)
+  @fill_meanings(other, by_words, grouping)
   spec filled = @all
   for pieces, phrase in other.all {
     invariant every name: Pieces {
@@ -173,11 +200,16 @@ pub fn Phrases.merge(edit self, other: Phrases, grouping: Grouping) {
   }
 }
 
-fn Phrases.fill_meanings(edit self, offered: Map<List<Word>, Text>, grouping: Grouping) {
+fn Phrases.fill_meanings(
+  edit self,
+  backup: Phrases,
+  by_words: Map<List<Word>, Text>,
+  grouping: Grouping,
+) {
   claim every pieces: Pieces { @all.has(pieces) == (old @all).has(pieces) }
   claim every pieces, own in old @all {
     @all.get(pieces)
-      == if own.meaning.is_blank() and offered.get(words_of(pieces, grouping)) is some(meaning) {
+      == if own.meaning.is_blank() and backup.offer(pieces, by_words, grouping) is some(meaning) {
         Phrase { ..own, meaning }
       } else {
         own
@@ -185,10 +217,21 @@ fn Phrases.fill_meanings(edit self, offered: Map<List<Word>, Text>, grouping: Gr
   }
 
   for pieces, edit phrase in @all {
-    if phrase.meaning.is_blank() and offered.get(words_of(pieces, grouping)) is some(meaning) {
+    if phrase.meaning.is_blank() and backup.offer(pieces, by_words, grouping) is some(meaning) {
       phrase.meaning = meaning
     }
   }
+}
+
+// The meaning that a backup has for a phrase of this device's.
+fn Phrases.offer(
+  self,
+  pieces: Pieces,
+  by_words: Map<List<Word>, Text>,
+  grouping: Grouping,
+) -> Text? {
+  same = @all.get(pieces) else return by_words.get(words_of(pieces, grouping))
+  if same.meaning.is_blank() { none } else { same.meaning }
 }
 
 fn Phrases.meanings_by_words(self, grouping: Grouping) -> Map<List<Word>, Text> {

@@ -168,13 +168,15 @@ pub fn Schedule.beside(self, meanings: Meanings, grouping: Grouping) -> Schedule
   })
 }
 
-// The same progress, with each phrase's under the name that it has among these. One phone may have
+// The same progress, with each phrase's under the name that it has here. One phone may have
 // linked "pick up", and another "picked up".
-pub fn Schedule.named_as(self, here: Phrases, grouping: Grouping) -> Schedule {
-  names = Map.of(here.all.keys(), pieces => (phrases.words_of(pieces, grouping), pieces))
+pub fn Schedule.named_as(self, here: Phrases, theirs: Phrases, grouping: Grouping) -> Schedule {
+  names =
+    Map.of(here.without(theirs).all.keys(), pieces => (phrases.words_of(pieces, grouping), pieces))
   @renamed(subject => match subject {
-    :phrase(pieces) => :phrase(names.get(phrases.words_of(pieces, grouping)) else pieces)
-    :word(_) => subject
+    :phrase(pieces) if not here.all.has(pieces) =>
+      :phrase(names.get(phrases.words_of(pieces, grouping)) else pieces)
+    else => subject
   })
 }
 

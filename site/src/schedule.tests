@@ -119,7 +119,7 @@ test "that holds for a separation that a copy brings, in either direction" {
   var separated = Notebook()
   separated.separate(Separation(["building"]))
   var (here, other) = each((with_meaning_moved(), separated), (separated, with_meaning_moved()))
-  here.merge(other)
+  here.merge(other, 5)
   expect sides(here) == (twice, none)
 }
 
@@ -146,12 +146,12 @@ test "a copy's progress goes to items that have none here, in whatever form they
   var here = Notebook()
   here.write_meaning("builds", "construye")
   name = here.link(["picked", "up"], 0)
-  here.merge(practiced())
+  here.merge(practiced(), 5)
   expect here.progress_of(word) == twice and here.progress_of(:phrase(name)) == twice
 
   // Now they have their own, which wins even though it's the worse.
   for subject in [word, :phrase(name)] { _ = here.answer(subject, :not_yet, 5) }
-  here.merge(practiced())
+  here.merge(practiced(), 5)
   failed = Progress { successes: 0, due: 6 }
   expect here.progress_of(word) == failed and here.progress_of(:phrase(name)) == failed
 }
@@ -160,7 +160,7 @@ test "a copy brings no progress for what she knows here" {
   var here = Notebook()
   here.set_standing("build", :known)
   here.set_phrase_known(here.link(pick_up, 0), true)
-  here.merge(practiced())
+  here.merge(practiced(), 5)
   here.set_standing("building", :marked)
   here.set_phrase_known(pick_up, false)
   expect both(here) == (none, none)
@@ -203,4 +203,41 @@ test "if both sides of a separation have a meaning, progress stays with the one 
   notebook.separate(forms.separation(["built", "building"], Set.of(["built"])))
   expect notebook.progress_of(built) == Progress { successes: 1, due: 3 }
   expect notebook.progress_of(word) is none
+}
+
+test "a copy's join keeps the sooner progress, whichever phone made it" {
+  var here = Notebook()
+  here.write_meaning("built", "construyó")
+  _ = here.answer(built, :remembered, each(2, 5))
+  own = here.progress_of(built) else panic("it was due")
+  if each(false, true) { here.merge(practiced(), 5) }
+
+  var other = practiced()
+  _ = other.join(Join { form: "built", other: "build" }, 5)
+  here.merge(other, 5)
+  expect here.progress_of(word) == if own.due == 3 { own } else { twice }
+}
+
+test "a copy brings the progress of a word whose meaning and mark came from different sides" {
+  var other = Notebook(), here = Notebook()
+  other.write_meaning("building", "edificio")
+  other.set_standing("building", :known)
+  other.set_standing("built", :marked)
+  _ = other.join(Join { form: "built", other: "build" }, 1)
+  for today in 1..=2 { _ = other.answer(word, :remembered, today) }
+  here.merge(other, 2)
+  expect here == other and here.progress_of(built) == twice
+}
+
+test "two phrases with the same words keep their own progress and meanings through a copy" {
+  var other = practiced()
+  twin = other.link(["pluck", "up"], 0)
+  _ = other.join(Join { form: "pluck", other: "pick" }, 2)
+
+  var here = each(Notebook(), copy other)
+  here.remove_phrase(each(pick_up, twin, ["give", "up"]))
+  for _ in 0..2 {
+    here.merge(other, 2)
+    expect here == other
+  }
 }
