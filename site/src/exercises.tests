@@ -1,14 +1,16 @@
 // Takes any steps on two phones, and compares what there is to practice with a plain model of the
 // rules in README.md. The model keeps progress on every form of a word. It asks the notebook about
-// marks, meanings and separations, which study.tests compares with a model of their own.
+// marks, meanings and grouping, which study.tests compares with a model of their own.
+import ./forms
+import ./grouping { Join }
 import ./notebook { Notebook }
 import ./progress { Answer }
-import ./words { Standing }
+import ./words { Standing, Words }
 import ./pages
 import ./separations { Separation }
 
 // The last is the phrase, which the two phones link in different forms.
-type Name = build | builds | building | phrase
+type Name = build | builds | building | built | phrase
 type Phone = first | second
 
 type Step =
@@ -18,6 +20,8 @@ type Step =
   | know_and_undo(Name)
   | answer(Name, Answer)
   | separate(Name)
+  | separate_as_earlier_releases_did(Name)
+  | join(Name, Name)
   | open_copy
   | finish_page
 
@@ -53,16 +57,56 @@ fn Device.is_due(self, name: Name, today: Int) -> Bool {
     and not (@model.get(name) is some(made) and today < made.due <= today + 30)
 }
 
-// The progress that's left once forms are separated as they are in `later`.
-fn Device.divided(self, later: Device) -> Map<Name, Progress> {
-  @model.filter(
-    (name, _) => name == :phrase or later.same(name).any(form => if @has_meaning(name) {
-      @notebook.meanings.by_form.has(form.name)
-    } else {
-      // The ticket leaves this open: it stays on the form that it's saved under.
-      @notebook.schedule.all.has(:word(form.name))
-    })
-  )
+// The form of this word that its progress follows in a separation, which is the one with the
+// meaning. With none or several, the tickets leave it open, and the form that it's saved under
+// comes first.
+fn Device.holder(self, name: Name) -> Text {
+  group = @same(name).map(form => Text(form.name))
+  saved =
+    group.first_where(form => @notebook.schedule.all.has(:word(form))) else panic("it has progress")
+  explained = @notebook.meanings.by_form.keys().filter(form => group.has(form))
+  if explained.is_empty() or explained.has(saved) { saved } else { explained[0] }
+}
+
+// The progress that's left once forms are grouped as they are in `later`.
+fn Device.divided(self, later: Words) -> Map<Name, List<Progress>> {
+  var left = Map<Name, List<Progress>>()
+  for name, made in @model {
+    holder = if name == :phrase { Text(name.name) } else { @holder(name) }
+    for heir in Name.all {
+      if later.grouping.are_grouped(heir.name, holder) { left.get_or_insert(heir, []).push(made) }
+    }
+  }
+
+  left
+}
+
+// Gives each word the soonest of its forms' progress, or in a tie the shortest run.
+fn Device.settle(edit self, found: Map<Name, List<Progress>>, today: Int) {
+  @model = Map()
+  for name in Name.all {
+    all = @same(name).flat_map(form => found.get(form) else [])
+    best = all.map(made => urgency(made, today)).min() else continue
+
+    // Two that are due on lost dates may tie in both.
+    tied = all.filter(made => urgency(made, today) == best)
+    @model[name] =
+      tied.first_where(made => made == @notebook.progress_of(@subject(name))) else tied[0]
+  }
+}
+
+fn urgency(made: Progress, today: Int) -> (Int, Int) {
+  (if made.due > today + 30 { today } else { made.due }, made.successes)
+}
+
+// Opening a copy again changes nothing, except maybe which form a word's progress is saved under.
+fn expect_no_more(once: Notebook, opened: Notebook, today: DayNumber) {
+  var twice = copy once
+  twice.merge(opened, today)
+  expect twice.words == once.words
+    and twice.meanings == once.meanings
+    and twice.phrases == once.phrases
+  expect twice.schedule.by_item(once.words.grouping) == once.schedule.by_item(once.words.grouping)
 }
 
 fn Device.take_step(edit self, step: Step, today: DayNumber, other: Device) {
@@ -90,15 +134,32 @@ fn Device.take_step(edit self, step: Step, today: DayNumber, other: Device) {
       due = today + [1, 1, 3, 7, 14, 30][min(successes, 5)]
       for form in @same(name) { @model[form] = Progress { successes, due } }
     }
+    :join(:phrase, _) | :join(_, :phrase) => {}
+    :join(name, to) => {
+      _ = @notebook.join(Join { form: name.name, other: to.name }, today)
+      @settle(before.divided(before.notebook.words), today)
+    }
     :separate(name) => {
+      @notebook.separate(
+        forms.separation(@same(name).map(it => Text(it.name)), Set.of([name.name]))
+      )
+      @settle(before.divided(@notebook.words), today)
+    }
+    :separate_as_earlier_releases_did(name) => {
       @notebook.separate(Separation([name.name]))
-      @model = before.divided(self)
+      @settle(before.divided(@notebook.words), today)
     }
     :open_copy => {
       @notebook.merge(other.notebook, today)
+      expect_no_more(@notebook, other.notebook, today)
       @pieces = @notebook.phrases.all.keys().first() else @pieces
-      @model = before.divided(self)
-      for name, made in other.divided(self) { _ = @model.get_or_insert(name, made) }
+
+      var unjoined = copy before.notebook.words
+      unjoined.merge(other.notebook.words)
+      var found = before.divided(unjoined)
+        .filter((name, _) => name == :phrase or unjoined.is_marked(name.name))
+      for name, made in other.divided(unjoined) { _ = found.get_or_insert(name, made) }
+      @settle(found, today)
     }
     :finish_page => _ = @notebook.finish_page("text", 0, pages.paginate("Build, pick up.")[0])
   }
@@ -106,7 +167,8 @@ fn Device.take_step(edit self, step: Step, today: DayNumber, other: Device) {
   @model = @model.filter((name, _) => @is_marked(name))
 }
 
-// Both phones have practiced a word and the phrase, so that most steps have progress to get wrong.
+// Both phones have practiced two words and the phrase, so that most steps have progress to get
+// wrong.
 fn begun(form: Name, pieces: List<Text>, today: DayNumber) -> Device {
   var device = Device { pieces }
   for step in [
@@ -115,6 +177,8 @@ fn begun(form: Name, pieces: List<Text>, today: DayNumber) -> Device {
     :write(:phrase),
     :answer(form, :remembered),
     :answer(:phrase, :remembered),
+    :write(:built),
+    :answer(:built, :not_yet),
   ] {
     device.take_step(step, today, Device { pieces })
   }

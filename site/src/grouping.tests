@@ -109,3 +109,39 @@ test "a joined form can leave with any regular one" {
   grouping.part(["go", "gone", "went", "going"], ["going", "went"])
   expect grouping.sort("go goes gone going went") == "go goes gone | going went"
 }
+
+type Form = go | goes | going | went | gone | cat | cats
+type Step = join(Form, Form) | separate(Form, also_ticked: List<Form>)
+
+// She has met every form here. The model numbers each one's word, and lists the separated pairs.
+test "any joins and separations group forms as a plain model does" (steps: List<Step>) {
+  var grouping = Grouping(), numbers = [0, 0, 0, 1, 2, 3, 3], apart = List<(Form, Form)>()
+  for at, step in steps {
+    match step {
+      :join(form, other) => {
+        grouping.unite(form.name, other.name)
+        both =
+          Form.all.filter(it => [numbers[Int(form)], numbers[Int(other)]].has(numbers[Int(it)]))
+        if not apart.any(((a, b)) => both.has(a) and both.has(b)) {
+          for it in both { numbers[Int(it)] = 4 + at }
+        }
+      }
+      :separate(form, also_ticked) => {
+        group = Form.all.filter(it => numbers[Int(it)] == numbers[Int(form)])
+        ticked = group.filter(it => it == form or also_ticked.has(it))
+        grouping.part(group.map(it => Text(it.name)), ticked.map(it => Text(it.name)))
+        for a in ticked {
+          numbers[Int(a)] = 4 + at
+          apart.append(group.filter(b => not ticked.has(b)).map(b => (a, b)))
+        }
+      }
+    }
+
+    expect json.try_decode<Grouping>(json.encode(grouping)) == grouping
+    for a in Form.all {
+      for b in Form.all {
+        expect grouping.are_grouped(a.name, b.name) == (numbers[Int(a)] == numbers[Int(b)])
+      }
+    }
+  }
+}

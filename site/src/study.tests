@@ -8,18 +8,19 @@ import ./keeping { Keeper }
 with test_tabs, Keeper = FakeKeeper {}
 
 // "Up" is only ever inside the phrase "give up", and "give" also stands alone.
-const text = "build builds building. give up. give."
-const running: List<Text> = ["build", "builds", "building", "give", "up", "give"]
+const text = "build builds building. give up. give. built."
+const running: List<Text> = ["build", "builds", "building", "give", "up", "give", "built"]
 
 table Form | index: Int {
   build    | 0
   builds   | 1
   building | 2
   give     | 5
+  built    | 6
 }
 
 type Status = new | marked | known
-type OnCard = look | know | learn | remove_mark | write | erase | separate
+type OnCard = look | know | learn | remove_mark | write | erase | separate | join
 type Step = open(Form, OnCard) | change_phrase | finish | finish_and_undo | reload
 
 // What she has put on one form. Forms with the same `group` are one word.
@@ -32,7 +33,9 @@ data Model {
     ("building", Facts { group: 0 }),
     ("give", Facts { group: 1 }),
     ("up", Facts { group: 2 }),
+    ("built", Facts { group: 3 }),
   ]),
+  separated: List<(Text, Text)> = [],
   is_phrase_known: Bool = false,
   is_finished: Bool = false,
 }
@@ -41,12 +44,16 @@ fn Model.word(self, form: Str) -> List<Facts> {
   @forms.values().filter(facts => facts.group == @forms[form].group)
 }
 
+fn Model.are_one(self, a: Str, b: Str) -> Bool { @forms[a].group == @forms[b].group }
+
 fn Model.status(self, form: Str) -> Status {
   if @word(form).any(facts => facts.is_marked) { return :marked }
   if @word(form).any(facts => facts.is_known) { :known } else { :new }
 }
 
-fn Model.meaning(self, form: Str) -> Text { @word(form).map(facts => facts.meaning).join("") }
+fn Model.meaning(self, form: Str) -> Text {
+  @word(form).map(facts => facts.meaning).filter(it => it != "").sorted().join("; ")
+}
 
 fn Model.change_word(edit self, form: Str, change: fn(edit Facts)) {
   group = copy @forms[form].group
@@ -105,7 +112,28 @@ fn use_card(tab: BrowserTab, edit model: Model, form: Str, choice: OnCard, numbe
     }
     :separate if model.word(form).size > 1 => {
       helpers.separate(tab)
-      model.forms[form].group = 3 + number
+      for other in running {
+        if other != form and model.are_one(form, other) {
+          model.separated.append([(form, other), (other, form)])
+        }
+      }
+
+      model.forms[form].group = 4 + number
+    }
+    // Joining "give" would move the phrase, which this model doesn't look for.
+    :join if form != "give" => {
+      other = if form == "built" { "building" } else { "built" }
+      if model.are_one(form, other)
+          or model.separated.any(((a, b)) => model.are_one(a, form) and model.are_one(b, other)) {
+        helpers.offer_join(tab, other)
+        expect tab.count(css("#join .alert")) == 1
+        tab.click("Cancel")
+        return
+      }
+
+      helpers.join(tab, other)
+      group = copy model.forms[form].group
+      model.change_word(other, (edit facts) => facts.group = group)
     }
     else => {}
   }
