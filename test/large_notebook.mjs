@@ -1,6 +1,7 @@
 #!/usr/bin/env node
-// Practices with 2,000 items and 110,000 words of text, and prints how long each step takes. The
-// limits leave room for a busy machine, and are there to catch work that grows with items × words.
+// Practices and joins words with 2,000 items, 300 joins, 100 separations and 110,000 words of text,
+// and prints how long each step takes. The limits leave room for a busy machine, and are there to
+// catch work that grows with items × words.
 import assert from "node:assert/strict";
 import { mkdtempSync, rmSync } from "node:fs";
 import { tmpdir } from "node:os";
@@ -23,10 +24,15 @@ const texts = Object.fromEntries(
 const marked = vocabulary.slice(5200);
 const phrases = [["then", "too"], ...Array.from({ length: 199 }, (_, at) => [vocabulary[at % 20], vocabulary[at + 20]])];
 const subjects = [...phrases.map((phrase) => ({ phrase })), ...marked.map((word) => ({ word }))];
+const joins = Array.from({ length: 300 }, (_, at) => ({ form: vocabulary[1000 + at], other: vocabulary[2000 + (at % 200)] }));
+const separations = vocabulary.slice(1000, 1100).map((word) => ({
+  split: [`${word}ing`],
+  sides: { ticked: [`${word}ing`], others: [word, `${word}s`, `${word}ed`] },
+}));
 const copy = {
   texts,
   notebook: {
-    words: { marked, known: vocabulary.slice(0, 5000) },
+    words: { marked, known: vocabulary.slice(0, 5000), grouping: { splits: separations.map((made) => made.split), separations, joins } },
     meanings: { by_form: Object.fromEntries(marked.map((word) => [word, "un significado"])) },
     phrases: { all: phrases.map((pieces, at) => [pieces, { meaning: "una frase", widest_gap: at === 0 ? 9 : 1 }]) },
     schedule: { all: subjects.map((subject, at) => [subject, { successes: 1, due: at % 400 }]) },
@@ -75,6 +81,28 @@ try {
       });
     }
     await tab.shows(".result", "You remembered 10 of 10 the first time.");
+
+    const joinWith = async (other) => {
+      await tab.click("#same-word");
+      await tab.type("#join input", other);
+      await tab.click("#join button");
+      await tab.until("[...document.querySelectorAll('[role=alertdialog] button')].find(it => it.textContent === 'Join').click(), true");
+    };
+    await timed("opening My texts", 15_000, async () => {
+      await tab.click("nav a[href='/']");
+      await tab.shows(".totals .known b", "4,700");
+    });
+    await tab.click("h3 a");
+    await timed("tapping a word", 3000, () => tab.click(".word.marked:not(.in-phrase)"));
+    for (const letter of "otra") await timed("typing a letter", 3000, () => tab.type(".word-card input", letter));
+    await timed("joining beside a text", 15_000, async () => {
+      await joinWith(marked.at(-1));
+      await tab.shows(".due-count", "1,989");
+    });
+    await timed("loading My texts afresh", 20_000, async () => {
+      await tab.visit("/");
+      await tab.shows(".totals .marked b", "1,999");
+    });
   });
 } finally {
   server.close().closeAllConnections();

@@ -33,7 +33,10 @@ function faults() {
   const texts = document.createTreeWalker(document.querySelector("dialog") ?? document.querySelector("main"), NodeFilter.SHOW_TEXT);
   while (texts.nextNode()) {
     const text = texts.currentNode;
-    if (!text.parentElement.closest("td, [lang=en]:not(html)")) continue;
+    if (!text.parentElement.closest("td, #join, [role=alertdialog], [lang=en]:not(html)")) continue;
+
+    // An open dialog adopts the toasts, which are drawn outside its box.
+    if (text.parentElement.closest(".toasts")) continue;
 
     for (const { 0: word, index } of text.data.matchAll(/\p{L}+/gu)) {
       const range = new Range();
@@ -96,6 +99,17 @@ try {
       await tab.click("#word-1");
       await tab.shows(".word-card h2", "recommendation");
       await check(`A text and a card (${language})`);
+
+      await tab.click("#same-word");
+      await tab.click("#join button");
+      await tab.until("document.querySelector('#join .alert') !== null");
+      await check(`A join that's refused (${language})`);
+      await tab.type("#join input", "acknowledgment");
+      await tab.click("#join button");
+      await tab.until("document.querySelector('dialog').textContent.includes('acknowledgments')");
+      await check(`A join's question (${language})`);
+      await tab.click("dialog button");
+      await tab.until("document.querySelector('dialog') === null && document.querySelector('#join') !== null");
 
       await tab.click("nav a[href='/practice']");
       await tab.click(".choices button");

@@ -1,4 +1,4 @@
-import test_tabs { BrowserTab, css, role }
+import test_tabs { BrowserTab, css, role, wait }
 import ./helpers {
   FakeKeeper, drawn, join, link, notes, offer_join, open_copy, paste, separate, tap,
 }
@@ -341,4 +341,21 @@ test "a separation in the first release's copy still holds against a join" {
   tap(tab, 3)
   offer_join(tab, "park")
   expect tab.is_visible("You separated “parking” from “park”, so these can't be joined.")
+}
+
+test "on a phone, the field, the reason and the buttons are all in sight" {
+  set_time_limit(120s)
+  tab = reading(bread)
+  tab.visit("{tab.address()}?lang={each("en", "es")}")
+  tab.resize(360, 640)
+  tap(tab, 1)
+  tab.click(css("#same-word"))
+  tab.type(css("#join input"), "gives")
+  tab.press("enter")
+  wait(1s)
+  panel = tab.bounding_box(css(".panel"))
+  for part in ["input", ".alert", ".row"] {
+    box = tab.bounding_box(css("#join {part}"))
+    expect panel.y <= box.y and box.y + box.height <= 640.5 and box.x + box.width <= 360.0
+  }
 }

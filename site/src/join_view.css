@@ -1,0 +1,1 @@
+form { scroll-margin: 1rem; }
