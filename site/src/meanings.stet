@@ -14,18 +14,42 @@ pub Meanings is Json
 // If she has joined words that each had a meaning, `text` is made of `parts`.
 pub data Meaning { form: Text, text: Text, parts: List<Text> = [] }
 
-// Each of the meanings that it shows.
-pub fn Meaning.texts(self) -> List<Text> {
-  if @parts.is_empty() { [@text.trim()] } else { @parts }
+fn Meaning.is_blank(self) -> Bool { @parts.is_empty() and @text.is_blank() }
+
+spec fn Meaning.shows(self, written: Text) -> Bool {
+  if @parts.is_empty() {
+    not @text.is_blank() and @text.trim() == written
+  } else {
+    @parts.has(written)
+  }
 }
 
-fn Meaning.plus(self, form: Text, text: Text) -> Meaning {
-  if text.is_blank() { return self }
-  if @text.is_blank() { return Meaning { form, text } }
+// Its parts are all different, and its text has them in order.
+spec fn Meaning.is_tidy(self) -> Bool {
+  (@parts.is_empty() or @text == @parts.join("; "))
+    and (every i in 1..@parts.size { alphabetical(@parts[i - 1]) <= alphabetical(@parts[i]) })
+    and every i in 0..@parts.size {
+      every j in 0..i { @parts[j] != @parts[i] }
+    }
+}
 
-  var parts = @texts()
+fn alphabetical(text: Text) -> (Text, Text) { (text_search.fold(text), text) }
+
+fn Meaning.plus(self, form: Text, text: Text) -> Meaning {
+  claim result.form == if @is_blank() and not text.is_blank() { form } else { @form }
+  claim result.is_blank() == (@is_blank() and text.is_blank())
+  claim every written: Text {
+    result.shows(written) == (@shows(written) or (not text.is_blank() and written == text.trim()))
+  }
+
+  claim result.is_tidy() or not @is_tidy()
+
+  if text.is_blank() { return self }
+  if @is_blank() { return Meaning { form, text } }
+
+  var parts: List<Text> = if @parts.is_empty() { [@text.trim()] } else { copy @parts }
   if not parts.has(text.trim()) { parts.push(text.trim()) }
-  parts.sort_by(part => (text_search.fold(part), Text(part)))
+  parts.sort_by(alphabetical)
   Meaning { form: @form, text: parts.join("; "), parts }
 }
 
@@ -85,6 +109,15 @@ pub fn Meanings.by_word(self, grouping: Grouping) -> Map<Word, Meaning> {
       result.get(grouping.word(form)) == Meaning { form, text }
     }
   }
+
+  // A word shows all that's written on its forms.
+  claim every form, text in @by_form {
+    text.is_blank()
+      or (result.get(grouping.word(form)) is some(meaning) and meaning.shows(text.trim()))
+  }
+
+  claim every _, meaning in result { meaning.is_tidy() }
+  claim every _, meaning in result { meaning.is_blank() or @is_on(meaning.form) }
 
   var found = Map<Word, Meaning>()
   for form, text in @by_form {

@@ -40,7 +40,9 @@ pub type Notebook {
       not (old @words.grouping).are_separated(a, b) or @words.grouping.are_separated(a, b)
     }
   }
-  claim every method except [separate, join, merge, add_missing] { identical(@words.grouping, old @words.grouping) }
+  claim every method except [separate, join, merge, add_missing] {
+    identical(@words.grouping, old @words.grouping)
+  }
   // What she has written is changed only by typing, and a phrase goes only when she removes it.
   claim every method except [write_meaning] {
     every form, text in old @meanings.by_form {
@@ -305,6 +307,10 @@ pub fn Notebook.separate(edit self, made: Separation) {
       == ((old @words.grouping).are_separated(a, b) or made.divides(a, b))
   }
 
+  claim every a: Text, b: Text {
+    not @words.grouping.are_grouped(a, b) or (old @words.grouping).are_grouped(a, b)
+  }
+
   // A word's progress goes on the form with its meaning, and lasts if that side is marked.
   claim @keeps_marked_of((old @schedule).beside(@meanings, old @words.grouping))
 
@@ -315,11 +321,43 @@ pub fn Notebook.separate(edit self, made: Separation) {
 
 // Makes two words one, or else returns why it can't.
 pub fn Notebook.join(edit self, wanted: Join, today: DayNumber) -> Obstacle? {
+  spec before = old self
+  spec apart = before.words.grouping
+  claim (result is none)
+    == not (apart.are_grouped(wanted.form, wanted.other) or apart.would_regroup(wanted))
+  claim if result is none {
+    @words.grouping.is_join_of(apart, wanted)
+  } else {
+    identical(self, before)
+  }
+
+  // She loses no mark and no meaning, and her phrases stay as they are.
+  claim identical(self, Notebook { ..before, words: @words, schedule: @schedule })
+  claim identical(@words.marked, before.words.marked)
+    and identical(@words.known, before.words.known)
+  claim every form: Text {
+    @words.standing(form)
+      == if result is none and apart.is_in(wanted, form) {
+        before.words.joint_standing(wanted)
+      } else {
+        before.words.standing(form)
+      }
+  }
+
+  claim result is not none
+    or @schedule.is_soonest_of(before.schedule.beside(@meanings, apart), @words.grouping, today)
+
   if @words.grouping.obstacle(wanted) is some(obstacle) { return obstacle }
 
   @schedule = @schedule.beside(@meanings, @words.grouping)
+  prove not before.schedules_only_marked() or @schedules_only_marked()
   @words.join(wanted)
   @schedule.keep_soonest(@words.grouping, today)
+  proof words.joined_standings(@words, before.words, wanted)
+  prove every subject: Subject {
+    subject.is_marked(@words, @phrases) or not subject.is_marked(before.words, @phrases)
+  }
+
   none
 }
 
@@ -442,7 +480,7 @@ pub fn meaning_stays(
   var after = copy before
   after.write_meaning(form, text)
   after.separate(made)
-  shown = after.meanings.by_word(after.words.grouping).get(after.words.grouping.word(form))
+  shown = copy after.meanings.by_word(after.words.grouping).get(after.words.grouping.word(form))
   proof_only(text.is_empty() or shown == Meaning { form, text })
 }
 
@@ -583,13 +621,47 @@ pub fn undo_finish_restores(
 // Opens a copy, and then makes its joins as if she had made them here. In the other order, what's
 // here for one of two words would hide the copy's mark and meaning for the other.
 pub fn Notebook.merge(edit self, other: Notebook, today: DayNumber) {
+  spec before = old self
+  spec filled = before.filled_from(other)
+  claim identical(self, Notebook { ..filled, words: @words, schedule: @schedule })
+  claim @words.has_joined(filled.words, other.words.grouping.joins)
+
+  // Whatever the copy has joined, she loses no mark, and nothing that she has learned is new again.
+  claim every form in filled.words.marked { @words.standing(form) == :marked }
+  claim every form in before.words.known { @words.standing(form) != :new }
+
+  // No item loses its progress by a join or is put off by one, and none is made up.
+  claim every subject, made in filled.schedule.all {
+    @progress_of(subject) is some(kept) and not made.is_before(kept, today)
+  }
+
+  claim every subject, kept in @schedule.all {
+    kept
+      == if filled.schedule.has(subject.item(filled.words.grouping), filled.words.grouping) {
+        filled.schedule.all.get(subject)
+      } else {
+        other.progress_for(@phrases, filled.words.grouping).all.get(subject)
+      }
+  }
+
   @add_missing(other)
+  prove identical(self, filled) and @words.known.has_all(before.words.known)
+  prove @schedules_only_marked()
 
   // The copy's progress may be on a form that's marked only once it's joined.
   @schedule.add_missing(other.progress_for(@phrases, @words.grouping), @words.grouping)
-  for wanted in other.words.grouping.joins { @words.join(wanted) }
+  prove every subject, made in filled.schedule.all { @schedule.all.get(subject) == made }
+  @words.join_all(other.words.grouping.joins)
+  prove every subject, _ in filled.schedule.all { subject.is_marked(@words, @phrases) }
   @schedule.drop_unmarked(@words, @phrases)
+  prove every subject, made in filled.schedule.all { @schedule.all.get(subject) == made }
   @schedule.keep_soonest(@words.grouping, today)
+}
+
+fn Notebook.filled_from(self, other: Notebook) -> Notebook {
+  var filled = copy self
+  filled.add_missing(other)
+  filled
 }
 
 // A copy's progress, for a device that has these phrases and groups forms this way.

@@ -172,14 +172,23 @@ pub fn Phrases.merge(edit self, other: Phrases, grouping: Grouping) {
     }
   }
 
-  here = Set.of(@without(other).all.keys().map(pieces => words_of(pieces, grouping)))
+  here = @without(other).all_words(grouping)
   by_words = other.without(self).meanings_by_words(grouping)
+  prove every pieces: Pieces {
+    here.has(words_of(pieces, grouping)) == @has_in_other_form(pieces, other, grouping)
+  }
+
+  prove every words, text in by_words { other.has_meaning(words, text, grouping) }
+  prove every pieces, phrase in other.all {
+    phrase.meaning.is_blank() or @all.has(pieces) or by_words.has(words_of(pieces, grouping))
+  }
+
   @fill_meanings(other, by_words, grouping)
   spec filled = @all
   for pieces, phrase in other.all {
     invariant every name: Pieces {
       @all.get(name)
-        == if here.has(words_of(name, grouping)) or _rest.has(name) {
+        == if here.has(words_of(name, grouping)) or _rest.has(name) or filled.has(name) {
           filled.get(name)
         } else {
           other.all.get(name)
@@ -191,12 +200,12 @@ pub fn Phrases.merge(edit self, other: Phrases, grouping: Grouping) {
 
   prove every pieces, phrase in other.all {
     phrase.meaning.is_blank()
-      or not here.has(words_of(pieces, grouping))
+      or not (here.has(words_of(pieces, grouping)) or filled.has(pieces))
       or @is_explained(pieces, grouping)
   }
 
   prove every pieces, phrase in other.all {
-    here.has(words_of(pieces, grouping)) or @all.get(pieces) == phrase
+    here.has(words_of(pieces, grouping)) or filled.has(pieces) or @all.get(pieces) == phrase
   }
 }
 
@@ -232,6 +241,14 @@ fn Phrases.offer(
 ) -> Text? {
   same = @all.get(pieces) else return by_words.get(words_of(pieces, grouping))
   if same.meaning.is_blank() { none } else { same.meaning }
+}
+
+fn Phrases.all_words(self, grouping: Grouping) -> Set<List<Word>> {
+  claim every words: List<Word> {
+    result.has(words) == any name, _ in @all { words_of(name, grouping) == words }
+  }
+
+  Set.of(@all.keys().map(pieces => words_of(pieces, grouping)))
 }
 
 fn Phrases.meanings_by_words(self, grouping: Grouping) -> Map<List<Word>, Text> {

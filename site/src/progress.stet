@@ -29,6 +29,17 @@ pub fn is_due(progress: Progress?, today: DayNumber) -> Bool { due_day(progress,
 
 // Whether it's due sooner than the other, or on the same day with a shorter run.
 pub fn Progress.is_before(self, other: Progress, today: DayNumber) -> Bool {
+  // Keeping the one that's before never puts off what's due.
+  claim if result {
+    is_due(self, today) or not is_due(other, today)
+  } else {
+    is_due(other, today) or not is_due(self, today)
+  }
+
+  claim if @due <= today + 30 and other.due <= today + 30 {
+    result == (@due < other.due or (@due == other.due and @successes < other.successes))
+  }
+
   (own_day, other_day) = (due_day(self, today), due_day(other, today))
   own_day < other_day or (own_day == other_day and @successes < other.successes)
 }

@@ -115,18 +115,34 @@ pub fn Schedule.drop_unmarked(edit self, words: Words, linked: Phrases) -> ignor
   Schedule { all: dropped }
 }
 
-// Where words have been joined, keeps just the progress that's due first.
-pub fn Schedule.keep_soonest(edit self, grouping: Grouping, today: DayNumber) {
-  claim every subject, made in @all { (old @all).get(subject) == made }
-  claim every subject, _ in old @all { @has(subject.item(grouping), grouping) }
-  claim every subject, kept in @all {
-    every other, made in old @all {
+// Each item that had any progress in `all` has one of those, and none of the others is before it.
+pub spec fn Schedule.is_soonest_of(
+  self,
+  all: Schedule,
+  grouping: Grouping,
+  today: DayNumber,
+) -> Bool {
+  @is_same_as(all, grouping) and every subject, kept in @all {
+    every other, made in all.all {
       other.item(grouping) != subject.item(grouping) or not made.is_before(kept, today)
     }
   }
+}
+
+// Where words have been joined, keeps just the progress that's due first.
+pub fn Schedule.keep_soonest(edit self, grouping: Grouping, today: DayNumber) {
+  claim every subject, made in @all { (old @all).get(subject) == made }
+  claim @is_soonest_of(old self, grouping, today)
 
   var soonest = Map<Item, Subject>()
   for subject, made in @all {
+    invariant every it, best in soonest { @all.has(best) and best.item(grouping) == it }
+    invariant every other, earlier in @all {
+      _rest.has(other)
+        or (soonest.get(other.item(grouping)) is some(best)
+          and not earlier.is_before(@all[best], today))
+    }
+
     item = subject.item(grouping)
     if soonest.get(item) is some(rival) and not made.is_before(@all[rival], today) { continue }
     soonest[item] = subject

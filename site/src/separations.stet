@@ -20,7 +20,9 @@ pub type Separations {
   pub readonly on_sides: List<(Text, Family)>,
 }
   claim every made in @all {
-    every form in made.forms() { @on_sides.has((form, family_under(@all, form))) }
+    every form: Text {
+      not made.names(form) or @on_sides.has((form, family_under(@all, form)))
+    }
   }
   claim every named in @on_sides { named.1 == family_under(@all, named.0) }
 
@@ -37,7 +39,13 @@ fn Sides.are_opposite(self, a: Text, b: Text) -> Bool {
   (@ticked.has(a) and @others.has(b)) or (@ticked.has(b) and @others.has(a))
 }
 
+spec fn Separation.names(self, form: Text) -> Bool {
+  @sides is some(sides) and (sides.ticked.has(form) or sides.others.has(form))
+}
+
 fn Separation.forms(self) -> List<Text> {
+  claim every form: Text { result.has(form) == @names(form) }
+
   sides = @sides else return []
   sides.ticked + sides.others
 }
@@ -55,10 +63,53 @@ fn family_under(all: [Separation], form: Text) -> Family {
 
 pub fn Separations.divide(self, a: Text, b: Text) -> Bool { @all.any(made => made.divides(a, b)) }
 
-pub fn Separations.plus(self, more: [Separation]) -> Separations {
+pub fn Separations.add(edit self, more: [Separation]) {
   claim every a: Text, b: Text {
-    result.divide(a, b) == (@divide(a, b) or more.any(made => made.divides(a, b)))
+    @divide(a, b) == ((old self).divide(a, b) or more.any(made => made.divides(a, b)))
   }
 
-  Separations(@all + more.filter(made => not @all.has(made)))
+  claim every a: Text, b: Text {
+    @family(a) != @family(b) or (old self).family(a) == (old self).family(b)
+  }
+
+  spec before = self
+  self = Separations(@all + more.filter(made => not @all.has(made)))
+  prove every a: Text, b: Text {
+    @family(a) != @family(b) or before.family(a) == before.family(b)
+  } by {
+    one_family_unless_split(self, a, b)
+    one_family_unless_split(before, a, b)
+  }
+}
+
+pub spec fn Separations.split(self, a: Text, b: Text) -> Bool {
+  @all.any(made => made.split.has(a) != made.split.has(b))
+}
+
+pub proof fn one_family_unless_split(made: Separations, a: Text, b: Text) {
+  claim (made.family(a) == made.family(b))
+    == (stems.stem(a) == stems.stem(b) and not made.split(a, b))
+  claim made.family(a) != made.family(b) or not made.divide(a, b)
+
+  if not made.split(a, b) {
+    proof filter_same(made.all, it => it.split.has(a), it => it.split.has(b))
+  }
+}
+
+// A separation with sides names both forms. One with none divides their whole families.
+pub proof fn named_or_whole(made: Separations, a: Text, b: Text, like_a: Text, like_b: Text) {
+  require made.divide(a, b)
+  require made.family(a) == made.family(like_a) and made.family(b) == made.family(like_b)
+  claim made.divide(like_a, like_b)
+    or (made.on_sides.has((a, made.family(a))) and made.on_sides.has((b, made.family(b))))
+
+  one_family_unless_split(made, a, like_a)
+  one_family_unless_split(made, b, like_b)
+  if made.all.first_where(it => it.divides(a, b)) is some(cause) {
+    prove if cause.sides is none {
+      cause.divides(like_a, like_b)
+    } else {
+      cause.names(a) and cause.names(b)
+    }
+  }
 }

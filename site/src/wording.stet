@@ -80,16 +80,16 @@ pub table Say                                 | text: Literal? {
   example_source(title: Text, number: Int)    | `{title}, page {number}`
 
   // Joining two words.
-  same_word_as | `Same word as…`
-  other_word | `The other word`
-  join | `Join`
-  join_question(some: Text, others: Text) | `Join “{some}” with “{others}”?`
-  join_detail | `They will be one word in all your texts. You will keep your marks and your meanings.`
-  typed_nothing | `Type the other word first.`
-  typed_no_word | `That is not a word. Use letters, and no numbers.`
-  typed_several | `Type just one word.`
-  already_same(form: Text) | `“{form}” is already a form of this word.`
-  stay_separated(form: Text, other: Text) | `You separated “{form}” from “{other}”, so these can't be joined.`
+  same_word_as                                | `Same word as…`
+  other_word                                  | `The other word`
+  join                                        | `Join`
+  join_question(some: Text, others: Text)     | `Join “{some}” with “{others}”?`
+  join_detail                                 | `They will be one word in all your texts. You will keep your marks and your meanings.`
+  typed_nothing                               | `Type the other word first.`
+  typed_no_word                               | `That is not a word. Use letters, and no numbers.`
+  typed_several                               | `Type just one word.`
+  already_same(form: Text)                    | `“{form}” is already a form of this word.`
+  stay_separated(form: Text, other: Text)     | `You separated “{form}” from “{other}”, so these can't be joined.`
 
   // The library.
   keep_reading                                | `Keep reading`

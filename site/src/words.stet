@@ -162,14 +162,63 @@ pub fn Words.separate(edit self, made: Separation) {
     @grouping.are_separated(a, b) == ((old @grouping).are_separated(a, b) or made.divides(a, b))
   }
 
+  claim every a: Text, b: Text {
+    not @grouping.are_grouped(a, b) or (old @grouping).are_grouped(a, b)
+  }
+
   @grouping.separate([made])
 }
 
 // Every mark and known form stays where it is, and so counts for the whole of the joined word.
 pub fn Words.join(edit self, wanted: Join) {
   claim identical(self, Words { ..old self, grouping: @grouping })
+  claim identical(@grouping.separations, old @grouping.separations)
+  claim (old @grouping).would_regroup(wanted) or @grouping.is_join_of(old @grouping, wanted)
 
   @grouping.join(wanted)
+}
+
+pub fn Words.join_all(edit self, joins: [Join]) {
+  claim @has_joined(old self, joins)
+  claim every form: Text {
+    (old self).standing(form) != :marked or @standing(form) == :marked
+  }
+
+  claim every form in @known { @standing(form) != :new }
+
+  @grouping.join_all(joins)
+}
+
+// Each join that no separation forbids has been made. No word was divided, and no fact has moved.
+pub spec fn Words.has_joined(self, before: Words, joins: [Join]) -> Bool {
+  identical(self, Words { ..before, grouping: @grouping })
+    and identical(@grouping.separations, before.grouping.separations)
+    and (not joins.is_empty() or identical(self, before))
+    and (every a: Text, b: Text {
+      @grouping.are_grouped(a, b) or not before.grouping.are_grouped(a, b)
+    })
+    and every wanted in joins {
+      @grouping.are_grouped(wanted.form, wanted.other) or @grouping.would_regroup(wanted)
+    }
+}
+
+pub spec fn Words.joint_standing(self, wanted: Join) -> Standing {
+  (one, other) = (@standing(wanted.form), @standing(wanted.other))
+  if one == :marked or other == :marked { return :marked }
+  if one == :known or other == :known { :known } else { :new }
+}
+
+pub proof fn joined_standings(after: Words, before: Words, wanted: Join) {
+  require identical(after.marked, before.marked) and identical(after.known, before.known)
+  require after.grouping.is_join_of(before.grouping, wanted)
+  claim every form: Text {
+    after.standing(form)
+      == if before.grouping.is_in(wanted, form) {
+        before.joint_standing(wanted)
+      } else {
+        before.standing(form)
+      }
+  }
 }
 
 // Adds what a backup has and this lacks, which includes every separation.
@@ -202,9 +251,21 @@ pub fn Words.merge(edit self, other: Words) {
   spec before = self
   @grouping.separate(other.grouping.separations.all)
   known_words = Set.of(@known.map(form => @grouping.word(form)))
+  prove every form: Text {
+    known_words.has(@grouping.word(form)) == @known.any(it => @grouping.are_grouped(it, form))
+  }
 
   // An old copy's mark doesn't take away a word that she has learned since.
-  @marked.add_all(other.marked.filter(form => not known_words.has(@grouping.word(form))))
+  marks = other.marked.filter(form => not known_words.has(@grouping.word(form)))
+  prove every form: Text {
+    marks.has(form) == (other.marked.has(form) and not known_words.has(@grouping.word(form)))
+  }
+
+  @marked.add_all(marks)
+  prove every form: Text {
+    @marked.has(form) == (before.marked.has(form) or marks.has(form))
+  }
+
   @known.add_all(other.known)
   proof merged_standings(self, before, other)
   proof dividing_keeps_known(before, @grouping)
