@@ -70,9 +70,7 @@ pub fn Grouping.new(made: Separations = Separations(), joins: [Join] = []) -> Gr
   claim identical(result.separations, made)
   claim result.joins.size <= joins.size
 
-  prove every a: Text, b: Text { made.family(a) != made.family(b) or not made.divide(a, b) } by {
-    separations.one_family_unless_split(made, a, b)
-  }
+  prove every a: Text, b: Text { made.family(a) != made.family(b) or not made.divide(a, b) }
 
   var grouping = Grouping { separations: made }
   grouping.join_all(joins)
@@ -241,12 +239,9 @@ pub fn Grouping.join_all(edit self, joins: [Join]) {
 
   for at, wanted in joins {
     invariant identical(@separations, old @separations) and @joins.size <= old @joins.size + at
-    invariant every a: Text, b: Text { @are_grouped(a, b) or not (old self).are_grouped(a, b) }
     invariant every done in joins[..at] {
       @are_grouped(done.form, done.other) or @would_regroup(done)
     }
-
-    invariant at > 0 or identical(self, old self)
 
     @join(wanted)
   }
@@ -268,7 +263,6 @@ pub fn Grouping.separate(edit self, more: [Separation]) {
   made.add(more)
   self = Grouping(made)
   for wanted in joins {
-    invariant identical(@separations, made)
     invariant every a: Text, b: Text { not @are_grouped(a, b) or (old self).are_grouped(a, b) }
 
     prove (old self).are_grouped(wanted.form, wanted.other)

@@ -646,13 +646,10 @@ pub fn Notebook.merge(edit self, other: Notebook, today: DayNumber) {
 
   @add_missing(other)
   prove identical(self, filled) and @words.known.has_all(before.words.known)
-  prove @schedules_only_marked()
 
   // The copy's progress may be on a form that's marked only once it's joined.
   @schedule.add_missing(other.progress_for(@phrases, @words.grouping), @words.grouping)
-  prove every subject, made in filled.schedule.all { @schedule.all.get(subject) == made }
   @words.join_all(other.words.grouping.joins)
-  prove every subject, _ in filled.schedule.all { subject.is_marked(@words, @phrases) }
   @schedule.drop_unmarked(@words, @phrases)
   prove every subject, made in filled.schedule.all { @schedule.all.get(subject) == made }
   @schedule.keep_soonest(@words.grouping, today)

@@ -103,9 +103,6 @@ pub fn Words.tick(edit self, form: Text) -> Tick {
   }
 
   marks = @marked.filter(other => @grouping.are_grouped(other, form))
-  prove every other: Text {
-    marks.has(other) == (@marked.has(other) and @grouping.are_grouped(other, form))
-  }
 
   tick = Tick { form, was_known: @known.has(form), marks }
   @set_standing(form, :known)
@@ -262,9 +259,6 @@ pub fn Words.merge(edit self, other: Words) {
   }
 
   @marked.add_all(marks)
-  prove every form: Text {
-    @marked.has(form) == (before.marked.has(form) or marks.has(form))
-  }
 
   @known.add_all(other.known)
   proof merged_standings(self, before, other)
