@@ -41,6 +41,21 @@ pub fn link(tab: BrowserTab, indexes: [Int], meaning: Str) {
   tab.type("My meaning", meaning)
 }
 
+// Links a phrase where it's already found, so that a tap opens the phrase's card first.
+pub fn link_again(tab: BrowserTab, indexes: [Int]) {
+  tap(tab, indexes[0])
+  tab.click(css(".segmented button:last-child"))
+  tab.click("Link it with other words")
+  for index in indexes[1..] { tap(tab, index) }
+  tab.click("Mark this phrase")
+}
+
+pub fn delete(tab: BrowserTab, title: Str) {
+  tab.visit("/")
+  tab.click("Delete {title}")
+  tab.click(css("dialog button", text: "Delete"))
+}
+
 // Separates the form whose card is open from the others.
 pub fn separate(tab: BrowserTab) {
   tab.click("Not the same word?")
@@ -58,6 +73,12 @@ pub fn offer_join(tab: BrowserTab, typed: Str) {
 pub fn join(tab: BrowserTab, typed: Str) {
   offer_join(tab, typed)
   tab.click(css("[role=alertdialog] button", text: "Join"))
+}
+
+pub fn save_copy(tab: BrowserTab) -> List<u8> {
+  tab.visit("/words")
+  tab.click("Save a copy")
+  tab.downloads().last()?.body else panic("nothing was downloaded")
 }
 
 pub fn open_copy(tab: BrowserTab, bytes: [u8]) {

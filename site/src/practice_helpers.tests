@@ -75,6 +75,30 @@ pub fn start_round(tab: BrowserTab) {
 // What's highlighted in the question.
 pub fn asked(tab: BrowserTab) -> Text { tab.texts(css("#question mark")).join(" ") }
 
+// The question's whole text.
+pub fn sentence(tab: BrowserTab) -> Text { tab.texts(css("#question")).join("") }
+
+// Starts a round, and stops it without an answer.
+pub fn first_question(tab: BrowserTab) -> Text {
+  start_round(tab)
+  shown = sentence(tab)
+  tab.click("Stop")
+  shown
+}
+
+// Goes through a round, and returns each question with the meaning that she's told.
+pub fn questions(tab: BrowserTab) -> List<(Text, Text)> {
+  start_round(tab)
+  var found = List<(Text, Text)>()
+  while tab.count(css("#question")) == 1 {
+    tab.click("Show my meaning")
+    found.push((sentence(tab), tab.texts(css(".meaning")).join("")))
+    tab.click("I remembered")
+  }
+
+  found.sorted()
+}
+
 // Presses this answer for the question that's showing, and returns what was asked.
 pub fn answer(tab: BrowserTab, button: Str = "I remembered") -> Text {
   name = asked(tab)

@@ -3,7 +3,7 @@ import test_tabs { BrowserTab, css }
 import ./helpers { FakeKeeper, link, open_copy, paste, separate, tap }
 import ./keeping { Keeper }
 import ./practice_helpers {
-  FakeClock, answer, asked, due_count, due_days, go_to, in_lima, remember_all, set_clock,
+  FakeClock, answer, asked, due_count, due_days, go_to, in_lima, remember_all, sentence, set_clock,
   start_round, with_hill, write_meaning,
 }
 import ./today { PhoneClock }
@@ -11,8 +11,6 @@ import ./today { PhoneClock }
 with test_tabs, Keeper = FakeKeeper {}, PhoneClock = FakeClock {}
 
 const hill_items: List<Str> = ["steep", "basket", "picked up"]
-
-fn sentence(tab: BrowserTab) -> Text { tab.texts(css("#question")).join("") }
 
 test "a round asks each item in a sentence, hides her meanings, and changes nothing that she knows" {
   tab = with_hill()
