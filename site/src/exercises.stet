@@ -3,14 +3,20 @@ import time { DayNumber }
 import ./glossary { Glossary }
 import ./grouping { Word }
 import ./meanings { Meaning }
-import ./phrases { Phrases }
+import ./phrases { Origin, Phrases }
 import ./progress { Progress }
 import ./schedule { Subject }
 import ./tally { Item }
 
 // For a word, `subject` has the form that she wrote the meaning on. For a joined one, `meaning` may
-// be made of `parts`.
-pub data Exercise { subject: Subject, meaning: Text, parts: List<Text> = [], progress: Progress? }
+// be made of `parts`. Only a phrase has an `origin`.
+pub data Exercise {
+  subject: Subject,
+  meaning: Text,
+  parts: List<Text> = [],
+  origin: Origin? = none,
+  progress: Progress?,
+}
 
 pub type Exercises = Map<Item, Exercise>
 
@@ -60,6 +66,7 @@ pub fn list(
     found[item] = Exercise {
       subject: :phrase(pieces),
       meaning: phrase.meaning,
+      origin: phrase.origin,
       progress: practiced.get(item),
     }
   }

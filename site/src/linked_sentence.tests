@@ -41,6 +41,19 @@ test "two phrases that a join gives the same words are each asked in their own s
   expect questions(tab) == [("Never give up.", "rendirse"), ("She gave up.", "se rindió")]
 }
 
+// The hill, as a release that didn't save where she linked "picked up" wrote it.
+const old_hill: Str = embed "samples/hill_before_practice.json"
+
+test "a phrase from an earlier release is asked where it's closest, whatever a copy says" {
+  (tab, other) = (open_tab("/"), open_tab("/", browser: "other"))
+  open_copy(tab, old_hill.bytes)
+  paste(tab, "", "Rosa picks up a hat.")
+  paste(other, "", "We picked it up.")
+  link(other, [1, 3], "subir")
+  open_copy(tab, save_copy(other))
+  expect questions(tab).has(("Rosa picks up a hat.", "recoger"))
+}
+
 type Title = coat | table
 
 fn body(title: Title) -> Text {

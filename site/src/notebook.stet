@@ -6,7 +6,7 @@ import ./finder { Finder }
 import ./grouping { Grouping, Join, Obstacle }
 import ./meanings { Meaning, Meanings }
 import ./pages { Page, Sentence }
-import ./phrases { Phrase, Phrases, Pieces }
+import ./phrases { Origin, Phrase, Phrases, Pieces }
 import ./progress { Answer, Progress }
 import ./schedule { Schedule, Subject }
 import ./separations { Separation }
@@ -53,6 +53,12 @@ pub type Notebook {
     every pieces, phrase in old @phrases.all {
       @phrases.all.get(pieces) is some(kept)
         and (phrase.meaning.is_blank() or kept.meaning == phrase.meaning)
+    }
+  }
+  // A phrase keeps the place where she linked it until she links it again, whatever a copy says.
+  claim every method except [link, remove_phrase] {
+    every pieces, phrase in old @phrases.all {
+      @phrases.all.get(pieces) is some(kept) and kept.origin == phrase.origin
     }
   }
   // What stops being marked loses its progress, so it starts afresh if it's marked again.
@@ -362,11 +368,15 @@ pub fn Notebook.join(edit self, wanted: Join, today: DayNumber) -> Obstacle? {
 }
 
 // Returns the phrase's name, which may be another form of it that she linked before.
-pub fn Notebook.link(edit self, pieces: Pieces, gap: Size) -> Pieces {
+pub fn Notebook.link(edit self, pieces: Pieces, gap: Size, take origin: Origin? = none) -> Pieces {
   claim @phrases.all.has(result) and not @phrases.is_known(result)
   claim phrases.words_of(result, @words.grouping) == phrases.words_of(pieces, @words.grouping)
+  claim @phrases.all.get(result) is some(phrase) and phrase.origin == origin
+  claim every other: Pieces {
+    other == result or @phrases.all.get(other) == (old @phrases.all).get(other)
+  }
 
-  @phrases.link(pieces, gap, @words.grouping)
+  @phrases.link(pieces, gap, @words.grouping, origin)
 }
 
 // Returns the progress that the phrase lost.

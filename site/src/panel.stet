@@ -5,6 +5,7 @@ import ./examples { Place }
 import ./passage { Passage, ShownWord }
 import ./passage_view { word_id }
 import ./phrase_card { PhraseCard }
+import ./phrases { Origin }
 import ./selection { Selection, Task, widest_gap }
 import ./study
 import ./word_card { WordCard }
@@ -40,7 +41,9 @@ pub view Panel(
       study.set_standing(form, :new)
     }
 
-    pieces = study.link(indexes.map(index => passage.words[index].token.form), widest_gap(indexes))
+    forms = indexes.map(index => passage.words[index].token.form)
+    origin = Origin { text_id: here.text_id, position: here.position, indexes }
+    pieces = study.link(forms, widest_gap(indexes), origin)
     on.change(Selection { index: selection.index, task: :phrase(pieces), wants_meaning: true })
   }
 

@@ -13,12 +13,18 @@ const particles = ["up", "down", "out", "off", "on", "in", "away", "back", "over
 // The forms that she linked, in order. They're also the phrase's name.
 pub type Pieces = List<Text>
 
+// Where she linked a phrase. `indexes` count the words of the page at `position`, which never move,
+// as the end of a sentence may.
+pub data Origin { text_id: Text, position: Int, indexes: List<Int> }
+
 pub data Phrase {
   // The most words that stood between two pieces, in the places where she linked them.
   widest_gap: Size = 0,
   is_separable: Bool = false,
   is_known: Bool = false,
   meaning: Text = "",
+  // Where she last linked it, which earlier releases didn't save.
+  origin: Origin? = none,
 }
 
 pub type Phrases { pub readonly all: Map<Pieces, Phrase> = Map() }
@@ -49,8 +55,15 @@ pub fn words_of(pieces: Pieces, grouping: Grouping) -> List<Word> {
 }
 
 // Marks a phrase, and returns its name. If she has "pick up" already, "picked … up" is that phrase.
-pub fn Phrases.link(edit self, pieces: Pieces, gap: Size, grouping: Grouping) -> Pieces {
+pub fn Phrases.link(
+  edit self,
+  pieces: Pieces,
+  gap: Size,
+  grouping: Grouping,
+  origin: Origin? = none,
+) -> Pieces {
   claim @all.get(result) is some(phrase) and not phrase.is_known and phrase.widest_gap >= gap
+  claim @all.get(result) is some(phrase) and phrase.origin == origin
   claim words_of(result, grouping) == words_of(pieces, grouping)
   claim result == pieces or not (old @all).has(pieces)
   claim every other: Pieces { other == result or @all.get(other) == (old @all).get(other) }
@@ -67,6 +80,7 @@ pub fn Phrases.link(edit self, pieces: Pieces, gap: Size, grouping: Grouping) ->
   edit phrase = @all.get_or_insert(name, Phrase { is_separable: looks_separable(pieces) })
   phrase.widest_gap = max(phrase.widest_gap, gap)
   phrase.is_known = false
+  phrase.origin = origin
   name
 }
 

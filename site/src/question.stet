@@ -6,10 +6,12 @@ import ./exercises { Exercise }
 import ./finder { Finder, Occurrence }
 import ./grouping { Grouping, Word }
 import ./pages { Sentence }
+import ./phrases { Origin }
 import ./schedule { Subject }
 import ./tokens
 
-// The first sentence where its pieces are closest together, or else the item alone.
+// The sentence where she linked it, or else the first where its pieces are closest together, or
+// else the item alone.
 pub fn sentence_for(
   asked: Exercise,
   all: [Book],
@@ -17,8 +19,14 @@ pub fn sentence_for(
   finder: Finder,
 ) -> List<Part> {
   pieces = asked.subject.forms().map(form => grouping.word(form))
-  var best: List<Part> = [Part { text: asked.name(), is_wanted: true }], best_span = Int.max_value()
   answers = [asked.meaning] + asked.parts
+  if asked.origin is some(origin)
+      and linked_place(origin, pieces, all, grouping) is some((sentence, wanted))
+      and not answers.any(it => gives_away(sentence, wanted, it)) {
+    return examples.excerpt(sentence, wanted, around: sentence.tokens.size)
+  }
+
+  var best: List<Part> = [Part { text: asked.name(), is_wanted: true }], best_span = Int.max_value()
   var stemmed = Map<Text, Word>()
   for book in all {
     spellings = pieces.map(word => book.forms_of(word, grouping))
@@ -46,6 +54,28 @@ pub fn sentence_for(
   }
 
   best
+}
+
+// The sentence at `origin`, and the positions to highlight. Returns none if its text is gone, or
+// she has since separated a form there from the phrase's own.
+fn linked_place(
+  origin: Origin,
+  pieces: [Word],
+  all: [Book],
+  grouping: Grouping,
+) -> (Sentence, List<Int>)? {
+  book = try all.first_where(it => it.id == origin.text_id)
+  page = try book.pages.get(origin.position)
+  var start = 0
+  for sentence in page.sentences {
+    wanted =
+      List.filled_by(sentence.tokens.size, at => at).filter(at => origin.indexes.has(start + at))
+    words = wanted.map(at => grouping.word(sentence.tokens[at].form))
+    if not wanted.is_empty() and words[..] == pieces { return (sentence, wanted) }
+    start += sentence.tokens.size
+  }
+
+  none
 }
 
 // Each place has the positions to highlight.

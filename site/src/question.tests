@@ -5,13 +5,19 @@ import ./separations { Separation }
 const put_on: Subject = :phrase(["put", "on"])
 
 // What's highlighted is in brackets. She has linked "put on".
-fn asked(subject: Subject, bodies: [Str], meaning: Str = "algo", is_known: Bool = false) -> Text {
+fn asked(
+  subject: Subject,
+  bodies: [Str],
+  meaning: Str = "algo",
+  is_known: Bool = false,
+  origin: Origin? = none,
+) -> Text {
   var notebook = Notebook()
   notebook.set_phrase_known(notebook.link(["put", "on"], 0), is_known)
   notebook.separate(Separation(["building"]))
   all = bodies.map(body => Book("id", SavedText { title: "Title", body }))
   grouping = notebook.words.grouping
-  exercise = Exercise { subject, meaning, progress: none }
+  exercise = Exercise { subject, meaning, origin, progress: none }
   parts = sentence_for(exercise, all, grouping, Finder(notebook.phrases, grouping))
   Text(parts.map(part => if part.is_wanted { "[{part.text}]" } else { part.text }).join("").trim())
 }
@@ -41,6 +47,34 @@ test "a phrase is asked at the first place where its pieces are closest, in any 
     == "Put a hat on, and [put] it [on]."
   expect asked(put_on, ["Put it on.", "She puts on a hat. Put on yours."])
     == "She [puts] [on] a hat."
+}
+
+fn linked_at(indexes: List<Int>, position: Int = 0) -> Origin {
+  Origin { text_id: "id", position, indexes }
+}
+
+test "the very words that she linked are highlighted, even if a piece comes twice" {
+  expect asked(put_on, ["Go. Put that on top on."], origin: linked_at([1, 5]))
+    == "[Put] that on top [on]."
+}
+
+test "a phrase isn't asked where she linked a form that she has since separated from it" {
+  text = "Smoke is building up. They build it up."
+  expect asked(:phrase(["build", "up"]), [text], origin: linked_at([2, 3])) == "[build up]"
+  expect asked(:phrase(["building", "up"]), [text], origin: linked_at([2, 3]))
+    == "Smoke is [building] [up]."
+}
+
+test "a damaged copy may name a place that the text doesn't have" {
+  origin = each(
+    linked_at([]),
+    linked_at([-1, 99]),
+    linked_at([0, 1]),
+    linked_at([0, 5]),
+    linked_at([0, 3], position: 1),
+    linked_at([0, 3], position: -1),
+  )
+  expect asked(put_on, ["Put your coat on. Put on a hat."], origin: origin) == "[Put] [on] a hat."
 }
 
 test "with no place for it, the item is asked alone" {

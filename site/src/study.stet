@@ -7,7 +7,7 @@ import ./glossary { Glossary }
 import ./grouping { Join, Obstacle }
 import ./notebook { Notebook, Receipt, WordTick }
 import ./pages { Page }
-import ./phrases { Pieces }
+import ./phrases { Origin, Pieces }
 import ./progress { Answer, Progress }
 import ./schedule { Schedule, Subject }
 import ./separations { Separation }
@@ -73,7 +73,9 @@ pub fn join(wanted: Join) -> Obstacle? {
 }
 
 // Returns the phrase's name, which may be another form of it that she linked before.
-pub fn link(pieces: Pieces, gap: Size) -> Pieces { @saved.change(it => it.link(pieces, gap)) }
+pub fn link(pieces: Pieces, gap: Size, origin: Origin) -> Pieces {
+  @saved.change(it => it.link(pieces, gap, origin))
+}
 
 // Returns the progress that the phrase lost.
 pub fn set_phrase_known(pieces: Pieces, is_known: Bool) -> ignorable Schedule {
