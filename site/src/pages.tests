@@ -52,6 +52,55 @@ test "the pages hold the whole text, and none is empty or too long" (pieces: Lis
   expect sizes(text).all(size => 1 <= size <= words_per_page)
 }
 
+// What may stand inside a sentence, and the ways that one may end.
+table Middle | text: Str {
+  name       | "Rosa"
+  word       | "flag"
+  mister     | "Mr."
+  missus     | "Mrs."
+  miss       | "Ms."
+  doctor     | "DR."
+  street     | "st."
+  professor  | "Prof."
+  country    | "U.S."
+  bracketed  | "(U.S.)"
+  morning    | "8 a.m."
+  that_is    | "i.e."
+  initials   | "J. K."
+  accented   | "E\u{301}."
+  page       | "p. 12"
+  decimal    | "3.5"
+}
+
+table End     | text: Str {
+  stop        | "go."
+  quoted      | "“go.”"
+  bracketed   | "(go.)"
+  pronoun     | "I."
+  two_letters | "us."
+  shortened   | "don't."
+  longer      | "Profs."
+  year        | "1999."
+  page        | "p. 12."
+  asking      | "the U.S.?"
+  shouting    | "plan B!"
+  trailing    | "plan B..."
+}
+
+// These fit on one page, since a page's end may divide a sentence.
+data Drawn { middle: [Middle; 3], end: End }
+type Paragraph = List<Drawn> where it.size <= 10
+
+fn Drawn.text(self) -> Text { "Then {@middle.map(it => it.text).join(" ")} {@end.text}" }
+
+test "a paragraph is cut into just the sentences that it was made of" (
+  first: Drawn,
+  rest: Paragraph,
+) {
+  made = [first.text()] + rest.map(it => it.text())
+  expect sentences(made.join(" ")) == made
+}
+
 // Finished pages are saved by number. If a test below fails, a page that she has finished would
 // hold words that she never saw. So don't update its numbers, unless saved texts keep their old
 // pages.
