@@ -147,7 +147,7 @@ fn draw(edit seed: Int, count: Int) -> Int {
 
 fn one_of(choices: [Str], edit seed: Int) -> Text { choices[draw(edit seed, choices.size)] }
 
-fn untidy_book(sentence_count: Int) -> Text {
+fn untidy_book(sentence_count: Int, stops: Str = endings) -> Text {
   var text = "", seed = 1
   for _ in 0..sentence_count {
     text.add(if draw(edit seed, 4) == 0 { "then" } else { "Then" })
@@ -162,16 +162,24 @@ fn untidy_book(sentence_count: Int) -> Text {
       text.add(" {word}")
     }
 
-    text.add(one_of(endings.split('|').list(), edit seed))
+    text.add(one_of(stops.split('|').list(), edit seed))
     text.add(one_of(gaps.split('|').list(), edit seed))
   }
 
   text
 }
 
+fn fingerprint(text: Str) -> Text {
+  found = sizes(text)
+  hash = codec.hex(sha256.sha256(found.map(size => "{size}").join(" "))[..8])
+  "{found.size} pages, {found.sum()} words, {hash}"
+}
+
 test "a long and untidy book breaks where it always has" {
-  found = sizes(untidy_book(6000))
-  fingerprint = codec.hex(sha256.sha256(found.map(size => "{size}").join(" "))[..8])
-  expect "{found.size} pages, {found.sum()} words, {fingerprint}"
-    == "731 pages, 75145 words, d7c1e962095b39ca"
+  expect fingerprint(untidy_book(6000)) == "731 pages, 75145 words, d7c1e962095b39ca"
+}
+
+test "so does one that's full of abbreviations and footnote marks" {
+  stops = `.|!| B.| I.| Prof.| Mr.| Dr.)| U.S."|.[1]|.[1, 2]|?¹|.😀|.*|._|."[2]| 1911.[3]| C.[4]`
+  expect fingerprint(untidy_book(3000, stops)) == "377 pages, 38085 words, f42aed68cb1d8f3c"
 }
