@@ -1,7 +1,8 @@
-// Cuts a pasted text into sentences, and those into pages that are short enough to check by eye.
+// Cuts a pasted text into pages that are short enough to check by eye, and those into sentences.
 //
 // Finished pages are saved by their numbers, so a change to where pages break would move them.
 import unicode
+import ./sentence_ends
 import ./tokens { Line, Token }
 
 pub const words_per_page = 120
@@ -25,13 +26,12 @@ pub spec fn Page.has_form(self, form: Text) -> Bool {
 pub fn paginate(text: Str) -> List<Page> {
   var pages = List<Page>(), page = Page {}
   for paragraph in paragraphs(text) {
-    sentences = sentences_of(tokens.read(paragraph))
-    paragraph_size = sentences.sum(sentence => sentence.tokens.size)
-    for sentence in take sentences {
-      // A page that's mostly full ends early, sooner than divide the next paragraph.
-      keeps_together = sentence.starts_paragraph and page.word_count() >= words_per_page * 2 / 3
-      needed = if keeps_together { paragraph_size } else { sentence.tokens.size }
-      if page.word_count() + needed > words_per_page { pages.push(replace(edit page, Page {})) }
+    line = tokens.read(paragraph)
+    breaks = page_breaks(line.tokens, page.word_count())
+    var start = 0
+    for sentence in take sentences_of(line, breaks) {
+      if breaks.has(start) { pages.push(replace(edit page, Page {})) }
+      start += sentence.tokens.size
       page.sentences.push(sentence)
     }
   }
@@ -67,14 +67,14 @@ fn is_continued(previous: Str, line: Str) -> Bool {
   starts_in_lower_case(line) or (previous.size >= wrapped_line_size and not has_full_stop(previous))
 }
 
-fn sentences_of(take line: Line) -> List<Sentence> {
+// A sentence also ends before each of `breaks`, since it can't go on to the next page.
+fn sentences_of(take line: Line, breaks: Set<Int>) -> List<Sentence> {
   var sentences = List<Sentence>(), current = Sentence { tokens: [], starts_paragraph: true }
-  for edit token in line.tokens {
-    // Even a text with no punctuation has to fit on pages.
-    is_full = current.tokens.size == words_per_page
-    if current.tokens.last() is some(last) and (is_full or is_sentence_break(last, token)) {
-      // The number in "It was 1999." is in the next word's gap, but belongs to this sentence.
-      if has_full_stop(token.gap.trim()) { current.ending = replace(edit token.gap, "") }
+  for at, edit token in line.tokens {
+    if current.tokens.last() is some(last)
+        and (breaks.has(at) or sentence_ends.is_between(last, token)) {
+      share = sentence_ends.share_of_gap(token)
+      (current.ending, token.gap) = (Text(token.gap[..share]), Text(token.gap[share..]))
       sentences.push(replace(edit current, Sentence { tokens: [] }))
     }
 
@@ -86,7 +86,31 @@ fn sentences_of(take line: Line) -> List<Sentence> {
   sentences
 }
 
-fn is_sentence_break(last: Token, next: Token) -> Bool {
+// The positions of a paragraph's words that begin a page, if `used` words are before it on its own.
+fn page_breaks(words: [Token], used: Int) -> Set<Int> {
+  var breaks = Set<Int>(), on_page = used, start = 0
+  for end in 1..=words.size {
+    // Even a text with no punctuation has to fit on pages.
+    is_full = end - start == words_per_page
+    if end < words.size and not is_full and not may_break(words[end - 1], words[end]) { continue }
+
+    // A page that's mostly full ends early, sooner than divide the next paragraph.
+    keeps_together = start == 0 and on_page >= words_per_page * 2 / 3
+    needed = if keeps_together { words.size } else { end - start }
+    if on_page + needed > words_per_page {
+      breaks.add(start)
+      on_page = 0
+    }
+
+    on_page += end - start
+    start = end
+  }
+
+  breaks
+}
+
+// This is where the first release ended a sentence. It has to stay as it is, even where it's wrong.
+fn may_break(last: Token, next: Token) -> Bool {
   if last.closing == "." and is_title(last.spelling) { return false }
   if next.gap.is_empty() or starts_in_lower_case(next.spelling) and last.closing != "." {
     return false

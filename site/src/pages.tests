@@ -18,6 +18,10 @@ fn sentence_of(size: Int) -> Text { "Go{" on".repeat(size - 1)}. " }
 expect sentences(`Mr. Lee ran. "Stop!" she said. "Why?" It was 1999. We paid 4.50 each`)
   == ["Mr. Lee ran.", `"Stop!" she said.`, `"Why?"`, "It was 1999.", "We paid 4.50 each"]
 
+expect sentences("Take plan B. Then go.") == ["Take plan B. Then go."]
+expect sentences("Take plan B.\nThen go.") == ["Take plan B.", "Then go."]
+expect sentences("Take it (plan B). Then go.") == ["Take it (plan B).", "Then go."]
+
 test "a line that was wrapped is joined, and one that was meant is kept" {
   wrapped = "She walked to the market early in the morning with\r\nRosa and\nthe dog.\n\nthe end"
   expect paragraphs(wrapped)
@@ -119,9 +123,10 @@ test "a line with no full stop counts as wrapped from 45 bytes" {
   expect paragraphs("{"a".repeat(45)}.\nRosa").size == 2
 }
 
-test "a title such as Mr. ends a sentence only if its capital is a styled one" {
-  expect ["Mr", "ＭＲ", "𝐦𝐫", "𝐌𝐫"].map(title => sentences("{title}. Lee ran.").size)
-    == [1, 1, 1, 2]
+test "a title such as Mr. ends a page only if its capital is a styled one, and Prof. always may" {
+  texts = ["Mr", "ＭＲ", "𝐦𝐫", "𝐌𝐫", "Prof"].map(title => "{title}. Lee ran.")
+  expect texts.map(text => sizes(sentence_of(119) + text)[0]) == [119, 119, 119, 120, 120]
+  expect texts.all(text => sentences(text) == [text])
 }
 
 test "the stories break where they always have" {
