@@ -1,6 +1,7 @@
 // Where a sentence ends, as she meets it in linking, in her phrases and in her questions.
-import test_tabs { open_tab }
-import ./helpers { FakeKeeper, drawn, link, notes, paste }
+import json
+import test_tabs { css, open_tab }
+import ./helpers { FakeKeeper, drawn, link, notes, open_copy, paste, tap }
 import ./keeping { Keeper }
 import ./practice_helpers { FakeClock, questions, write_meaning }
 import ./today { PhoneClock }
@@ -27,4 +28,57 @@ test "a phrase is found across an abbreviation, so finishing the page leaves its
 
   paste(tab, "", "You pick, as do I. Up we go.")
   expect drawn(tab, "in-phrase") == ""
+}
+
+test "a phrase isn't found across a full stop that has a footnote mark" {
+  tab = open_tab("/")
+  paste(tab, "", "We go on.")
+  link(tab, [1, 2], "seguir")
+  for mark in ["[1]", "[1][2]", "¹", "😀", "*", "_"] {
+    paste(tab, "", "They had to go.{mark} On Monday they left.")
+    expect drawn(tab, "in-phrase") == "" and tab.has_text(css(".passage"), "go.{mark} On")
+  }
+}
+
+test "a question is one sentence, with its own footnote mark" {
+  tab = open_tab("/")
+  paste(tab, "", "Llamas came in 1911.[1] They carry loads.[2] Their wool is soft.")
+  write_meaning(tab, 5, "cargas")
+  expect questions(tab) == [("They carry loads.[2]", "cargas")]
+}
+
+test "a text keeps its pages and its finished ones, and its sentences are mended within them" {
+  text = "They took the U.S. flag down.[1] ".repeat(60).trim_suffix(" ")
+  tab = open_tab("/")
+  is_saved_earlier = each(true, false)
+  if is_saved_earlier {
+    earlier = json.fill(
+      `{"notebook": {"finished": {"a": [0]}}, "texts": {"a": {"title": "Flags", "body": ?}}}`,
+      text,
+    )
+    open_copy(tab, earlier.bytes)
+  } else {
+    paste(tab, "Flags", text)
+    tab.click("Finish this page")
+  }
+
+  tab.click("My texts")
+  tab.click("Flags")
+  expect tab.is_visible("Page 2 of 4")
+  start = tab.address().trim_suffix("2")
+
+  // The page begins "flag down.[1] They took".
+  tap(tab, 3)
+  tab.click("Link it with other words")
+  expect tab.texts(css(".passage .word:not([disabled])")).join(" ") == "They took the U S flag down"
+  expect tab.is_disabled(css("#word-1"))
+  tap(tab, 8)
+  tab.click("Mark this phrase")
+  tab.type("My meaning", "bajar")
+  expect questions(tab) == [("They took the U.S. flag down.[1]", "bajar")]
+
+  for at, size in [117, 119, 119, 65] {
+    tab.visit("{start}{at + 1}")
+    expect tab.count(css(".passage .word")) == size
+  }
 }
