@@ -105,6 +105,66 @@ test "a paragraph is cut into just the sentences that it was made of" (
   expect sentences(made.join(" ")) == made
 }
 
+table Mark | text: Str {
+  footnote   | "[1]"
+  long_note  | "[204]"
+  two_notes  | "[1, 2]"
+  range      | "[3–5]"
+  raised     | "¹"
+  raised_ten | "⁴⁰"
+  face       | "😀"
+  heart      | "❤\u{fe0f}"
+  thumb      | "👍🏽"
+  family     | "👩\u{200d}👧"
+  flag       | "🇵🇪"
+  keycap     | "1\u{fe0f}\u{20e3}"
+  star       | "*"
+  underscore | "_"
+}
+
+// Some of these end a sentence, and some only before a capital, or at the end of a line.
+table Stop | text: Str {
+  full     | "go."
+  shouted  | "go!"
+  quoted   | "go?”"
+  trailing | "go…"
+  year     | "in 1911."
+  title    | "Mr."
+  letter   | "B."
+}
+
+table Sequel | text: Str {
+  capital      | " On"
+  lower_case   | " on"
+  number       | " 12 Men"
+  unspaced     | "On"
+  line         | "\nOn"
+  numeral_line | "\n12 men"
+  wrapped_line | "\non"
+}
+
+data Marked { stop: Stop, marks: [Mark; 2], has_both: Bool, is_quoted: Bool, sequel: Sequel }
+type MarkedStops = List<Marked> where it.size <= 6
+
+test "sentences end as they would with no marks, which stay with the one before" (stops: MarkedStops) {
+  // A # shows where each stop begins. Every line is long enough to have been wrapped.
+  var marked = "So", plain = "So", runs = List<Text>()
+  for it in stops {
+    runs.push(it.marks[0].text + if it.has_both { it.marks[1].text } else { "" })
+    before = " it was a very long way back to the market #{it.stop.text}"
+    after = (if it.is_quoted { "”" } else { "" }) + it.sequel.text
+    marked.add(before + runs[runs.size - 1] + after)
+    plain.add(before + after)
+  }
+
+  var expected = sentences(plain).join("|")
+  for at, it in stops {
+    expected = expected.replace_first("#{it.stop.text}", it.stop.text + runs[at])
+  }
+
+  expect sentences(marked).join("|").replace("#", "") == expected
+}
+
 // Finished pages are saved by number. If a test below fails, a page that she has finished would
 // hold words that she never saw. So don't update its numbers, unless saved texts keep their old
 // pages.
