@@ -45,7 +45,10 @@ fn paragraphs(text: Str) -> List<Text> {
   for raw_line in text.replace("\r\n", "\n").replace("\r", "\n").lines() {
     line = tidied(raw_line)
     if is_continued(previous, line) {
-      found[found.size - 1].add(" {line}")
+      is_meant = not starts_in_lower_case(line) and sentence_ends.is_at_end(previous)
+      found[found.size - 1].add(
+        if is_meant { "{sentence_ends.line_end} {line}" } else { " {line}" }
+      )
     } else if not line.is_empty() {
       found.push(line)
     }
@@ -73,16 +76,17 @@ fn sentences_of(take line: Line, breaks: Set<Int>) -> List<Sentence> {
   for at, edit token in line.tokens {
     if current.tokens.last() is some(last)
         and (breaks.has(at) or sentence_ends.is_between(last, token)) {
-      share = sentence_ends.share_of_gap(token)
-      (current.ending, token.gap) = (Text(token.gap[..share]), Text(token.gap[share..]))
+      (current.ending, token.gap) = sentence_ends.divide_gap(last, token)
       sentences.push(replace(edit current, Sentence { tokens: [] }))
     }
 
     current.tokens.push(token)
   }
 
-  current.ending = line.ending
+  (ending, wordless_line) = line.ending.cut_text(sentence_ends.line_end)
+  current.ending = ending
   sentences.push(current)
+  if wordless_line is some(rest) { sentences.push(Sentence { tokens: [], ending: rest }) }
   sentences
 }
 

@@ -105,7 +105,7 @@ test "a paragraph is cut into just the sentences that it was made of" (
   expect sentences(made.join(" ")) == made
 }
 
-table Mark | text: Str {
+table Mark   | text: Str {
   footnote   | "[1]"
   long_note  | "[204]"
   two_notes  | "[1, 2]"
@@ -133,7 +133,7 @@ table Stop | text: Str {
   letter   | "B."
 }
 
-table Sequel | text: Str {
+table Sequel   | text: Str {
   capital      | " On"
   lower_case   | " on"
   number       | " 12 Men"
@@ -141,12 +141,15 @@ table Sequel | text: Str {
   line         | "\nOn"
   numeral_line | "\n12 men"
   wrapped_line | "\non"
+  page_number  | "\n12\n"
 }
 
 data Marked { stop: Stop, marks: [Mark; 2], has_both: Bool, is_quoted: Bool, sequel: Sequel }
 type MarkedStops = List<Marked> where it.size <= 6
 
-test "sentences end as they would with no marks, which stay with the one before" (stops: MarkedStops) {
+test "sentences end as they would with no marks, which stay with the one before" (
+  stops: MarkedStops,
+) {
   // A # shows where each stop begins. Every line is long enough to have been wrapped.
   var marked = "So", plain = "So", runs = List<Text>()
   for it in stops {

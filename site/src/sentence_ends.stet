@@ -4,19 +4,80 @@ import ./tokens { Token }
 
 const titles = ["mr", "mrs", "ms", "dr", "st", "prof"]
 
+// Each range is its first and last code point. The components are what joins emoji or colors them.
+const emoji_ranges: List<Int> = ["Extended_Pictographic", "Emoji_Component"].flat_map(
+  name => unicode.property_ranges(name) else panic("it's a property")
+)
+
+// This stands in a paragraph where a line would have ended it, but for the marks after its stop.
+pub const line_end = " \n"
+
 pub fn is_between(last: Token, next: Token) -> Bool {
-  if next.gap.is_empty() { return false }
+  if last.closing.is_empty() and next.gap == " " { return false }
+  if next.gap.contains(line_end) { return true }
 
-  is_closed = has_stop(last.closing) and not is_abbreviation(last, last.closing)
-  if next.spelling[0] is 'a'..='z' { return is_closed and last.closing == "." }
+  (closing, gap) = unmarked_between(last, next)
+  if gap.is_empty() { return false }
 
-  is_closed or has_stop(next.gap.trim())
+  is_closed = has_stop(closing) and not is_abbreviation(last, closing)
+  if next.spelling[0] is 'a'..='z' { return is_closed and closing == "." }
+
+  is_closed or has_stop(gap.trim())
 }
 
-// How much of the gap before `next` belongs to the sentence that has ended, as the number in "It
-// was 1999." does.
-pub fn share_of_gap(next: Token) -> Int {
-  if has_stop(next.gap.trim()) { next.gap.size } else { 0 }
+// Divides the gap before `next` between the sentence that has ended and the one that begins.
+pub fn divide_gap(last: Token, next: Token) -> (Text, Text) {
+  if next.gap.cut_text(line_end) is (before, some(after)) { return (before, after) }
+
+  // The number in "It was 1999." is in the next word's gap, and so is the end of "go.[1, 2]".
+  gap = unmarked_between(last, next).1
+  if has_stop(gap.trim()) { return (next.gap, "") }
+
+  if next.gap.strip_suffix(gap) is some(marks) { (marks, gap) } else { ("", next.gap) }
+}
+
+// Whether this line ends in a stop, with or without marks after it.
+pub fn is_at_end(line: Str) -> Bool {
+  has_stop(unmarked(unicode.split_suffix_where(line, c => not unicode.is_letter(c)).1))
+}
+
+// The first word's closing and the second's gap, as they'd be with no marks.
+fn unmarked_between(last: Token, next: Token) -> (Text, Text) {
+  between = unmarked(last.closing + next.gap)
+  space = between.find(' ') else between.size
+  (between[..space], between[space..])
+}
+
+// Leaves out the marks that come straight after a stop, or among the quotes that follow one.
+fn unmarked(text: Str) -> Text {
+  var kept = "", rest = text, is_after_stop = false
+  loop {
+    while is_after_stop and after_mark(rest) is some(after) { rest = after }
+    c = rest.next_char() else return kept
+    kept.push_char(c)
+    is_after_stop = is_stop(c) or (is_after_stop and is_closer(c))
+  }
+}
+
+// What follows the footnote, raised digit, emoji, * or _ that `text` begins with, if it does.
+fn after_mark(text: Str) -> Str? {
+  var rest = text
+  first = try rest.next_char()
+  match first {
+    '[' => {
+      (numbers, after) =
+        unicode.split_prefix_where(rest, c => c is '0'..='9' | ',' | ' ' | '-' | '–')
+      if numbers.bytes.any(byte => byte.is_digit()) { after.strip_prefix("]") } else { none }
+    }
+    '*' | '_' | '⁰' | '¹' | '²' | '³' | '⁴'..='⁹' => rest
+    // These are emoji only on a keycap.
+    '0'..='9' | '#' => rest.trim_prefix("\u{fe0f}").strip_prefix("\u{20e3}")
+    else => if is_in_emoji(first) { rest } else { none }
+  }
+}
+
+fn is_in_emoji(c: Char) -> Bool {
+  c == '\u{fe0e}' or emoji_ranges.chunks(2).any(range => range[0] <= Int(c) <= range[1])
 }
 
 fn is_abbreviation(word: Token, closing: Str) -> Bool {

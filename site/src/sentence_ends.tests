@@ -8,6 +8,21 @@ import ./today { PhoneClock }
 
 with test_tabs, Keeper = FakeKeeper {}, PhoneClock = FakeClock {}
 
+test "every emoji is a mark, and a number or a bracket alone isn't" {
+  emoji = unicode.property_ranges("Emoji") else panic("it's a property")
+  var strays = "", tried = 0
+  for range in emoji.chunks(2) {
+    for code in range[0]..=range[1] {
+      c = Char.of(code) else continue
+      tried += 1
+      if unmarked(".{c}") != "." { strays.push_char(c) }
+    }
+  }
+
+  expect strays == "#0123456789" and tried > 1000
+  for text in [".[]", ".[1", ". [1]", "[1].", ".-", ".+"] { expect unmarked(text) == text }
+}
+
 test "she can link across an abbreviation, and is asked the whole sentence" {
   tab = open_tab("/")
   text = "They took the U.S. flag down."
@@ -36,7 +51,7 @@ test "a phrase isn't found across a full stop that has a footnote mark" {
   link(tab, [1, 2], "seguir")
   for mark in ["[1]", "[1][2]", "¹", "😀", "*", "_"] {
     paste(tab, "", "They had to go.{mark} On Monday they left.")
-    expect drawn(tab, "in-phrase") == "" and tab.has_text(css(".passage"), "go.{mark} On")
+    expect drawn(tab, "in-phrase") == "" and tab.texts(css(".token"))[3] == "go.{mark}"
   }
 }
 
