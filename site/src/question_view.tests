@@ -54,6 +54,27 @@ test "a word is asked apart from its phrase, and both are asked alone once the t
   expect sentence(tab) == "put on" and answer(tab) == "put on" and sentence(tab) == "put"
 }
 
+test "a question doesn't show a meaning that's a number" {
+  (text, index, meaning, expected) = each(
+    ("Lesson one: forty (40). She has forty sheep.", 2, "40", "She has forty sheep."),
+    ("Lesson one: forty (40).", 2, "40", "forty"),
+    ("Ten times forty is 400.", 2, "40", "Ten times forty is 400."),
+    ("Say half (1/2). Take half now.", 1, "1/2", "Take half now."),
+  )
+  tab = in_lima()
+  paste(tab, "", text)
+  write_meaning(tab, index, meaning)
+  start_round(tab)
+  expect sentence(tab) == expected
+  expect not tab.screen().replace("400", "").contains(meaning)
+  for name in ["title", "aria-label", "aria-description", "alt"] {
+    expect tab.count(css("main [{name}*='{meaning}']")) == 0
+  }
+
+  tab.click("Show my meaning")
+  expect tab.texts(css(".meaning")) == [meaning]
+}
+
 test "not yet brings an item back until she remembers it, and the repeats don't count" {
   tab = with_hill()
   start_round(tab)
