@@ -97,3 +97,56 @@ test "a sentence that has her meaning in it is passed over" {
   expect asked(:word("hat"), [lesson], meaning: each("sombra", "el gorro", "?", "hat"))
     == "[Hat]: el Sombrero de paja."
 }
+
+// What a meaning may be made of. No two of them are the same number.
+table Bit   | text: Str {
+  word      | "cuarenta"
+  accented  | "año"
+  forty     | "40"
+  longer    | "400"
+  ending    | "140"
+  four      | "4"
+  decimal   | "4.40"
+  thousands | "40,000"
+  fraction  | "1/2"
+  smaller   | "1/25"
+  quarter   | "¼"
+  ordinal   | "40th"
+  time      | "3:30"
+  price     | "$7"
+  sign      | "%"
+  emoji     | "🎩"
+}
+
+table Frame | before: Str            | after: Str {
+  first     | ""                     | " - Put on a hat."
+  between   | "Put ("                | ") on a hat."
+  joined    | "Put on a hat="        | ", Rosa."
+  last      | "Put on a hat, 9, or " | "."
+  noted     | "Put on a hat: "       | "¹"
+}
+
+test "no question has her meaning in it, whatever that's made of" (
+  first: Bit,
+  second: Bit?,
+  frame: Frame,
+) {
+  meaning = if second is some(bit) { "{first.text} {bit.text}" } else { Text(first.text) }
+  texts = ["{frame.before}{meaning}{frame.after}", "Put a hat on."]
+  expect asked(:word("hat"), texts.map(it => it[..]), meaning: meaning) == "Put a [hat] on."
+
+  // She linked the phrase in the sentence that gives it away.
+  forms = tokens.read(texts[0]).tokens.map(token => token.form)
+  origin = linked_at(["put", "on"].filter_map(piece => forms.find(piece)))
+  expect asked(put_on, texts.map(it => it[..]), meaning: meaning, origin: origin)
+    == "[Put] a hat [on]."
+}
+
+test "nothing but her whole meaning makes a sentence be passed over" {
+  for meaning in Bit.all {
+    for other in Bit.all.filter(bit => bit != meaning) {
+      expect asked(:word("hat"), ["A hat ({other.text})."], meaning: meaning.text)
+        == "A [hat] ({other.text})."
+    }
+  }
+}
