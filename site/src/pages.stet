@@ -14,6 +14,12 @@ const wrapped_line_size = 45
 pub data Sentence { tokens: List<Token>, ending: Text = "", starts_paragraph: Bool = false }
 pub data Page { sentences: List<Sentence> = [] }
 
+// The sentence as it's written.
+pub fn Sentence.text(self) -> Text {
+  parts = @tokens.map(token => token.gap + token.opening + token.spelling + token.closing)
+  (parts.join("") + @ending).trim()
+}
+
 pub fn Page.word_count(self) -> Int { @sentences.sum(sentence => sentence.tokens.size) }
 
 pub spec fn Page.has_form(self, form: Text) -> Bool {

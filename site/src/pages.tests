@@ -2,13 +2,8 @@ import codec
 import sha256
 import ./stories
 
-fn written(sentence: Sentence) -> Text {
-  parts = sentence.tokens.map(token => token.gap + token.opening + token.spelling + token.closing)
-  (parts.join("") + sentence.ending).trim()
-}
-
 fn sentences(text: Str) -> List<Text> {
-  paginate(text).flat_map(page => page.sentences).map(sentence => written(sentence))
+  paginate(text).flat_map(page => page.sentences).map(sentence => sentence.text())
 }
 
 fn sizes(text: Str) -> List<Int> { paginate(text).map(page => page.word_count()) }

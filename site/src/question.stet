@@ -8,7 +8,7 @@ import ./grouping { Grouping, Word }
 import ./pages { Sentence }
 import ./phrases { Origin }
 import ./schedule { Subject }
-import ./tokens
+import ./tokens { Token }
 
 // The sentence where she linked it, or else the first where its pieces are closest together, or
 // else the item alone.
@@ -101,10 +101,38 @@ fn places(
 // A lesson may have the answer in it, as in "The hill is steep (empinado)". A word that's spelled
 // like its meaning, such as "hotel", can't help that.
 fn gives_away(sentence: Sentence, wanted: [Int], meaning: Str) -> Bool {
-  answer = tokens.read(meaning).tokens.map(token => text_search.fold(token.form))
-  shown = sentence.tokens.map(token => text_search.fold(token.form))
+  written = tokens.read(meaning)
+  answer = terms(written.tokens, written.ending)
+
+  // It may be just a sign or an emoji.
+  if answer.is_empty() { return sentence.text().contains(meaning.trim()) }
+
+  // The words of "40 ovejas" give it away without the number.
+  shown = terms(sentence.tokens, sentence.ending, wanted)
+  has_run(shown, answer) or has_run(shown.filter(it => it.is_word), answer.filter(it => it.is_word))
+}
+
+// A word or a number, as it's compared.
+data Term { text: Text, is_word: Bool = false, is_wanted: Bool = false }
+
+fn terms(words: [Token], ending: Str, wanted: [Int] = []) -> List<Term> {
+  var found = List<Term>()
+  for at, word in words {
+    found.append(numbers(word.gap + word.opening))
+    found.push(Term { text: text_search.fold(word.form), is_word: true, is_wanted: wanted.has(at) })
+    found.append(numbers(word.closing))
+  }
+
+  found + numbers(ending)
+}
+
+fn numbers(between: Str) -> List<Term> {
+  tokens.numbers_in(between).map(number => Term { text: text_search.fold(number) })
+}
+
+fn has_run(shown: [Term], answer: [Term]) -> Bool {
   any start in 0..shown.size - answer.size + 1 {
-    shown[start..start + answer.size] == answer[..]
-      and any at in start..start + answer.size { not wanted.has(at) }
+    (every at, term in answer { shown[start + at].text == term.text })
+      and shown[start..start + answer.size].any(term => not term.is_wanted)
   }
 }

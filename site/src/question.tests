@@ -98,6 +98,20 @@ test "a sentence that has her meaning in it is passed over" {
     == "[Hat]: el Sombrero de paja."
 }
 
+test "a number counts however it's written, and the words of a meaning are enough without it" {
+  (meaning, lesson) = each(
+    ("1000", "1,000"),
+    ("1/2", "½"),
+    ("40", "10,20,40"),
+    ("40", "30-40"),
+    ("3RO", "3ro"),
+    ("40 ovejas", "ovejas"),
+    ("dos ovejas", "dos (2) ovejas"),
+    ("hat 5", "5"),
+  )
+  expect asked(:word("hat"), ["A hat {lesson}."], meaning: meaning) == "[hat]"
+}
+
 // What a meaning may be made of. No two of them are the same number.
 table Bit   | text: Str {
   word      | "cuarenta"
