@@ -23,6 +23,20 @@ test "a pasted text is kept, and pasting it again doesn't make a second" {
   expect titles(tab) == ["The rain stops"]
 }
 
+test "a text with no title is named by its first sentence, numbers and all" {
+  tab = open_tab("/")
+  for line in ["Lesson 1", "Lesson 2", "Lesson 3: Food"] { paste(tab, "", "{line}\nThe dog ran.") }
+  paste(tab, "", "In 1911, Bingham came to Machu Picchu with a mule.")
+  paste(tab, "", "The cat sat. It slept.")
+  expect titles(tab).sorted() == [
+    "In 1911, Bingham came to Machu Picchu…",
+    "Lesson 1",
+    "Lesson 2",
+    "Lesson 3: Food",
+    "The cat sat",
+  ]
+}
+
 test "a backtick or an opening quote inside a word is an apostrophe" {
   tab = open_tab("/")
   for _ in 0..2 {
