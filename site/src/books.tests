@@ -17,3 +17,45 @@ test "her place goes by the pages' numbers, and not by the order that she finish
   // A damaged copy may name pages that the text doesn't have.
   expect book.resume_at(Set.of([-1, 1, 99])) == 2
 }
+
+// Each has one word, or none.
+table Bit | text: Str | word: Str {
+  plain   | "llama"   | "llama"
+  capital | "Rosa"    | "Rosa"
+  comma   | "well,"   | "well"
+  quoted  | "“so”"    | "so"
+  title   | "Prof."   | "Prof"
+  year    | "1911,"   | ""
+  decimal | "3.5"     | ""
+  ordinal | "3rd"     | ""
+  dash    | "—"       | ""
+}
+
+table Close | text: Str | in_title: Str {
+  unclosed  | ""        | ""
+  stop      | "."       | ""
+  asked     | "?"       | "?"
+  trailing  | "..."     | "..."
+  quoted    | ".”"      | "”"
+  noted     | ".[1]"    | "[1]"
+}
+
+test "a title is the first sentence as it's written, up to its sixth word" (
+  bits: List<Bit>,
+  last: Bit,
+  close: Close,
+) {
+  var sentence = "1. Go", cut = "", count = 1
+  for bit in bits + [if last == :title { Bit.plain } else { last }] {
+    if bit.word != "" { count += 1 }
+    if bit.word != "" and count == 6 {
+      cut = "{sentence} {bit.text.cut_text(bit.word).0}{bit.word}…"
+    }
+
+    sentence.add(" {bit.text}")
+  }
+
+  sequel = if close == :unclosed { "\n\nThe end." } else { " The end." }
+  expected = if count > 6 { cut } else { sentence + close.in_title }
+  expect prepare("", "12\n\n{sentence}{close.text}{sequel}")?.title == expected.first_chars(80)
+}
