@@ -4,11 +4,13 @@ import json { Json }
 import sha256
 import unicode
 import ./grouping { Grouping, Word }
-import ./pages { Page }
+import ./pages { Page, Sentence }
+import ./sentence_ends
 import ./stems
 import ./tokens
 
 const max_title_chars = 80
+const max_title_words = 6
 
 pub data SavedText { title: Text, body: Text }
 pub SavedText is Json
@@ -87,16 +89,18 @@ pub fn Book.resume_at(self, finished: Set<Int>) -> Int? {
 // Returns none if there's no word to read. A text with no title is named by its first words.
 pub fn prepare(title: Str, pasted: Str) -> SavedText? {
   body = tokens.with_apostrophes(pasted)
-  first_page = try pages.paginate(body).first()
+  first = try pages.first_sentence(body)
   given = unicode.trim(title)
-  name = if given.is_empty() { opening_words(first_page) } else { Text(given) }
+  name = if given.is_empty() { opening_words(first) } else { Text(given) }
   SavedText { title: name.first_chars(max_title_chars), body: unicode.trim(body) }
 }
 
-fn opening_words(page: Page) -> Text {
-  sentence =
-    page.sentences.first_where(it => not it.tokens.is_empty()) else panic("a page has words")
-  shown = sentence.tokens[..min(sentence.tokens.size, 6)]
-  more = if shown.size < sentence.tokens.size { "…" } else { "" }
-  shown.map(token => token.spelling).join(" ") + more
+fn opening_words(sentence: Sentence) -> Text {
+  if sentence.tokens.size <= max_title_words {
+    return sentence_ends.without_full_stop(sentence.text())
+  }
+
+  var shown = Sentence { tokens: sentence.tokens[..max_title_words] }
+  shown.tokens[max_title_words - 1].closing = "…"
+  shown.text()
 }

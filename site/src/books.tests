@@ -1,7 +1,10 @@
 expect prepare(" Rain ", "It rains.\n") == SavedText { title: "Rain", body: "It rains." }
 expect prepare("", "1.\n\nThe Fox\n\nOnce there was a fox.")?.title == "The Fox"
-expect prepare("", "Once, long ago, there was a fox.")?.title == "Once long ago there was a…"
+expect prepare("", "Once, long ago, there was a fox.")?.title == "Once, long ago, there was a…"
 expect prepare("", "I don`t know.") == SavedText { title: "I don't know", body: "I don't know." }
+expect prepare("", "Prof. Lee ran{" on".repeat(200)}.")?.title == "Prof. Lee ran on on on…"
+expect prepare("", "Pi is 3.{"1".repeat(99)}.")?.title == "Pi is 3.{"1".repeat(72)}"
+expect prepare("Lesson 1.", "It rains.")?.title == "Lesson 1."
 expect prepare("Sums", "1 + 2 = 3") is none
 
 // Finished pages are saved under a text's id, so another phone has to work out the same one.

@@ -46,6 +46,16 @@ pub fn paginate(text: Str) -> List<Page> {
   pages
 }
 
+// The first sentence that has a word, even if a page's end divides it.
+pub fn first_sentence(text: Str) -> Sentence? {
+  for paragraph in paragraphs(text) {
+    line = tokens.read(paragraph)
+    if not line.tokens.is_empty() { return sentences_of(line, Set())[0] }
+  }
+
+  none
+}
+
 fn paragraphs(text: Str) -> List<Text> {
   var found = List<Text>(), previous = ""
   for raw_line in text.replace("\r\n", "\n").replace("\r", "\n").lines() {

@@ -41,6 +41,13 @@ pub fn is_at_end(line: Str) -> Bool {
   has_stop(unmarked(unicode.split_suffix_where(line, c => not unicode.is_letter(c)).1))
 }
 
+// Any quotes and marks after the stop stay, and so do the dots of "Wait...".
+pub fn without_full_stop(sentence: Str) -> Text {
+  (before, some(after)) = sentence.cut_last('.') else return sentence
+  is_closing = without_closers(unmarked(".{after}")) == "." and not before.trim().ends_with(".")
+  if is_closing { before.trim() + after } else { sentence }
+}
+
 // The first word's closing and the second's gap, as they'd be with no marks.
 fn unmarked_between(last: Token, next: Token) -> (Text, Text) {
   between = unmarked(last.closing + next.gap)
