@@ -84,6 +84,8 @@ fn after_mark(text: Str) -> Str? {
 }
 
 fn is_in_emoji(c: Char) -> Bool {
+  if c <= '\u{7f}' { return false }
+
   c == '\u{fe0e}' or emoji_ranges.chunks(2).any(range => range[0] <= Int(c) <= range[1])
 }
 
