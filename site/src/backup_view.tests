@@ -1,5 +1,5 @@
 import json
-import test_tabs { css, open_tab }
+import test_tabs { css, open_blank_tab, open_tab, wait }
 import ./helpers { FakeKeeper, drawn, link, notes, open_copy, paste, tap }
 import ./keeping { Keeper }
 
@@ -107,6 +107,19 @@ test "a text that was saved with backticks keeps its pages, through copies and a
   expect other.texts(css("#unread .facts")) == ["Many new words · 104 words"]
   other.click("Old")
   expect other.is_visible("Page 2 of 2")
+}
+
+test "a copy is named by the phone's own date" {
+  tab = open_blank_tab()
+  tab.set_time_zone("America/Lima")
+  tab.visit("/")
+
+  // The clock starts at 09:00 UTC on 1 March, so this makes it 20:00 in Lima, and 2 March in UTC.
+  wait(16h)
+  paste(tab, "One", "Rain falls.")
+  _ = helpers.save_copy(tab)
+  expect "{Clock.now()}".starts_with("2027-03-02T01:00")
+  expect tab.downloads().map(file => file.name) == ["words-i-know-2027-03-01.json"]
 }
 
 test "another file is refused" {

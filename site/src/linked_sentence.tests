@@ -1,9 +1,14 @@
 // A phrase is asked in the sentence where she last linked it.
 import random
-import test_tabs { BrowserTab, open_tab }
-import ./helpers { FakeKeeper, delete, join, link, link_again, open_copy, paste, save_copy, tap }
+import test_tabs { BrowserTab, css, open_tab }
+import ./helpers {
+  FakeKeeper, delete, drawn, join, link, link_again, open_copy, paste, save_copy, tap,
+}
 import ./keeping { Keeper }
-import ./practice_helpers { FakeClock, asked, first_question, questions, sentence, start_round }
+import ./practice_helpers {
+  FakeClock, asked, due_count, first_question, go_to, in_lima, questions, remember_all, sentence,
+  set_clock, start_round,
+}
 import ./today { PhoneClock }
 
 with test_tabs, Keeper = FakeKeeper {}, PhoneClock = FakeClock {}
@@ -29,6 +34,25 @@ test "the sentence that she linked outlasts a reload and a copy, until its text 
   expect first_question(tab) == "He put his hat on."
   delete(tab, "He put his hat on")
   expect first_question(tab) == "She put it on the table."
+}
+
+test "deleting a text forgets just its finished pages, and adding it again brings its sentence back" {
+  tab = in_lima()
+  paste(tab, "Coat", "Put your coat on.")
+  link(tab, [0, 3], "ponerse")
+  tab.click("Finish this page")
+  paste(tab, "Table", "She put it on the table.")
+  expect remember_all(tab) == ["Put on"]
+  delete(tab, "Coat")
+  expect due_count(tab) == "0"
+
+  set_clock("2027-03-02")
+  expect first_question(tab) == "She put it on the table."
+  paste(tab, "Coat", "Put your coat on.")
+  expect drawn(tab, "known") == "your coat"
+  go_to(tab, "/")
+  expect tab.texts(css("#unread h3")) == ["Coat", "Table"]
+  expect first_question(tab) == "Put your coat on."
 }
 
 test "two phrases that a join gives the same words are each asked in their own sentence" {

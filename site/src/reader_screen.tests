@@ -1,5 +1,5 @@
 import test_tabs { css, open_tab }
-import ./helpers { FakeKeeper, drawn, notes, paste, tap }
+import ./helpers { FakeKeeper, drawn, notes, open_copy, paste, save_copy, tap }
 import ./keeping { Keeper }
 
 with test_tabs, Keeper = FakeKeeper {}
@@ -17,6 +17,27 @@ test "a meaning shows on every form of its word, here and in other texts" {
   expect drawn(tab, "marked") == "Carrying" and notes(tab) == ["llevar"]
   tab.click("Show my meanings")
   expect notes(tab) == []
+}
+
+test "hiding her meanings lasts on this phone, and doesn't travel in a copy" {
+  tab = open_tab("/")
+  paste(tab, "One", "The hill is steep.")
+  address = tab.address()
+  tap(tab, 3)
+  tab.type("My meaning", "empinado")
+  tab.click("Close")
+  tab.click("Show my meanings")
+  tab.reload()
+  expect notes(tab) == [] and drawn(tab, "marked") == "steep"
+  paste(tab, "Two", "A steep road.")
+  tap(tab, 1)
+  expect notes(tab) == [] and drawn(tab, "marked") == "steep"
+  expect tab.value("My meaning") == "empinado"
+
+  other = open_tab("/", browser: "phone")
+  open_copy(other, save_copy(tab))
+  other.visit(address)
+  expect notes(other) == ["empinado"]
 }
 
 test "finishing a page makes known the words that it said it would, and Undo takes them back" {

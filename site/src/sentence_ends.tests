@@ -62,6 +62,39 @@ test "a question is one sentence, with its own footnote mark" {
   expect questions(tab) == [("They carry loads.[2]", "cargas")]
 }
 
+test "a line that ends in a footnote mark ends its sentence, though not its paragraph" {
+  tab = open_tab("/")
+  paste(tab, "", "We go on.")
+  link(tab, [1, 2], "")
+  for (mark, paragraphs) in [("[1]", 1), ("", 2)] {
+    paste(tab, "", "After the long day at the market they had to go.{mark}\nOn Monday they left.")
+    expect tab.count(css(".passage p")) == paragraphs and drawn(tab, "in-phrase") == ""
+  }
+}
+
+test "a question doesn't reach back over a line that ends in a footnote mark" {
+  tab = open_tab("/")
+  paste(tab, "", "After the long day at the market they had to go.[1]\nOn Monday they left.")
+  write_meaning(tab, 12, "lunes")
+  expect questions(tab) == [("On Monday they left.", "lunes")]
+}
+
+test "a phrase is found across a title, a letter or a lettered mark, but not etc. or a line's end" {
+  tab = open_tab("/")
+  paste(tab, "", "Pick it up.")
+  link(tab, [0, 2], "")
+  for (text, found, paragraphs) in [
+    ("Please pick Mr. Lee up.", "pick up", 1),
+    ("Pick plan B. Up we go.", "Pick Up", 1),
+    ("You pick.[a] Up we go.", "pick Up", 1),
+    ("Pick pens, etc. Up we go.", "", 1),
+    ("Please pick Mr.\nLee up.", "", 2),
+  ] {
+    paste(tab, "", text)
+    expect drawn(tab, "in-phrase") == found and tab.count(css(".passage p")) == paragraphs
+  }
+}
+
 test "a text keeps its pages and its finished ones, and its sentences are mended within them" {
   text = "They took the U.S. flag down.[1] ".repeat(60).trim_suffix(" ")
   tab = open_tab("/")
