@@ -4,8 +4,9 @@ import json { Json }
 import sha256
 import unicode
 import ./grouping { Grouping, Word }
-import ./pages { Page, Sentence }
+import ./pages { Page }
 import ./sentence_ends
+import ./sentences { Sentence }
 import ./stems
 import ./tokens
 

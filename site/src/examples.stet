@@ -2,7 +2,7 @@
 import ./books { Book }
 import ./finder { Finder }
 import ./grouping { Grouping }
-import ./pages { Sentence }
+import ./sentences { Sentence }
 import ./tally { Item }
 
 const max_examples = 3
@@ -61,7 +61,11 @@ fn positions_in(
   occurrences.first_where(phrase => phrase.pieces == pieces)?.positions
 }
 
-pub fn excerpt(sentence: Sentence, wanted: [Int], around: Int = words_around) -> List<Part> {
+pub fn excerpt(
+  sentence: Sentence,
+  wanted: [Int],
+  around: Int = words_around,
+) -> List<Part> {
   start = max(wanted[0] - around, 0)
   end = min(wanted[wanted.size - 1] + around + 1, sentence.tokens.size)
 

@@ -5,10 +5,11 @@ import time { DayNumber }
 import ./finder { Finder }
 import ./grouping { Grouping, Join, Obstacle }
 import ./meanings { Meaning, Meanings }
-import ./pages { Page, Sentence }
+import ./pages { Page }
 import ./phrases { Origin, Phrase, Phrases, Pieces }
 import ./progress { Answer, Progress }
 import ./schedule { Schedule, Subject }
+import ./sentences { Sentence }
 import ./separations { Separation }
 import ./words { Standing, Tick, Words }
 

@@ -5,9 +5,9 @@ import ./examples { Part }
 import ./exercises { Exercise }
 import ./finder { Finder, Occurrence }
 import ./grouping { Grouping, Word }
-import ./pages { Sentence }
 import ./phrases { Origin }
 import ./schedule { Subject }
+import ./sentences { Sentence }
 import ./tokens { Token }
 
 // The sentence where she linked it, or else the first where its pieces are closest together, or

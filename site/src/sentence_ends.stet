@@ -1,4 +1,5 @@
-// Says where a sentence ends, inside a paragraph. Pages don't go by this, so it's free to change.
+// Says where a sentence ends, inside a paragraph. This is free to change, since paragraphs and
+// pages go by page_breaks.stet, which never asks it.
 import unicode
 import ./tokens { Token }
 
@@ -9,12 +10,8 @@ const emoji_ranges: List<Int> = ["Extended_Pictographic", "Emoji_Component"].fla
   name => unicode.property_ranges(name) else panic("it's a property")
 )
 
-// This stands in a paragraph where a line would have ended it, but for the marks after its stop.
-pub const line_end = " \n"
-
 pub fn is_between(last: Token, next: Token) -> Bool {
   if last.closing.is_empty() and next.gap == " " { return false }
-  if next.gap.contains(line_end) { return true }
 
   (closing, gap) = unmarked_between(last, next)
   if gap.is_empty() { return false }
@@ -27,8 +24,6 @@ pub fn is_between(last: Token, next: Token) -> Bool {
 
 // Divides the gap before `next` between the sentence that has ended and the one that begins.
 pub fn divide_gap(last: Token, next: Token) -> (Text, Text) {
-  if next.gap.cut_text(line_end) is (before, some(after)) { return (before, after) }
-
   // The number in "It was 1999." is in the next word's gap, and so is the end of "go.[1, 2]".
   gap = unmarked_between(last, next).1
   if has_stop(gap.trim()) { return (next.gap, "") }
@@ -36,8 +31,11 @@ pub fn divide_gap(last: Token, next: Token) -> (Text, Text) {
   if next.gap.strip_suffix(gap) is some(marks) { (marks, gap) } else { ("", next.gap) }
 }
 
-// Whether this line ends in a stop, with or without marks after it.
-pub fn is_at_end(line: Str) -> Bool {
+// Whether a sentence ends where a paragraph goes on to its next line. With no marks, a line that
+// ends in a stop would have ended the paragraph too, even at an abbreviation.
+pub fn is_between_lines(line: Str, next: Str) -> Bool {
+  if next[0] is 'a'..='z' { return false }
+
   has_stop(unmarked(unicode.split_suffix_where(line, c => not unicode.is_letter(c)).1))
 }
 

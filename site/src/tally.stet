@@ -3,8 +3,9 @@
 import ./finder { Finder, Occurrence }
 import ./glossary { Glossary }
 import ./grouping { Grouping, Word }
-import ./pages { Page, Sentence }
+import ./pages { Page }
 import ./phrases { Pieces }
+import ./sentences { Sentence }
 
 // Something that she can learn.
 pub type Item = word(Word) | phrase(Pieces)

@@ -1,4 +1,7 @@
 // Cuts a paragraph into words, and keeps the punctuation and the spaces with the words around them.
+//
+// Pages are measured in these words and break by this punctuation. So where `read` cuts is frozen,
+// as page_breaks.stet is. Only a word's `form` is free to change.
 import unicode
 
 // One word where it stands in a text. Its four parts, in order, are what was written.
@@ -18,6 +21,10 @@ pub data Line { tokens: List<Token> = [], ending: Text = "" }
 
 // What she typed when she was asked for one word.
 pub type Typed = nothing | not_a_word | several | form(Text)
+
+pub fn Token.written_size(self) -> Int {
+  @gap.size + @opening.size + @spelling.size + @closing.size
+}
 
 fn form_of(spelling: Str) -> Text {
   lower = if spelling.is_ascii() {
