@@ -61,11 +61,7 @@ fn positions_in(
   occurrences.first_where(phrase => phrase.pieces == pieces)?.positions
 }
 
-pub fn excerpt(
-  sentence: Sentence,
-  wanted: [Int],
-  around: Int = words_around,
-) -> List<Part> {
+pub fn excerpt(sentence: Sentence, wanted: [Int], around: Int = words_around) -> List<Part> {
   start = max(wanted[0] - around, 0)
   end = min(wanted[wanted.size - 1] + around + 1, sentence.tokens.size)
 
