@@ -16,8 +16,8 @@ import ./sentences { Sentence }
 import ./separations { Separation }
 import ./words { Standing, Tick, Words }
 
-part notebook/word_changes, notebook/phrase_changes, notebook/regrouping, notebook/finishing
-part notebook/answering, notebook/copies
+part notebook/word_standings, notebook/word_meanings, notebook/phrase_changes
+part notebook/regrouping, notebook/finishing, notebook/answering, notebook/copies
 
 // Only its methods can change a Notebook, and each has to keep these rules, even one that's added
 // later. The exceptions are what she does on purpose, and have claims of their own.

@@ -8,10 +8,6 @@ pub fn Notebook.finished_pages(self, text_id: Text) -> Set<Int> {
   @finished.get(text_id) else Set()
 }
 
-spec fn Notebook.is_finished(self, text_id: Text, position: Int) -> Bool {
-  @finished.get(text_id) is some(positions) and positions.has(position)
-}
-
 pub fn Notebook.finish_page(edit self, text_id: Text, position: Int, page: Page) -> Receipt {
   spec before = old self
   spec left_unmarked =
@@ -57,22 +53,6 @@ pub fn Notebook.finish_page(edit self, text_id: Text, position: Int, page: Page)
   added = @words.read_past(@forms_outside_phrases(page))
   was_finished = not @finished.get_or_insert(text_id, Set()).add(position)
   Receipt { text_id, position, was_finished, added }
-}
-
-// Whether these sentences have this form somewhere that isn't a piece of a marked phrase.
-spec fn Notebook.stands_free(self, form: Text, sentences: [Sentence]) -> Bool {
-  any sentence in sentences {
-    any at, token in sentence.tokens {
-      token.form == form and not @is_in_marked_phrase(sentence, at)
-    }
-  }
-}
-
-spec fn Notebook.is_in_marked_phrase(self, sentence: Sentence, at: Int) -> Bool {
-  words = sentence.tokens.map(token => @words.grouping.word(token.form))
-  Finder(@phrases, @words.grouping)
-    .find(words)
-    .any(found => not found.is_known and found.positions.has(at))
 }
 
 // She may have marked "give up" without knowing "give", so a marked phrase holds its words back.
@@ -138,6 +118,8 @@ pub fn Notebook.forget_progress(edit self, text_id: Text) {
   @finished.swap_remove(text_id)
 }
 
+// The rest of this file is only for proofs. The page calls none of it.
+
 // Undoing a finish at once leaves her knowing what she knew, with the same pages to read.
 pub fn undo_finish_restores(
   before: Notebook,
@@ -153,4 +135,24 @@ pub fn undo_finish_restores(
     after.words == before.words
       and every id: Text, at: Int { after.is_finished(id, at) == before.is_finished(id, at) },
   )
+}
+
+spec fn Notebook.is_finished(self, text_id: Text, position: Int) -> Bool {
+  @finished.get(text_id) is some(positions) and positions.has(position)
+}
+
+// Whether these sentences have this form somewhere that isn't a piece of a marked phrase.
+spec fn Notebook.stands_free(self, form: Text, sentences: [Sentence]) -> Bool {
+  any sentence in sentences {
+    any at, token in sentence.tokens {
+      token.form == form and not @is_in_marked_phrase(sentence, at)
+    }
+  }
+}
+
+spec fn Notebook.is_in_marked_phrase(self, sentence: Sentence, at: Int) -> Bool {
+  words = sentence.tokens.map(token => @words.grouping.word(token.form))
+  Finder(@phrases, @words.grouping)
+    .find(words)
+    .any(found => not found.is_known and found.positions.has(at))
 }

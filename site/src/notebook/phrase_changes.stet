@@ -13,6 +13,30 @@ pub fn Notebook.link(edit self, pieces: Pieces, gap: Size, take origin: Origin? 
   @phrases.link(pieces, gap, @words.grouping, origin)
 }
 
+pub fn Notebook.write_phrase_meaning(edit self, pieces: Pieces, text: Text) {
+  claim every name, phrase in old @phrases.all {
+    @phrases.all.get(name)
+      == if name == pieces { Phrase { ..phrase, meaning: text } } else { phrase }
+  }
+
+  @phrases.write_meaning(pieces, text)
+}
+
+pub fn Notebook.set_separable(edit self, pieces: Pieces, is_separable: Bool) {
+  @phrases.set_separable(pieces, is_separable)
+}
+
+pub fn Notebook.remove_phrase(edit self, pieces: Pieces) {
+  claim every name: Pieces {
+    @phrases.all.get(name) == if name == pieces { none } else { (old @phrases.all).get(name) }
+  }
+
+  claim @keeps_marked_of(old @schedule)
+
+  @phrases.remove(pieces)
+  @schedule.drop_unmarked(@words, @phrases)
+}
+
 // Returns the progress that the phrase lost.
 pub fn Notebook.set_phrase_known(edit self, pieces: Pieces, is_known: Bool) -> ignorable Schedule {
   // Its pieces count as understood where it's found, but no word's standing changes.
@@ -52,35 +76,14 @@ pub fn Notebook.undo_phrase_tick(edit self, pieces: Pieces, dropped: Schedule) {
   @schedule.drop_unmarked(@words, @phrases)
 }
 
-pub fn Notebook.write_phrase_meaning(edit self, pieces: Pieces, text: Text) {
-  claim every name, phrase in old @phrases.all {
-    @phrases.all.get(name)
-      == if name == pieces { Phrase { ..phrase, meaning: text } } else { phrase }
-  }
+// The rest of this file is only for proofs. The page calls none of it.
 
-  @phrases.write_meaning(pieces, text)
-}
-
-pub fn Notebook.set_separable(edit self, pieces: Pieces, is_separable: Bool) {
-  @phrases.set_separable(pieces, is_separable)
-}
-
-pub fn Notebook.remove_phrase(edit self, pieces: Pieces) {
-  claim every name: Pieces {
-    @phrases.all.get(name) == if name == pieces { none } else { (old @phrases.all).get(name) }
-  }
-
-  claim @keeps_marked_of(old @schedule)
-
-  @phrases.remove(pieces)
-  @schedule.drop_unmarked(@words, @phrases)
-}
-
-pub fn undo_phrase_tick_restores_progress(before: Notebook, pieces: Pieces) -> Bool {
+// Undoing that at once brings back the progress of every item.
+pub fn undo_phrase_tick_restores_progress(before: Notebook, pieces: Pieces) -> ProofOnly<Bool> {
   proved require before.schedules_only_marked()
   claim result
 
   var after = copy before
   after.undo_phrase_tick(pieces, after.set_phrase_known(pieces, true))
-  after.schedule == before.schedule
+  proof_only(after.schedule == before.schedule)
 }

@@ -1,4 +1,4 @@
-// What she says about a word: its standing and its meaning.
+// Choosing a word's standing, and undoing "I know it".
 part of notebook
 
 // What saying that she knows a word changed, with the progress that it lost.
@@ -86,40 +86,15 @@ pub fn Notebook.undo_tick(edit self, made: WordTick) {
   @schedule.drop_unmarked(@words, @phrases)
 }
 
-// Writing a word's first meaning marks it, since she wouldn't explain a word that she knows. If
-// it's marked already, this form gets a mark too, which stays with the meaning in a separation.
-pub fn Notebook.write_meaning(edit self, form: Text, text: Text) {
-  spec before = old self
-  spec is_first =
-    not before.meanings.is_written(before.words.grouping.word(form), before.words.grouping)
-  claim @meanings.is_rewrite_of(before.meanings, form, text, @words.grouping)
-  claim if not text.is_blank() and (is_first or before.words.standing(form) == :marked) {
-    @words.marked.has(form)
-  } else {
-    identical(@words, before.words)
-  }
-
-  claim every other: Text {
-    @words.grouping.are_grouped(other, form)
-      or @words.standing(other) == before.words.standing(other)
-  }
-
-  claim before.words.known.has_all(@words.known) and @words.marked.has_all(before.words.marked)
-
-  needs_mark = not text.is_blank()
-    and (@words.is_marked(form)
-      or not @meanings.is_written(@words.grouping.word(form), @words.grouping))
-  @meanings.write(form, text, @words.grouping)
-  if needs_mark { @words.set_standing(form, :marked) }
-}
+// The rest of this file is only for proofs. The page calls none of it.
 
 // Undoing a tick at once leaves every form as it was.
-pub fn undo_tick_restores(before: Notebook, form: Text) -> Bool {
+pub fn undo_tick_restores(before: Notebook, form: Text) -> ProofOnly<Bool> {
   claim result
 
   var after = copy before
   after.undo_tick(after.tick(form))
-  after.words == before.words
+  proof_only(after.words == before.words)
 }
 
 // It also brings back the progress of every item, though a word's may be on another of its forms.
@@ -158,20 +133,4 @@ proof fn putting_back(after: Notebook, whole: Schedule, kept: Schedule, dropped:
 
   prove every subject, _ in kept.all { after.schedule.all.has(subject) }
   prove every subject, _ in dropped.all { after.schedule.has(subject.item(grouping), grouping) }
-}
-
-// Whichever forms she goes on to separate, the form that she wrote on shows what she wrote.
-pub fn meaning_stays(
-  before: Notebook,
-  form: Text,
-  text: Text,
-  made: Separation,
-) -> ProofOnly<Bool> {
-  claim result
-
-  var after = copy before
-  after.write_meaning(form, text)
-  after.separate(made)
-  shown = copy after.meanings.by_word(after.words.grouping).get(after.words.grouping.word(form))
-  proof_only(text.is_empty() or shown == Meaning { form, text })
 }
