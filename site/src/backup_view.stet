@@ -26,7 +26,7 @@ action restore(file: File) {
   }
 
   shelf.add_missing(found.texts)
-  study.merge(found.notebook)
+  study.open_copy(found.notebook)
   toasts.show(say(:backup_restored), kind: :success)
 }
 

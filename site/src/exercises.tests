@@ -102,7 +102,7 @@ fn urgency(made: Progress, today: Int) -> (Int, Int) {
 // Opening a copy again changes nothing, except maybe which form a word's progress is saved under.
 fn expect_no_more(once: Notebook, opened: Notebook, today: DayNumber) {
   var twice = copy once
-  twice.merge(opened, today)
+  twice.open_copy(opened, today)
   expect twice.words == once.words
     and twice.meanings == once.meanings
     and twice.phrases == once.phrases
@@ -150,12 +150,12 @@ fn Device.take_step(edit self, step: Step, today: DayNumber, other: Device) {
       @settle(before.divided(@notebook.words), today)
     }
     :open_copy => {
-      @notebook.merge(other.notebook, today)
+      @notebook.open_copy(other.notebook, today)
       expect_no_more(@notebook, other.notebook, today)
       @pieces = @notebook.phrases.all.keys().first() else @pieces
 
       var unjoined = copy before.notebook.words
-      unjoined.merge(other.notebook.words)
+      unjoined.merge_all_but_joins(other.notebook.words)
       var found = before.divided(unjoined)
         .filter((name, _) => name == :phrase or unjoined.is_marked(name.name))
       for name, made in other.divided(unjoined) { _ = found.get_or_insert(name, made) }

@@ -30,13 +30,13 @@ pub type Notebook {
   pub readonly schedule: Schedule = Schedule(),
 }
   // A form is known only because she said so or finished a page, here or where a copy was made.
-  claim every method except [set_standing, tick, finish_page, merge, add_missing] {
+  claim every method except [set_standing, tick, finish_page, open_copy, merge_all_but_joins] {
     (old @words.known).has_all(@words.known)
   }
   // A word that lost its mark could count as known.
   claim every method except [set_standing, tick] { @words.marked.has_all(old @words.marked) }
   // A phrase is known only because she said so.
-  claim every method except [set_phrase_known, merge, add_missing] {
+  claim every method except [set_phrase_known, open_copy, merge_all_but_joins] {
     every pieces: Pieces {
       not @phrases.is_known(pieces) or (old @phrases).is_known(pieces)
     }
@@ -47,7 +47,7 @@ pub type Notebook {
       not (old @words.grouping).are_separated(a, b) or @words.grouping.are_separated(a, b)
     }
   }
-  claim every method except [separate, join, merge, add_missing] {
+  claim every method except [separate, join, open_copy, merge_all_but_joins] {
     identical(@words.grouping, old @words.grouping)
   }
   // What she has written is changed only by typing, and a phrase goes only when she removes it.
@@ -84,8 +84,8 @@ pub type Notebook {
     set_phrase_known,
     undo_phrase_tick,
     remove_phrase,
-    merge,
-    add_missing,
+    open_copy,
+    merge_all_but_joins,
   ] { identical(@schedule, old @schedule) }
 
 pub Notebook is Json

@@ -119,7 +119,7 @@ test "that holds for a separation that a copy brings, in either direction" {
   var separated = Notebook()
   separated.separate(Separation(["building"]))
   var (here, other) = each((with_meaning_moved(), separated), (separated, with_meaning_moved()))
-  here.merge(other, 5)
+  here.open_copy(other, 5)
   expect sides(here) == (twice, none)
 }
 
@@ -146,12 +146,12 @@ test "a copy's progress goes to items that have none here, in whatever form they
   var here = Notebook()
   here.write_meaning("builds", "construye")
   name = here.link(["picked", "up"], 0)
-  here.merge(practiced(), 5)
+  here.open_copy(practiced(), 5)
   expect here.progress_of(word) == twice and here.progress_of(:phrase(name)) == twice
 
   // Now they have their own, which wins even though it's the worse.
   for subject in [word, :phrase(name)] { _ = here.answer(subject, :not_yet, 5) }
-  here.merge(practiced(), 5)
+  here.open_copy(practiced(), 5)
   failed = Progress { successes: 0, due: 6 }
   expect here.progress_of(word) == failed and here.progress_of(:phrase(name)) == failed
 }
@@ -160,7 +160,7 @@ test "a copy brings no progress for what she knows here" {
   var here = Notebook()
   here.set_standing("build", :known)
   here.set_phrase_known(here.link(pick_up, 0), true)
-  here.merge(practiced(), 5)
+  here.open_copy(practiced(), 5)
   here.set_standing("building", :marked)
   here.set_phrase_known(pick_up, false)
   expect both(here) == (none, none)
@@ -210,11 +210,11 @@ test "a copy's join keeps the sooner progress, whichever phone made it" {
   here.write_meaning("built", "construyó")
   _ = here.answer(built, :remembered, each(2, 5))
   own = here.progress_of(built) else panic("it was due")
-  if each(false, true) { here.merge(practiced(), 5) }
+  if each(false, true) { here.open_copy(practiced(), 5) }
 
   var other = practiced()
   _ = other.join(Join { form: "built", other: "build" }, 5)
-  here.merge(other, 5)
+  here.open_copy(other, 5)
   expect here.progress_of(word) == if own.due == 3 { own } else { twice }
 }
 
@@ -225,7 +225,7 @@ test "a copy brings the progress of a word whose meaning and mark came from diff
   other.set_standing("built", :marked)
   _ = other.join(Join { form: "built", other: "build" }, 1)
   for today in 1..=2 { _ = other.answer(word, :remembered, today) }
-  here.merge(other, 2)
+  here.open_copy(other, 2)
   expect here == other and here.progress_of(built) == twice
 }
 
@@ -237,7 +237,7 @@ test "two phrases with the same words keep their own progress and meanings throu
   var here = each(Notebook(), copy other)
   here.remove_phrase(each(pick_up, twin, ["give", "up"]))
   for _ in 0..2 {
-    here.merge(other, 2)
+    here.open_copy(other, 2)
     expect here == other
   }
 }

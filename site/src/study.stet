@@ -104,9 +104,9 @@ pub fn forget_progress(text_id: Text) { @saved.change(it => it.forget_progress(t
 
 pub fn undo_finish(receipt: Receipt) { @saved.change(it => it.undo_finish(receipt)) }
 
-pub fn merge(other: Notebook) {
+pub fn open_copy(other: Notebook) {
   day = today.now()
-  @saved.change(it => it.merge(other, day))
+  @saved.change(it => it.open_copy(other, day))
 }
 
 // This goes by the newest saved notebook and by the clock, and not by what this tab last drew.

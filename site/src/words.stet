@@ -218,8 +218,9 @@ pub proof fn joined_standings(after: Words, before: Words, wanted: Join) {
   }
 }
 
-// Adds what a backup has and this lacks, which includes every separation.
-pub fn Words.merge(edit self, other: Words) {
+// Adds what a backup has and this lacks, which includes every separation. Its joins are left for
+// `Notebook.open_copy` to make, once the meanings and the phrases have been merged too.
+pub fn Words.merge_all_but_joins(edit self, other: Words) {
   claim every a: Text, b: Text {
     @grouping.are_separated(a, b)
       == ((old @grouping).are_separated(a, b) or other.grouping.are_separated(a, b))

@@ -49,7 +49,7 @@ test "an old backup doesn't undo what she has done since" {
   words.set_standing("goats", :known)
   words.set_standing("rain", :marked)
   words.separate(Separation(["parking"]))
-  words.merge(earlier)
+  words.merge_all_but_joins(earlier)
   expect words.standing("goat") == :known
   expect words.standing("rain") == :marked and not words.grouping.are_grouped("park", "parking")
 }

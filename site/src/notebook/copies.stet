@@ -1,56 +1,46 @@
-// Opening a copy.
+// Opening a copy, which takes two steps. First all but its joins is merged into this notebook, and
+// then its joins are made as if she had made them here. In the other order, what's here for one of
+// two words would hide the copy's mark and meaning for the other.
 part of notebook
 
-// Opens a copy, and then makes its joins as if she had made them here. In the other order, what's
-// here for one of two words would hide the copy's mark and meaning for the other.
-pub fn Notebook.merge(edit self, other: Notebook, today: DayNumber) {
+// The claims here are about the second step, and `merged` is the notebook after the first.
+pub fn Notebook.open_copy(edit self, other: Notebook, today: DayNumber) {
   spec before = old self
-  spec filled = before.filled_from(other)
-  claim identical(self, Notebook { ..filled, words: @words, schedule: @schedule })
-  claim @words.has_joined(filled.words, other.words.grouping.joins)
+  spec merged = before.after_first_step(other)
+  claim identical(self, Notebook { ..merged, words: @words, schedule: @schedule })
+  claim @words.has_joined(merged.words, other.words.grouping.joins)
 
   // Whatever the copy has joined, she loses no mark, and nothing that she has learned is new again.
-  claim every form in filled.words.marked { @words.standing(form) == :marked }
+  claim every form in merged.words.marked { @words.standing(form) == :marked }
   claim every form in before.words.known { @words.standing(form) != :new }
 
   // No item loses its progress by a join or is put off by one, and none is made up.
-  claim every subject, made in filled.schedule.all {
+  claim every subject, made in merged.schedule.all {
     @progress_of(subject) is some(kept) and not made.is_before(kept, today)
   }
 
   claim every subject, kept in @schedule.all {
     kept
-      == if filled.schedule.has(subject.item(filled.words.grouping), filled.words.grouping) {
-        filled.schedule.all.get(subject)
+      == if merged.schedule.has(subject.item(merged.words.grouping), merged.words.grouping) {
+        merged.schedule.all.get(subject)
       } else {
-        other.progress_for(@phrases, filled.words.grouping).all.get(subject)
+        other.offered_schedule(@phrases, merged.words.grouping).all.get(subject)
       }
   }
 
-  @add_missing(other)
-  prove identical(self, filled) and @words.known.has_all(before.words.known)
+  @merge_all_but_joins(other)
+  prove identical(self, merged) and @words.known.has_all(before.words.known)
 
   // The copy's progress may be on a form that's marked only once it's joined.
-  @schedule.add_missing(other.progress_for(@phrases, @words.grouping), @words.grouping)
+  @schedule.add_missing(other.offered_schedule(@phrases, @words.grouping), @words.grouping)
   @words.join_all(other.words.grouping.joins)
   @schedule.drop_unmarked(@words, @phrases)
-  prove every subject, made in filled.schedule.all { @schedule.all.get(subject) == made }
+  prove every subject, made in merged.schedule.all { @schedule.all.get(subject) == made }
   @schedule.keep_soonest(@words.grouping, today)
 }
 
-fn Notebook.filled_from(self, other: Notebook) -> Notebook {
-  var filled = copy self
-  filled.add_missing(other)
-  filled
-}
-
-// A copy's progress, for a device that has these phrases and groups forms this way.
-fn Notebook.progress_for(self, here: Phrases, grouping: Grouping) -> Schedule {
-  @schedule.beside(@meanings, @words.grouping).named_as(here, @phrases, grouping)
-}
-
-// Takes all of a copy but its joins. Where the two disagree, this device wins.
-fn Notebook.add_missing(edit self, other: Notebook) {
+// The first step. Where the two disagree, this device wins.
+fn Notebook.merge_all_but_joins(edit self, other: Notebook) {
   spec before = old self
   claim every a: Text, b: Text {
     @words.grouping.are_separated(a, b)
@@ -96,14 +86,14 @@ fn Notebook.add_missing(edit self, other: Notebook) {
   // An item keeps the progress that it has here, and takes the copy's only if it has none.
   claim @fills_in(
     before.schedule.beside(before.meanings, before.words.grouping),
-    other.progress_for(@phrases, @words.grouping),
+    other.offered_schedule(@phrases, @words.grouping),
   )
 
   @schedule = @schedule.beside(@meanings, @words.grouping)
-  @words.merge(other.words)
+  @words.merge_all_but_joins(other.words)
   @meanings.merge(other.meanings, @words.grouping)
   @phrases.merge(other.phrases, @words.grouping)
-  @schedule.add_missing(other.progress_for(@phrases, @words.grouping), @words.grouping)
+  @schedule.add_missing(other.offered_schedule(@phrases, @words.grouping), @words.grouping)
   @schedule.drop_unmarked(@words, @phrases)
   for text_id, positions in other.finished {
     invariant every id: Text, position: Int {
@@ -114,4 +104,17 @@ fn Notebook.add_missing(edit self, other: Notebook) {
 
     @finished.get_or_insert(text_id, Set()).add_all(positions)
   }
+}
+
+// A copy's progress, for a device that has these phrases and groups forms this way.
+fn Notebook.offered_schedule(self, here: Phrases, grouping: Grouping) -> Schedule {
+  @schedule.beside(@meanings, @words.grouping).named_as(here, @phrases, grouping)
+}
+
+// The rest of this file is only for proofs. The page calls none of it.
+
+spec fn Notebook.after_first_step(self, other: Notebook) -> Notebook {
+  var merged = self
+  merged.merge_all_but_joins(other)
+  merged
 }
