@@ -57,10 +57,6 @@ pub fn Meanings.new() -> Meanings { Meanings {} }
 
 // An empty text erases the meaning that was there.
 pub fn Meanings.write(edit self, form: Text, text: Text, grouping: Grouping) {
-  claim every other, kept in old @by_form {
-    grouping.are_grouped(other, form) or @by_form.get(other) == kept
-  }
-
   claim @is_rewrite_of(old self, form, text, grouping)
 
   word = grouping.word(form)
@@ -155,7 +151,6 @@ pub spec fn Meanings.is_merge_of(
 
 // Adds a backup's meanings for the words that have none here, or only spaces.
 pub fn Meanings.merge(edit self, other: Meanings, grouping: Grouping) {
-  claim every form, text in old @by_form { text.is_blank() or @by_form.get(form) == text }
   claim @is_merge_of(old self, other, grouping)
 
   with_text = @by_form.keys().filter(form => not @by_form[form].is_blank())

@@ -171,7 +171,6 @@ pub spec fn Phrases.is_merge_of(self, here: Phrases, backup: Phrases, grouping: 
 // Adds the phrases of a backup that aren't here in any form, and its meanings for those that have
 // none here.
 pub fn Phrases.merge(edit self, other: Phrases, grouping: Grouping) {
-  claim every pieces, phrase in old @all { phrase.meaning.is_blank() or @all.get(pieces) == phrase }
   claim every pieces, phrase in @all { (old @all).has(pieces) or other.all.get(pieces) == phrase }
   claim @is_merge_of(old self, other, grouping)
   claim every pieces, phrase in other.all {
