@@ -79,10 +79,11 @@ test "this device wins over a copy, which fills in only what's missing here" {
   expect tab.texts(css("#finished h3")) == ["Fox"]
 }
 
-// An earlier release read this as 130 words, on two pages. With apostrophes it's 104, on one.
+// Before apostrophes were mended, this was read as 130 words, on two pages. With apostrophes it's
+// 104, on one.
 const backticks = "I don`t know it. I don‘t know it. ".repeat(13).trim_suffix(" ")
 
-// That release's copy of it, with the first page finished.
+// A copy of it from then, with the first page finished.
 fn copy_with_backticks() -> Text {
   json.fill(
     `{"notebook": {"finished": {"fbe22c0ed54a4476": [0]}}, "texts": {"fbe22c0ed54a4476": {"title": "Old", "body": ?}}}`,

@@ -21,7 +21,7 @@ pub data Book { key id: Text, title: Text, pages: List<Page>, forms_by_stem: Map
 // The id comes from the text, so a backup from another phone doesn't bring a second copy of it.
 pub fn SavedText.id(self) -> Text { id_of(@body) }
 
-// An earlier release saved a text without mending its apostrophes, and so under this id.
+// Releases that didn't yet mend apostrophes saved a text as she pasted it, and so under this id.
 pub fn unmended_id(pasted: Str) -> Text { id_of(unicode.trim(pasted)) }
 
 fn id_of(body: Str) -> Text { codec.hex(sha256.sha256(body)[..8]) }

@@ -20,7 +20,7 @@ type Step =
   | know_and_undo(Name)
   | answer(Name, Answer)
   | separate(Name)
-  | separate_as_earlier_releases_did(Name)
+  | separate_with_no_sides(Name)
   | join(Name, Name)
   | open_copy
   | finish_page
@@ -145,7 +145,7 @@ fn Device.take_step(edit self, step: Step, today: DayNumber, other: Device) {
       )
       @settle(before.divided(@notebook.words), today)
     }
-    :separate_as_earlier_releases_did(name) => {
+    :separate_with_no_sides(name) => {
       @notebook.separate(Separation([name.name]))
       @settle(before.divided(@notebook.words), today)
     }

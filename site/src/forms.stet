@@ -23,7 +23,7 @@ pub fn met(form: Text, all: [Book], notebook: Notebook, glossary: Glossary) -> L
 // Puts the ticked forms of a word apart from its others.
 pub fn separation(group: [Text], ticked: Set<Text>) -> Separation {
   claim every a: Text, b: Text {
-    result.divides(a, b) == (group.has(a) and group.has(b) and ticked.has(a) != ticked.has(b))
+    result.keeps_apart(a, b) == (group.has(a) and group.has(b) and ticked.has(a) != ticked.has(b))
   }
 
   sides = Sides {

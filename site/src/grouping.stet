@@ -22,7 +22,7 @@ pub type Grouping {
 }
   // Forms that she has separated are never grouped, whatever she has joined.
   claim every a: Text, b: Text {
-    not @separations.divide(a, b)
+    not @separations.are_separated(a, b)
       or word_in(@joined, @separations, a) != word_in(@joined, @separations, b)
   }
   claim every made in @joins {
@@ -37,7 +37,8 @@ pub type Grouping {
     every form in forms { @joined.get(@separations.family(form)) == forms }
   }
 
-// `splits` is all that earlier releases read or write.
+// The releases before joins had neither `joins` nor `separations`, and read and write only
+// `splits`.
 pub data SavedGrouping {
   splits: List<List<Text>> = [],
   separations: List<Separation> = [],
@@ -70,7 +71,9 @@ pub fn Grouping.new(made: Separations = Separations(), joins: [Join] = []) -> Gr
   claim identical(result.separations, made)
   claim result.joins.size <= joins.size
 
-  prove every a: Text, b: Text { made.family(a) != made.family(b) or not made.divide(a, b) }
+  prove every a: Text, b: Text {
+    made.family(a) != made.family(b) or not made.are_separated(a, b)
+  }
 
   var grouping = Grouping { separations: made }
   grouping.join_all(joins)
@@ -97,7 +100,9 @@ spec fn word_in(joined: Map<Family, List<Text>>, made: Separations, form: Text) 
 
 pub fn Grouping.are_grouped(self, a: Text, b: Text) -> Bool { @word(a) == @word(b) }
 
-pub spec fn Grouping.are_separated(self, a: Text, b: Text) -> Bool { @separations.divide(a, b) }
+pub spec fn Grouping.are_separated(self, a: Text, b: Text) -> Bool {
+  @separations.are_separated(a, b)
+}
 
 // Whether this is a form of either word.
 pub spec fn Grouping.is_in(self, wanted: Join, form: Text) -> Bool {
@@ -151,7 +156,9 @@ pub fn Grouping.obstacle(self, wanted: Join) -> Obstacle? {
 
   (own, others) = (@named(wanted.form), @named(wanted.other))
   for a in own {
-    if others.first_where(b => @separations.divide(a, b)) is some(b) { return :separated(a, b) }
+    if others.first_where(b => @separations.are_separated(a, b)) is some(b) {
+      return :separated(a, b)
+    }
   }
 
   prove every a in own {
@@ -249,7 +256,7 @@ pub fn Grouping.join_all(edit self, joins: [Join]) {
 
 pub fn Grouping.separate(edit self, more: [Separation]) {
   claim every a: Text, b: Text {
-    @are_separated(a, b) == ((old self).are_separated(a, b) or more.any(it => it.divides(a, b)))
+    @are_separated(a, b) == ((old self).are_separated(a, b) or more.any(it => it.keeps_apart(a, b)))
   }
 
   // It never brings two forms together.
@@ -275,11 +282,12 @@ fn ties_within(made: Separation) -> List<Join> {
   [sides.ticked, sides.others].flat_map(side => side.map(other => Join { form: side[0], other }))
 }
 
-// Forms are grouped if they have one stem and no split divides them. Until she joins any, that's
-// the only way.
+// Forms are grouped if they have one stem and neither has been moved away from the other. Until she
+// joins any, that's the only way.
 pub proof fn grouped_unless_separated(grouping: Grouping, a: Text, b: Text) {
-  spec is_regular = stems.stem(a) == stems.stem(b) and not grouping.separations.split(a, b)
+  spec is_regular =
+    stems.stem(a) == stems.stem(b) and not grouping.separations.has_moved_one_away(a, b)
   claim if is_regular or grouping.joins.is_empty() { grouping.are_grouped(a, b) == is_regular }
 
-  separations.one_family_unless_split(grouping.separations, a, b)
+  separations.one_family_unless_moved(grouping.separations, a, b)
 }

@@ -26,19 +26,19 @@ test "a separation is between the forms that she was asked about" {
   grouping.part(["suit", "suite"], ["suite"])
   grouping.part(["suit", "suites"], ["suites"])
   made = grouping.separations
-  expect made.divide("suit", "suite") and made.divide("suites", "suit")
-  expect not made.divide("suite", "suites") and not grouping.are_grouped("suite", "suites")
+  expect made.are_separated("suit", "suite") and made.are_separated("suites", "suit")
+  expect not made.are_separated("suite", "suites") and not grouping.are_grouped("suite", "suites")
   expect json.try_decode<Grouping>(json.encode(grouping)) == grouping
 
-  // A tab that still runs an earlier release has to find them.
+  // A tab that still runs a release from before joins has to find them.
   expect json.encode(grouping).starts_with(`{"splits":[["suite"],["suites"]],`)
 }
 
-test "an earlier release's separation is from every other form of the stem" {
+test "a separation that was saved with no sides is from every other form of the stem" {
   var grouping = json.decode<Grouping>(`{"splits":[["suite"]]}`)
   if each(false, true) { grouping.part(["suit", "suite"], ["suite"]) }
   made = json.decode<Grouping>(json.encode(grouping)).separations
-  expect made.divide("suite", "suits") and not made.divide("suite", "room")
+  expect made.are_separated("suite", "suits") and not made.are_separated("suite", "room")
 }
 
 fn Grouping.unite(edit self, form: Text, other: Text) { @join(Join { form, other }) }

@@ -68,7 +68,7 @@ test "two phrases that a join gives the same words are each asked in their own s
 // The hill, as a release that didn't save where she linked "picked up" wrote it.
 const old_hill: Str = embed "samples/hill_before_practice.json"
 
-test "a phrase from an earlier release is asked where it's closest, whatever a copy says" {
+test "a phrase that was saved with no place is asked where it's closest, whatever a copy says" {
   (tab, other) = (open_tab("/"), open_tab("/", browser: "other"))
   open_copy(tab, old_hill.bytes)
   paste(tab, "", "Rosa picks up a hat.")

@@ -23,7 +23,8 @@ pub data Phrase {
   is_separable: Bool = false,
   is_known: Bool = false,
   meaning: Text = "",
-  // Where she last linked it, which earlier releases didn't save.
+  // Where she last linked it. This is none if she did that in a release that lacked this field, and
+  // always asked a phrase where its pieces were closest.
   origin: Origin? = none,
 }
 

@@ -93,7 +93,7 @@ test "retyping, linking again, finishing a page and deleting a text keep her pro
 
   _ = notebook.link(["picked", "up"], 2)
   _ = notebook.finish_page("story", 0, pages.paginate("We pick up a building.")[0])
-  notebook.forget_progress("story")
+  notebook.forget_finished_pages("story")
   expect both(notebook) == (twice, twice)
   expect json.try_decode<Notebook>(json.encode(notebook)) == notebook
 }

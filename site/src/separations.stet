@@ -6,12 +6,12 @@ import ./stems
 pub data Sides { ticked: List<Text>, others: List<Text> }
 pub Sides is Json
 
-// `split` has the forms that leave the rest of their stem. Earlier releases saved no sides, so one
-// of theirs stands between those forms and every other form of that stem.
+// `split` has the forms that move away from the rest of their stem. The releases before joins saved
+// no `sides`, so one of theirs keeps those forms apart from every other form of that stem.
 pub data Separation { split: List<Text>, sides: Sides? = none }
 pub Separation is Json
 
-// The forms that are one word by their spelling: they have one stem, and no split divides them.
+// The forms that are one word by their spelling: they have one stem, and are in the same splits.
 pub data Family { stem: Text, split_by: List<Separation> }
 
 pub type Separations {
@@ -28,7 +28,7 @@ pub type Separations {
 
 pub fn Separation.new(split: List<Text>) -> Separation { Separation { split } }
 
-pub fn Separation.divides(self, a: Text, b: Text) -> Bool {
+pub fn Separation.keeps_apart(self, a: Text, b: Text) -> Bool {
   is_split = @split.has(a) != @split.has(b)
   sides = @sides else return is_split and stems.stem(a) == stems.stem(b)
 
@@ -61,11 +61,15 @@ fn family_under(all: [Separation], form: Text) -> Family {
   Family { stem: stems.stem(form), split_by: all.filter(made => made.split.has(form)) }
 }
 
-pub fn Separations.divide(self, a: Text, b: Text) -> Bool { @all.any(made => made.divides(a, b)) }
+// Whether she has said that these are different words, so that they can never be joined.
+pub fn Separations.are_separated(self, a: Text, b: Text) -> Bool {
+  @all.any(made => made.keeps_apart(a, b))
+}
 
 pub fn Separations.add(edit self, more: [Separation]) {
   claim every a: Text, b: Text {
-    @divide(a, b) == ((old self).divide(a, b) or more.any(made => made.divides(a, b)))
+    @are_separated(a, b)
+      == ((old self).are_separated(a, b) or more.any(made => made.keeps_apart(a, b)))
   }
 
   claim every a: Text, b: Text {
@@ -77,37 +81,39 @@ pub fn Separations.add(edit self, more: [Separation]) {
   prove every a: Text, b: Text {
     @family(a) != @family(b) or before.family(a) == before.family(b)
   } by {
-    one_family_unless_split(self, a, b)
-    one_family_unless_split(before, a, b)
+    one_family_unless_moved(self, a, b)
+    one_family_unless_moved(before, a, b)
   }
 }
 
-pub spec fn Separations.split(self, a: Text, b: Text) -> Bool {
+// Whether some split has one form and not the other. That puts them in different families, but she
+// may still join them if she was never asked about both.
+pub spec fn Separations.has_moved_one_away(self, a: Text, b: Text) -> Bool {
   @all.any(made => made.split.has(a) != made.split.has(b))
 }
 
-pub proof fn one_family_unless_split(made: Separations, a: Text, b: Text) {
+pub proof fn one_family_unless_moved(made: Separations, a: Text, b: Text) {
   claim (made.family(a) == made.family(b))
-    == (stems.stem(a) == stems.stem(b) and not made.split(a, b))
-  claim made.family(a) != made.family(b) or not made.divide(a, b)
+    == (stems.stem(a) == stems.stem(b) and not made.has_moved_one_away(a, b))
+  claim made.family(a) != made.family(b) or not made.are_separated(a, b)
 
-  if not made.split(a, b) {
+  if not made.has_moved_one_away(a, b) {
     proof filter_same(made.all, it => it.split.has(a), it => it.split.has(b))
   }
 }
 
-// A separation with sides names both forms. One with none divides their whole families.
+// A separation with sides names both forms. One with none keeps their whole families apart.
 pub proof fn named_or_whole(made: Separations, a: Text, b: Text, like_a: Text, like_b: Text) {
-  require made.divide(a, b)
+  require made.are_separated(a, b)
   require made.family(a) == made.family(like_a) and made.family(b) == made.family(like_b)
-  claim made.divide(like_a, like_b)
+  claim made.are_separated(like_a, like_b)
     or (made.on_sides.has((a, made.family(a))) and made.on_sides.has((b, made.family(b))))
 
-  one_family_unless_split(made, a, like_a)
-  one_family_unless_split(made, b, like_b)
-  if made.all.first_where(it => it.divides(a, b)) is some(cause) {
+  one_family_unless_moved(made, a, like_a)
+  one_family_unless_moved(made, b, like_b)
+  if made.all.first_where(it => it.keeps_apart(a, b)) is some(cause) {
     prove if cause.sides is none {
-      cause.divides(like_a, like_b)
+      cause.keeps_apart(like_a, like_b)
     } else {
       cause.names(a) and cause.names(b)
     }

@@ -5,7 +5,8 @@
 // words.
 import ./word_lists
 
-// Takes a form such as "stopped" or "maria's". One in an older notebook may have capitals.
+// Takes a form such as "stopped" or "maria's". One that was saved before styled capitals such as 𝐑
+// were put in lower case may have capitals.
 pub fn stem(given: Str) -> Text {
   form = given.lower_ascii()
   if word_lists.uninflected.has(form) { return form }

@@ -100,7 +100,9 @@ pub fn finish_page(text_id: Text, position: Int, page: Page) -> Receipt {
   @saved.change(it => it.finish_page(text_id, position, page))
 }
 
-pub fn forget_progress(text_id: Text) { @saved.change(it => it.forget_progress(text_id)) }
+pub fn forget_finished_pages(text_id: Text) {
+  @saved.change(it => it.forget_finished_pages(text_id))
+}
 
 pub fn undo_finish(receipt: Receipt) { @saved.change(it => it.undo_finish(receipt)) }
 

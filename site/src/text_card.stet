@@ -96,7 +96,7 @@ view DeleteButton(book: Book) {
     if not is_sure { return }
 
     shelf.remove(id)
-    study.forget_progress(id)
+    study.forget_finished_pages(id)
   }
 
   <button class="ghost icon" aria-label={say(:delete_named(book.title))} on.click={ask()}>

@@ -1,7 +1,7 @@
 // The common English words that spelling alone would group wrongly, or fail to group.
 
-// These only look as if they had an ending: "news" isn't more than one "new". She can
-// separate forms but can't join them, so one that's usually a regular form doesn't belong here.
+// These only look as if they had an ending: "news" isn't more than one "new". One that's
+// usually a regular form doesn't belong here, since she'd have to join it to its word by hand.
 pub const uninflected: Set<Text> = set_of("""
   news goods series species politics physics economics mathematics clothes andes
   besides sometimes towards hers ours yours theirs always perhaps

@@ -24,8 +24,8 @@ pub data Tick { form: Text, was_known: Bool, marks: Set<Text> }
 
 pub fn Words.new() -> Words { Words {} }
 
-// A mark on any form outweighs the others, since it's her latest word on the matter. This is slow,
-// so pages ask a Glossary, which gives the same answers.
+// A mark on any form outweighs the others, so that a join loses no mark, whichever she said last.
+// This is slow, so the screens ask a Glossary, which gives the same answers.
 pub fn Words.standing(self, form: Text) -> Standing {
   if @marked.any(other => @grouping.are_grouped(other, form)) { return :marked }
   if @known.any(other => @grouping.are_grouped(other, form)) { return :known }
@@ -156,7 +156,7 @@ pub fn Words.take_back(edit self, forms: Set<Text>) {
 pub fn Words.separate(edit self, made: Separation) {
   claim identical(self, Words { ..old self, grouping: @grouping })
   claim every a: Text, b: Text {
-    @grouping.are_separated(a, b) == ((old @grouping).are_separated(a, b) or made.divides(a, b))
+    @grouping.are_separated(a, b) == ((old @grouping).are_separated(a, b) or made.keeps_apart(a, b))
   }
 
   claim every a: Text, b: Text {

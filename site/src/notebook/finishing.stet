@@ -109,7 +109,8 @@ pub fn Notebook.undo_finish(edit self, receipt: Receipt) {
   }
 }
 
-pub fn Notebook.forget_progress(edit self, text_id: Text) {
+// This is for a text that she deletes. Her words, and her progress in practice, all stay.
+pub fn Notebook.forget_finished_pages(edit self, text_id: Text) {
   claim identical(self, Notebook { ..old self, finished: @finished })
   claim every id: Text, at: Int {
     @is_finished(id, at) == ((old self).is_finished(id, at) and id != text_id)

@@ -6,7 +6,7 @@ pub fn Notebook.separate(edit self, made: Separation) {
   claim identical(@words.known, old @words.known) and identical(@words.marked, old @words.marked)
   claim every a: Text, b: Text {
     @words.grouping.are_separated(a, b)
-      == ((old @words.grouping).are_separated(a, b) or made.divides(a, b))
+      == ((old @words.grouping).are_separated(a, b) or made.keeps_apart(a, b))
   }
 
   claim every a: Text, b: Text {
