@@ -2,8 +2,8 @@
 import icons { Icon }
 import locale
 import time
+import ./items { Item }
 import ./study
-import ./tally { Item }
 import ./today
 import ./wording { Say, say }
 import ./words { Standing }

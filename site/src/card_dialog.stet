@@ -1,8 +1,8 @@
 // A word's or a phrase's card, for the screens that have no text to keep in view.
 import widgets/dialog
+import ./items { Item }
 import ./phrase_card { PhraseCard }
 import ./study
-import ./tally { Item }
 import ./word_card { WordCard }
 
 // For a word, `label` is any of its forms.

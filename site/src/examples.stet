@@ -2,8 +2,8 @@
 import ./books { Book }
 import ./finder { Finder }
 import ./grouping { Grouping }
+import ./items { Item }
 import ./sentences { Sentence }
-import ./tally { Item }
 
 const max_examples = 3
 const words_around = 6

@@ -1,8 +1,8 @@
 // The part of a card that shows where a word or a phrase is used.
 import ./examples { Place }
+import ./items { Item }
 import ./shelf
 import ./study
-import ./tally { Item }
 import ./wording { say }
 
 // `here` is the page that she's reading, if there is one.

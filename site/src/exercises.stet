@@ -2,11 +2,10 @@
 import time { DayNumber }
 import ./glossary { Glossary }
 import ./grouping { Word }
+import ./items { Item, Subject }
 import ./meanings { Meaning }
 import ./phrases { Origin, Phrases }
 import ./progress { Progress }
-import ./schedule { Subject }
-import ./tally { Item }
 
 // For a word, `subject` has the form that she wrote the meaning on. For a joined one, `meaning` may
 // be made of `parts`. Only a phrase has an `origin`.

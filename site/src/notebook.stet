@@ -7,11 +7,12 @@ import json { Json }
 import time { DayNumber }
 import ./finder { Finder }
 import ./grouping { Grouping, Join, Obstacle }
+import ./items { Subject }
 import ./meanings { Meaning, Meanings }
 import ./pages { Page }
 import ./phrases { Origin, Phrase, Phrases, Pieces }
 import ./progress { Answer, Progress }
-import ./schedule { Schedule, Subject }
+import ./schedule { Schedule }
 import ./sentences { Sentence }
 import ./separations { Separation }
 import ./words { Standing, Tick, Words }

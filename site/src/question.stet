@@ -5,8 +5,8 @@ import ./examples { Part }
 import ./exercises { Exercise }
 import ./finder { Finder, Occurrence }
 import ./grouping { Grouping, Word }
+import ./items { Subject }
 import ./phrases { Origin }
-import ./schedule { Subject }
 import ./sentences { Sentence }
 import ./tokens { Token }
 

@@ -1,6 +1,7 @@
 // Ranks texts by how much of each the reader knows, and picks the words that would help her most.
 import ./glossary { Glossary }
-import ./tally { Item, Tally, Usage }
+import ./items { Item }
+import ./tally { Tally, Usage }
 
 pub const tips_per_text = 4
 

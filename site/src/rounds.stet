@@ -3,9 +3,9 @@ import text_search
 import time { DayNumber }
 import ./exercises { Exercise, Exercises }
 import ./grouping { Grouping }
+import ./items { Item, Subject }
 import ./progress { Answer, Progress }
-import ./schedule { Subject }
-import ./tally { Item, Usage }
+import ./tally { Usage }
 
 const items_per_round = 10
 

@@ -2,46 +2,14 @@
 import json { Json }
 import time { DayNumber }
 import ./grouping { Grouping }
+import ./items { Item, Subject }
 import ./meanings { Meanings }
 import ./phrases { Phrases, Pieces }
 import ./progress { Progress }
-import ./tally { Item }
 import ./words { Words }
-
-// An item as it's saved. A word goes by any one of its forms, since a Word is never saved.
-pub type Subject = word(Text) | phrase(Pieces)
-pub Subject is Json
 
 pub type Schedule { pub readonly all: Map<Subject, Progress> = Map() }
 pub Schedule is Json
-
-pub fn Subject.forms(self) -> List<Text> {
-  match self {
-    :word(form) => [form]
-    :phrase(pieces) => pieces
-  }
-}
-
-pub fn Subject.item(self, grouping: Grouping) -> Item {
-  match self {
-    :word(form) => :word(grouping.word(form))
-    :phrase(pieces) => :phrase(pieces)
-  }
-}
-
-pub spec fn Subject.is_marked(self, words: Words, linked: Phrases) -> Bool {
-  match self {
-    :word(form) => words.standing(form) == :marked
-    :phrase(pieces) => linked.all.has(pieces) and not linked.is_known(pieces)
-  }
-}
-
-// Whether it names a word by a form that has a meaning, if there is one.
-pub spec fn Subject.is_beside(self, meanings: Meanings, grouping: Grouping) -> Bool {
-  if self is :word(form) and meanings.by_word(grouping).get(grouping.word(form)) is some(meaning) {
-    meaning.text.is_blank() or meanings.is_on(form)
-  }
-}
 
 pub fn Schedule.new() -> Schedule { Schedule {} }
 

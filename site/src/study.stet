@@ -5,13 +5,13 @@ import ./exercises
 import ./finder { Finder }
 import ./glossary { Glossary }
 import ./grouping { Join, Obstacle }
+import ./items { Item, Subject }
 import ./notebook { Notebook, Receipt, WordTick }
 import ./pages { Page }
 import ./phrases { Origin, Pieces }
 import ./progress { Answer, Progress }
-import ./schedule { Schedule, Subject }
+import ./schedule { Schedule }
 import ./separations { Separation }
-import ./tally { Item }
 import ./today
 import ./words { Standing }
 

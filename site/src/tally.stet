@@ -3,12 +3,10 @@
 import ./finder { Finder, Occurrence }
 import ./glossary { Glossary }
 import ./grouping { Grouping, Word }
+import ./items { Item }
 import ./pages { Page }
 import ./phrases { Pieces }
 import ./sentences { Sentence }
-
-// Something that she can learn.
-pub type Item = word(Word) | phrase(Pieces)
 
 // All that she has to know to understand one place in a text. A piece of a phrase is understood
 // through its phrases alone, so it needs just those that are marked, which may be none.

@@ -1,7 +1,7 @@
 // Says that she knows a word or a phrase, and gives her a moment to undo that.
 import widgets/toasts
+import ./items { Item }
 import ./study
-import ./tally { Item }
 import ./wording { say }
 
 // For a word, `label` is the form that becomes known. Only the latest one can be undone.

@@ -4,9 +4,9 @@ import ./card { CardHeader, MeaningField, NextPractice }
 import ./examples { Place }
 import ./examples_view { ExampleList }
 import ./forms_view { FormList }
+import ./items { Item }
 import ./join_view { SameWord }
 import ./study
-import ./tally { Item }
 import ./wording { say }
 
 pub view WordCard(
