@@ -2,17 +2,18 @@
 import fields
 import ./glossary { Glossary }
 import ./grouping { Word }
+import ./items { Subject }
 import ./meanings { Meaning }
 import ./phrases { Phrases }
 import ./words { Standing }
 
-// `pieces` is empty for a word.
+// `name` is the subject's, and is a field so that the table can sort and search by it.
 pub data Entry {
+  subject: Subject,
   name: Text,
   other_forms: Text = "",
   meaning: Text,
   standing: Standing,
-  pieces: List<Text> = [],
 }
 
 pub Entry is fields.Fields
@@ -24,6 +25,7 @@ pub fn list(glossary: Glossary, meanings: Map<Word, Meaning>, all: Phrases) -> L
   var entries = glossary.forms.map((word, forms) => {
     sorted = forms.sorted_by(form => (form.size, form[..]))
     Entry {
+      subject: :word(sorted[0]),
       name: sorted[0],
       other_forms: sorted[1..].join(", "),
       meaning: meanings.get(word)?.text else "",
@@ -34,12 +36,18 @@ pub fn list(glossary: Glossary, meanings: Map<Word, Meaning>, all: Phrases) -> L
   // Removing a word's mark leaves its meaning, which she should still be able to find.
   for word, meaning in meanings {
     if glossary.forms.has(word) { continue }
-    entries.push(Entry { name: meaning.form, meaning: meaning.text, standing: :new })
+    entries.push(Entry {
+      subject: :word(meaning.form),
+      name: meaning.form,
+      meaning: meaning.text,
+      standing: :new,
+    })
   }
 
   for pieces, phrase in all.all {
     standing: Standing = if phrase.is_known { :known } else { :marked }
-    entries.push(Entry { name: pieces.join(" "), meaning: phrase.meaning, standing, pieces })
+    subject = Subject.phrase(pieces)
+    entries.push(Entry { subject, name: subject.name(), meaning: phrase.meaning, standing })
   }
 
   entries.sorted_by(entry => entry.name.lower_ascii())

@@ -19,8 +19,6 @@ pub data Exercise {
 
 pub type Exercises = Map<Item, Exercise>
 
-pub fn Exercise.name(self) -> Text { @subject.forms().join(" ") }
-
 pub fn Exercise.due_day(self, today: DayNumber) -> Int { progress.due_day(@progress, today) }
 
 pub fn Exercise.is_due(self, today: DayNumber) -> Bool { progress.is_due(@progress, today) }

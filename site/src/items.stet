@@ -21,6 +21,9 @@ pub fn Subject.forms(self) -> List<Text> {
   }
 }
 
+// How it's shown to her.
+pub fn Subject.name(self) -> Text { @forms().join(" ") }
+
 pub fn Subject.item(self, grouping: Grouping) -> Item {
   match self {
     :word(form) => :word(grouping.word(form))

@@ -55,7 +55,7 @@ view Library() {
     </div>
     <div class="advice"><TipList on.open={@opened = value}/></div>
     if @opened is some(tip) {
-      <CardDialog item={tip.item} label={tip.label} on.close={@opened = none}/>
+      <CardDialog subject={tip.subject()} on.close={@opened = none}/>
     }
   </main>
 }

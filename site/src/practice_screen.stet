@@ -1,7 +1,8 @@
 // The screen where she practices what she's learning.
 import ./app { Layout }
 import ./card { when }
-import ./exercises { Exercise }
+import ./exercises
+import ./items { Subject }
 import ./progress { Answer }
 import ./question_view { Offer, Question }
 import ./rounds { Round }
@@ -33,9 +34,9 @@ view PracticeScreen() at "/practice" in Layout {
     @round.answer(given, saved)
   }
 
-  fn say_known(offered: Exercise) {
+  fn say_known(subject: Subject) {
     @round.close_offer()
-    ticks.mark_known(offered.subject.item(study.grouping), offered.name())
+    ticks.mark_known(subject)
   }
 
   task keep_up {
@@ -57,7 +58,11 @@ view PracticeScreen() at "/practice" in Layout {
     </header>
     if @round.offer is some(subject) {
       if study.to_practice.get(subject.item(study.grouping)) is some(offered) {
-        <Offer offered={offered} on.keep={@round.close_offer()} on.know={say_known(offered)}/>
+        <Offer
+          offered={offered}
+          on.keep={@round.close_offer()}
+          on.know={say_known(offered.subject)}
+        />
       }
     } else if @round.turns.first() is some(turn) {
       if study.to_practice.get(turn.subject.item(study.grouping)) is some(asked) {

@@ -26,7 +26,8 @@ pub fn sentence_for(
     return examples.excerpt(sentence, wanted, around: sentence.tokens.size)
   }
 
-  var best: List<Part> = [Part { text: asked.name(), is_wanted: true }], best_span = Int.max_value()
+  var best: List<Part> = [Part { text: asked.subject.name(), is_wanted: true }]
+  var best_span = Int.max_value()
   var stemmed = Map<Text, Word>()
   for book in all {
     spellings = pieces.map(word => book.forms_of(word, grouping))

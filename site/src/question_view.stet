@@ -56,7 +56,7 @@ pub view Question(asked: Exercise, shows_meaning: Bool, on.show, on.answer: Answ
 pub view Offer(offered: Exercise, on.keep, on.know) {
   <div id="offer" class="sheet question">
     <p lang="en" translate="no">
-      <mark class.phrase={offered.subject is :phrase(_)}>{offered.name()}</mark>
+      <mark class.phrase={offered.subject is :phrase(_)}>{offered.subject.name()}</mark>
     </p>
   </div>
   if offered.progress is some(made) {

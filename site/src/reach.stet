@@ -1,6 +1,6 @@
 // Ranks texts by how much of each the reader knows, and picks the words that would help her most.
 import ./glossary { Glossary }
-import ./items { Item }
+import ./items { Item, Subject }
 import ./tally { Tally, Usage }
 
 pub const tips_per_text = 4
@@ -19,6 +19,14 @@ pub data Outlook {
   unknown_items: Int,
   tips: List<Tip>,
   with_tips: Share,
+}
+
+// A word goes by the form that the tip shows.
+pub fn Tip.subject(self) -> Subject {
+  match @item {
+    :word(_) => :word(@label)
+    :phrase(pieces) => :phrase(pieces)
+  }
 }
 
 // This rounds down, so that 100% means every word.

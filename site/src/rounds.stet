@@ -82,7 +82,7 @@ fn rank(exercise: Exercise, usage: Usage?, today: DayNumber) -> Rank {
     is_new: exercise.progress is none,
     due: exercise.due_day(today),
     rarity: -(usage?.times else 0),
-    spelling: text_search.fold(exercise.name()),
+    spelling: text_search.fold(exercise.subject.name()),
   }
 }
 

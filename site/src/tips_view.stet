@@ -21,7 +21,7 @@ pub view TipList(on.open: Tip) {
   action say_known(tip: Tip) {
     skip if running
 
-    ticks.mark_known(tip.item, tip.label)
+    ticks.mark_known(tip.subject())
     await sleep(500ms)
   }
 

@@ -5,13 +5,14 @@ import ./app { Layout }
 import ./backup_view { BackupSection }
 import ./card { StandingBadge, standing_name }
 import ./card_dialog { CardDialog }
-import ./entries { Entry }
+import ./entries
+import ./items { Subject }
 import ./study
 import ./wording { say }
 import ./words { Standing }
 
 view WordsScreen() at "/words" in Layout {
-  var opened: Entry? = none
+  var opened: Subject? = none
   live is_narrowed = router.query("only") == "no-meaning"
   live all = entries.list(study.glossary, study.meanings, study.current.phrases)
   live rows = if @is_narrowed { @all.filter(entry => entry.needs_meaning()) } else { @all }
@@ -47,7 +48,7 @@ view WordsScreen() at "/words" in Layout {
         view cell(entry, field) {
           match field {
             "name" => {
-              <button class="plain row-link name" lang="en" on.click={@opened = entry}>
+              <button class="plain row-link name" lang="en" on.click={@opened = entry.subject}>
                 {entry.name}
               </button>
               if not entry.other_forms.is_empty() {
@@ -62,18 +63,8 @@ view WordsScreen() at "/words" in Layout {
       <data_table.Footer table={@table}/>
     </div>
     <BackupSection/>
-    if @opened is some(entry) {
-      <CardDialog
-        item={
-          if entry.pieces.is_empty() {
-            :word(study.grouping.word(entry.name))
-          } else {
-            :phrase(entry.pieces)
-          }
-        }
-        label={entry.name}
-        on.close={@opened = none}
-      />
+    if @opened is some(subject) {
+      <CardDialog subject={subject} on.close={@opened = none}/>
     }
   </main>
 }
