@@ -7,12 +7,10 @@ import ./meanings { Meaning }
 import ./phrases { Origin, Phrases }
 import ./progress { Progress }
 
-// For a word, `subject` has the form that she wrote the meaning on. For a joined one, `meaning` may
-// be made of `parts`. Only a phrase has an `origin`.
+// For a word, `subject` has the form that she wrote the meaning on. Only a phrase has an `origin`.
 pub data Exercise {
   subject: Subject,
-  meaning: Text,
-  parts: List<Text> = [],
+  meaning: Meaning,
   origin: Origin? = none,
   progress: Progress?,
 }
@@ -49,20 +47,16 @@ pub fn list(
   for word, meaning in meanings {
     if meaning.text.is_blank() or glossary.standing(word) != :marked { continue }
     item: Item = :word(word)
-    found[item] = Exercise {
-      subject: :word(meaning.form),
-      meaning: meaning.text,
-      parts: meaning.parts,
-      progress: practiced.get(item),
-    }
+    found[item] = Exercise { subject: :word(meaning.form), meaning, progress: practiced.get(item) }
   }
 
   for pieces, phrase in linked.all {
     if phrase.meaning.is_blank() or phrase.is_known { continue }
     item: Item = :phrase(pieces)
+    subject = Subject.phrase(pieces)
     found[item] = Exercise {
-      subject: :phrase(pieces),
-      meaning: phrase.meaning,
+      subject,
+      meaning: Meaning { form: subject.name(), text: phrase.meaning },
       origin: phrase.origin,
       progress: practiced.get(item),
     }

@@ -11,7 +11,8 @@ import ./grouping { Grouping, Word }
 pub type Meanings { pub readonly by_form: Map<Text, Text> = Map() }
 pub Meanings is Json
 
-// If she has joined words that each had a meaning, `text` is made of `parts`.
+// `form` is what she wrote it on, which for a phrase is its name. If she has joined words that each
+// had a meaning, `text` is made of `parts`.
 pub data Meaning { form: Text, text: Text, parts: List<Text> = [] }
 
 fn Meaning.is_blank(self) -> Bool { @parts.is_empty() and @text.is_blank() }

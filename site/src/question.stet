@@ -19,7 +19,7 @@ pub fn sentence_for(
   finder: Finder,
 ) -> List<Part> {
   pieces = asked.subject.forms().map(form => grouping.word(form))
-  answers = [asked.meaning] + asked.parts
+  answers = [asked.meaning.text] + asked.meaning.parts
   if asked.origin is some(origin)
       and linked_place(origin, pieces, all, grouping) is some((sentence, wanted))
       and not answers.any(it => gives_away(sentence, wanted, it)) {

@@ -1,4 +1,5 @@
 import ./books { SavedText }
+import ./meanings { Meaning }
 import ./notebook { Notebook }
 import ./separations { Separation }
 
@@ -17,7 +18,13 @@ fn asked(
   notebook.separate(Separation(["building"]))
   all = bodies.map(body => Book("id", SavedText { title: "Title", body }))
   grouping = notebook.words.grouping
-  exercise = Exercise { subject, meaning, origin, progress: none }
+  exercise = Exercise {
+    subject,
+    meaning: Meaning { form: subject.name(), text: meaning },
+    origin,
+    progress: none,
+  }
+
   parts = sentence_for(exercise, all, grouping, Finder(notebook.phrases, grouping))
   Text(parts.map(part => if part.is_wanted { "[{part.text}]" } else { part.text }).join("").trim())
 }

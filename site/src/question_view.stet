@@ -34,7 +34,7 @@ pub view Question(asked: Exercise, shows_meaning: Bool, on.show, on.answer: Answ
     </p>
   </div>
   if shows_meaning {
-    <p class="meaning" tabindex="-1" translate="no" autofocus>{asked.meaning}</p>
+    <p class="meaning" tabindex="-1" translate="no" autofocus>{asked.meaning.text}</p>
   } else {
     <button class="primary show" aria-describedby="question" autofocus on.click={on.show()}>
       <Icon name={icons.eye}/>{say(:show_meaning)}

@@ -1,3 +1,5 @@
+import ./meanings { Meaning }
+
 fn word(form: Str) -> Subject { :word(form) }
 
 // Each row has a word, the day that it's due if she has practiced it, and its count. Today is 100.
@@ -8,7 +10,7 @@ fn chosen(rows: [(Str, Int?, Int)]) -> Text {
       word(form).item(Grouping()),
       Exercise {
         subject: word(form),
-        meaning: "algo",
+        meaning: Meaning { form, text: "algo" },
         progress: day.map(due => Progress { successes: 1, due }),
       },
     ),
