@@ -1,19 +1,18 @@
 // The buttons that save a backup, and open one.
 import browser
 import icons { Icon }
-import locale
 import uploads
 import widgets/toasts
 import ./backup { Backup }
 import ./keeping
 import ./shelf
 import ./study
+import ./today
 import ./wording { say }
 
 fn download() {
   text = Backup { notebook: study.current, texts: shelf.saved }.write()
-  day = locale.local_date(Clock.now()) else panic("today is a date")
-  Files.download(File([text], "words-i-know-{day}.json"))
+  Files.download(File([text], "words-i-know-{today.read_date()}.json"))
 }
 
 action restore(file: File) {

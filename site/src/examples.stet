@@ -3,12 +3,12 @@ import ./books { Book }
 import ./finder { Finder }
 import ./grouping { Grouping }
 import ./items { Item }
+import ./pages { Place }
 import ./sentences { Sentence }
 
 const max_examples = 3
 const words_around = 6
 
-pub data Place { text_id: Text, position: Int }
 pub data Part { text: Text, is_wanted: Bool = false }
 pub data Example { key place: Place, title: Text, parts: List<Part> }
 

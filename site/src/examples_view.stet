@@ -1,6 +1,7 @@
 // The part of a card that shows where a word or a phrase is used.
-import ./examples { Place }
+import ./examples
 import ./items { Item }
+import ./pages { Place }
 import ./shelf
 import ./study
 import ./wording { say }

@@ -4,9 +4,9 @@
 import ./forms
 import ./grouping { Join }
 import ./notebook { Notebook }
+import ./pages { Place }
 import ./progress { Answer }
 import ./words { Standing, Words }
-import ./pages
 import ./separations { Separation }
 
 // The last is the phrase, which the two phones link in different forms.
@@ -161,7 +161,10 @@ fn Device.take_step(edit self, step: Step, today: DayNumber, other: Device) {
       for name, made in other.divided(unjoined) { _ = found.get_or_insert(name, made) }
       @settle(found, today)
     }
-    :finish_page => _ = @notebook.finish_page("text", 0, pages.paginate("Build, pick up.")[0])
+    :finish_page => _ = @notebook.finish_page(
+      Place { text_id: "text", position: 0 },
+      pages.paginate("Build, pick up.")[0],
+    )
   }
 
   @model = @model.filter((name, _) => @is_marked(name))

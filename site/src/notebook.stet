@@ -9,7 +9,7 @@ import ./finder { Finder }
 import ./grouping { Grouping, Join, Obstacle }
 import ./items { Subject }
 import ./meanings { Meaning, Meanings }
-import ./pages { Page }
+import ./pages { Page, Place }
 import ./phrases { Origin, Phrase, Phrases, Pieces }
 import ./progress { Answer, Progress }
 import ./schedule { Schedule }

@@ -2,6 +2,7 @@
 import icons { Icon }
 import ./books { Book }
 import ./notebook { Receipt }
+import ./pages { Place }
 import ./study
 import ./wording { say }
 
@@ -14,7 +15,8 @@ pub view PageFooter(book: Book, position: Int, new_words: Int, edit finish: Fini
 
   fn finish_page() {
     gained = copy new_words
-    @finish = Finish { receipt: study.finish_page(book.id, position, book.pages[position]), gained }
+    place = Place { text_id: book.id, position }
+    @finish = Finish { receipt: study.finish_page(place, book.pages[position]), gained }
     on.finish()
     Window.focus("go-on")
   }

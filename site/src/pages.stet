@@ -7,6 +7,9 @@ import ./sentences { Sentence }
 
 pub data Page { sentences: List<Sentence> = [] }
 
+// Which page of which text. The first has position 0.
+pub data Place { text_id: Text, position: Int }
+
 pub fn Page.word_count(self) -> Int { @sentences.sum(sentence => sentence.tokens.size) }
 
 pub spec fn Page.has_form(self, form: Text) -> Bool {

@@ -1,7 +1,7 @@
 // The panel beside a page, which has the card for what she tapped, or the phrase that she's
 // linking.
 import icons { Icon }
-import ./examples { Place }
+import ./pages { Place }
 import ./passage { Passage, ShownWord }
 import ./passage_view { word_id }
 import ./phrase_card { PhraseCard }

@@ -2,8 +2,8 @@
 import icons { Icon }
 import widgets/dialog
 import ./card { CardHeader, MeaningField, NextPractice }
-import ./examples { Place }
 import ./examples_view { ExampleList }
+import ./pages { Place }
 import ./phrases { Pieces }
 import ./study
 import ./wording { say }

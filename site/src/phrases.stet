@@ -14,7 +14,7 @@ const particles = ["up", "down", "out", "off", "on", "in", "away", "back", "over
 pub type Pieces = List<Text>
 
 // Where she linked a phrase. `indexes` count the words of the page at `position`, which never move,
-// as the end of a sentence may.
+// as the end of a sentence may. This is saved with these three fields, so it can't hold a Place.
 pub data Origin { text_id: Text, position: Int, indexes: List<Int> }
 
 pub data Phrase {

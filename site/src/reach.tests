@@ -243,7 +243,7 @@ test "finishing a page makes known the words that it promised" (
   shown = Passage(page, notebook, Glossary(notebook.words), Map(), finder)
   expect shown.new_word_count() == gained.size
 
-  _ = notebook.finish_page("story", 0, page)
+  _ = notebook.finish_page(pages.Place { text_id: "story", position: 0 }, page)
   for form in Form.all {
     expected = if gained.has(form.word) { Status.known } else { statuses[form.word] }
     expect notebook.words.standing(form.name).name == expected.name

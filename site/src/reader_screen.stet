@@ -3,8 +3,8 @@ import icons { Icon }
 import storage
 import ./app { Layout, Missing }
 import ./books { Book }
-import ./examples { Place }
 import ./page_footer { Finish, PageFooter }
+import ./pages { Place }
 import ./panel { Panel }
 import ./passage { Passage, ShownWord }
 import ./passage_view { PassageView, word_id }

@@ -2,7 +2,7 @@ import json
 import ./forms
 import ./grouping { Join }
 import ./notebook { Notebook }
-import ./pages
+import ./pages { Place }
 import ./separations { Separation }
 
 const pick_up: Pieces = ["pick", "up"]
@@ -92,7 +92,10 @@ test "retyping, linking again, finishing a page and deleting a text keep her pro
   }
 
   _ = notebook.link(["picked", "up"], 2)
-  _ = notebook.finish_page("story", 0, pages.paginate("We pick up a building.")[0])
+  _ = notebook.finish_page(
+    Place { text_id: "story", position: 0 },
+    pages.paginate("We pick up a building.")[0],
+  )
   notebook.forget_finished_pages("story")
   expect both(notebook) == (twice, twice)
   expect json.try_decode<Notebook>(json.encode(notebook)) == notebook

@@ -7,7 +7,7 @@ import ./glossary { Glossary }
 import ./grouping { Join, Obstacle }
 import ./items { Item, Subject }
 import ./notebook { Notebook, Receipt, WordTick }
-import ./pages { Page }
+import ./pages { Page, Place }
 import ./phrases { Origin, Pieces }
 import ./progress { Answer, Progress }
 import ./schedule { Schedule }
@@ -96,8 +96,8 @@ pub fn set_separable(pieces: Pieces, is_separable: Bool) {
 
 pub fn remove_phrase(pieces: Pieces) { @saved.change(it => it.remove_phrase(pieces)) }
 
-pub fn finish_page(text_id: Text, position: Int, page: Page) -> Receipt {
-  @saved.change(it => it.finish_page(text_id, position, page))
+pub fn finish_page(place: Place, page: Page) -> Receipt {
+  @saved.change(it => it.finish_page(place, page))
 }
 
 pub fn forget_finished_pages(text_id: Text) {

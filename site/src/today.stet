@@ -1,6 +1,6 @@
 // The phone's own calendar day, which may turn or be set while the page is open.
 import locale
-import time { DayNumber }
+import time { Date, DayNumber }
 
 // It's a port of its own so that a test can set the date, even back, under an open page.
 pub port PhoneClock {
@@ -14,15 +14,15 @@ pub RealClock is PhoneClock {
 }
 
 // This is for drawing, and may be a few seconds behind.
-pub var day = read_clock()
+pub var day = read_date().day_number()
 
 pub fn now() -> DayNumber {
-  @day = read_clock()
+  @day = read_date().day_number()
   @day
 }
 
-fn read_clock() -> DayNumber {
-  (locale.local_date(PhoneClock.now()) else panic("today is a date")).day_number()
+pub fn read_date() -> Date {
+  locale.local_date(PhoneClock.now()) else panic("today is a date")
 }
 
 // Nothing tells a page that the date has been set, so a timer for midnight wouldn't do.

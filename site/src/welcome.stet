@@ -4,7 +4,7 @@ import ./finder { Finder }
 import ./glossary { Glossary }
 import ./grouping { Grouping }
 import ./notebook { Notebook }
-import ./pages
+import ./pages { Place }
 import ./passage { Passage }
 import ./passage_view { PassageView }
 import ./shelf
@@ -63,7 +63,7 @@ fn sample_passage() -> Passage {
 
   name = notebook.link(["picks", "up"], 1)
   notebook.write_phrase_meaning(name, "recoger")
-  _ = notebook.finish_page("sample", 0, page)
+  _ = notebook.finish_page(Place { text_id: "sample", position: 0 }, page)
   Passage(
     page,
     notebook,

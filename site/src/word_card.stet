@@ -1,11 +1,11 @@
 // All that she can say about one word.
 import icons { Icon }
 import ./card { CardHeader, MeaningField, NextPractice }
-import ./examples { Place }
 import ./examples_view { ExampleList }
 import ./forms_view { FormList }
 import ./items { Item }
 import ./join_view { SameWord }
+import ./pages { Place }
 import ./study
 import ./wording { say }
 

@@ -78,9 +78,8 @@ fn Notebook.merge_all_but_joins(edit self, other: Notebook) {
 
   claim @meanings.is_merge_of(before.meanings, other.meanings, @words.grouping)
   claim @phrases.is_merge_of(before.phrases, other.phrases, @words.grouping)
-  claim every text_id: Text, position: Int {
-    @is_finished(text_id, position)
-      == (before.is_finished(text_id, position) or other.is_finished(text_id, position))
+  claim every place: Place {
+    @is_finished(place) == (before.is_finished(place) or other.is_finished(place))
   }
 
   // An item keeps the progress that it has here, and takes the copy's only if it has none.
@@ -96,10 +95,10 @@ fn Notebook.merge_all_but_joins(edit self, other: Notebook) {
   @schedule.add_missing(other.offered_schedule(@phrases, @words.grouping), @words.grouping)
   @schedule.drop_unmarked(@words, @phrases)
   for text_id, positions in other.finished {
-    invariant every id: Text, position: Int {
-      @is_finished(id, position)
-        == (before.is_finished(id, position)
-          or (other.is_finished(id, position) and not _rest.has(id)))
+    invariant every place: Place {
+      @is_finished(place)
+        == (before.is_finished(place)
+          or (other.is_finished(place) and not _rest.has(place.text_id)))
     }
 
     @finished.get_or_insert(text_id, Set()).add_all(positions)

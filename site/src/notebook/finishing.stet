@@ -2,13 +2,13 @@
 part of notebook
 
 // What finishing a page changed, for undoing it.
-pub data Receipt { text_id: Text, position: Int, was_finished: Bool, added: Set<Text> }
+pub data Receipt { place: Place, was_finished: Bool, added: Set<Text> }
 
 pub fn Notebook.finished_pages(self, text_id: Text) -> Set<Int> {
   @finished.get(text_id) else Set()
 }
 
-pub fn Notebook.finish_page(edit self, text_id: Text, position: Int, page: Page) -> Receipt {
+pub fn Notebook.finish_page(edit self, place: Place, page: Page) -> Receipt {
   spec before = old self
   spec left_unmarked =
     before.forms_outside_phrases(page).filter(form => before.words.standing(form) != :marked)
@@ -39,20 +39,20 @@ pub fn Notebook.finish_page(edit self, text_id: Text, position: Int, page: Page)
   claim identical(@phrases, before.phrases) and identical(@meanings, before.meanings)
   claim identical(@words.grouping, before.words.grouping)
     and identical(@words.marked, before.words.marked)
-  claim every id: Text, at: Int {
-    @is_finished(id, at) == (before.is_finished(id, at) or (id == text_id and at == position))
+  claim every other: Place {
+    @is_finished(other) == (before.is_finished(other) or other == place)
   }
 
   // The receipt has just what changed.
-  claim result.text_id == text_id and result.position == position
-  claim result.was_finished == before.is_finished(text_id, position)
+  claim result.place == place
+  claim result.was_finished == before.is_finished(place)
   claim every form: Text {
     result.added.has(form) == (@words.known.has(form) and not before.words.known.has(form))
   }
 
   added = @words.read_past(@forms_outside_phrases(page))
-  was_finished = not @finished.get_or_insert(text_id, Set()).add(position)
-  Receipt { text_id, position, was_finished, added }
+  was_finished = not @finished.get_or_insert(place.text_id, Set()).add(place.position)
+  Receipt { place, was_finished, added }
 }
 
 // She may have marked "give up" without knowing "give", so a marked phrase holds its words back.
@@ -92,9 +92,9 @@ pub fn Notebook.undo_finish(edit self, receipt: Receipt) {
     @words.known.has(form) == ((old @words.known).has(form) and not receipt.added.has(form))
   }
 
-  claim every id: Text, at: Int {
-    is_undone = id == receipt.text_id and at == receipt.position and not receipt.was_finished
-    @is_finished(id, at) == ((old self).is_finished(id, at) and not is_undone)
+  claim every place: Place {
+    is_undone = place == receipt.place and not receipt.was_finished
+    @is_finished(place) == ((old self).is_finished(place) and not is_undone)
   }
 
   // Whatever she has done since, a marked word stays marked, and no word becomes known.
@@ -104,16 +104,16 @@ pub fn Notebook.undo_finish(edit self, receipt: Receipt) {
   }
 
   @words.take_back(receipt.added)
-  if not receipt.was_finished and edit @finished.get(receipt.text_id) is some(positions) {
-    positions.swap_remove(receipt.position)
+  if not receipt.was_finished and edit @finished.get(receipt.place.text_id) is some(positions) {
+    positions.swap_remove(receipt.place.position)
   }
 }
 
 // This is for a text that she deletes. Her words, and her progress in practice, all stay.
 pub fn Notebook.forget_finished_pages(edit self, text_id: Text) {
   claim identical(self, Notebook { ..old self, finished: @finished })
-  claim every id: Text, at: Int {
-    @is_finished(id, at) == ((old self).is_finished(id, at) and id != text_id)
+  claim every place: Place {
+    @is_finished(place) == ((old self).is_finished(place) and place.text_id != text_id)
   }
 
   @finished.swap_remove(text_id)
@@ -122,24 +122,19 @@ pub fn Notebook.forget_finished_pages(edit self, text_id: Text) {
 // The rest of this file is only for proofs. The page calls none of it.
 
 // Undoing a finish at once leaves her knowing what she knew, with the same pages to read.
-pub fn undo_finish_restores(
-  before: Notebook,
-  text_id: Text,
-  position: Int,
-  page: Page,
-) -> ProofOnly<Bool> {
+pub fn undo_finish_restores(before: Notebook, place: Place, page: Page) -> ProofOnly<Bool> {
   claim result
 
   var after = copy before
-  after.undo_finish(after.finish_page(text_id, position, page))
+  after.undo_finish(after.finish_page(place, page))
   proof_only(
     after.words == before.words
-      and every id: Text, at: Int { after.is_finished(id, at) == before.is_finished(id, at) },
+      and every other: Place { after.is_finished(other) == before.is_finished(other) },
   )
 }
 
-spec fn Notebook.is_finished(self, text_id: Text, position: Int) -> Bool {
-  @finished.get(text_id) is some(positions) and positions.has(position)
+spec fn Notebook.is_finished(self, place: Place) -> Bool {
+  @finished.get(place.text_id) is some(positions) and positions.has(place.position)
 }
 
 // Whether these sentences have this form somewhere that isn't a piece of a marked phrase.
