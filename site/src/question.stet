@@ -1,14 +1,13 @@
 // Chooses the sentence in which she's asked about a word or a phrase.
-import text_search
 import ./books { Book }
 import ./examples { Part }
 import ./exercises { Exercise }
 import ./finder { Finder, Occurrence }
+import ./giveaways { gives_away }
 import ./grouping { Grouping, Word }
 import ./items { Subject }
 import ./phrases { Origin }
 import ./sentences { Sentence }
-import ./tokens { Token }
 
 // The sentence where she linked it, or else the first where its pieces are closest together, or
 // else the item alone.
@@ -19,10 +18,9 @@ pub fn sentence_for(
   finder: Finder,
 ) -> List<Part> {
   pieces = asked.subject.forms().map(form => grouping.word(form))
-  answers = [asked.meaning.text] + asked.meaning.parts
   if asked.origin is some(origin)
       and linked_place(origin, pieces, all, grouping) is some((sentence, wanted))
-      and not answers.any(it => gives_away(sentence, wanted, it)) {
+      and not gives_away(sentence, wanted, asked.meaning) {
     return examples.excerpt(sentence, wanted, around: sentence.tokens.size)
   }
 
@@ -45,7 +43,7 @@ pub fn sentence_for(
         )
         for wanted in places(asked.subject, words, finder.find(words), grouping) {
           span = wanted[wanted.size - 1] - wanted[0] + 1
-          if span >= best_span or answers.any(it => gives_away(sentence, wanted, it)) { continue }
+          if span >= best_span or gives_away(sentence, wanted, asked.meaning) { continue }
 
           (best, best_span) = (examples.excerpt(sentence, wanted, around: words.size), span)
           if span == pieces.size { return best }
@@ -96,44 +94,5 @@ fn places(
         .filter(at => words[at] == word and not found.any(phrase => phrase.positions.has(at)))
         .map(at => [at])
     }
-  }
-}
-
-// A lesson may have the answer in it, as in "The hill is steep (empinado)". A word that's spelled
-// like its meaning, such as "hotel", can't help that.
-fn gives_away(sentence: Sentence, wanted: [Int], meaning: Str) -> Bool {
-  written = tokens.read(meaning)
-  answer = terms(written.tokens, written.ending)
-
-  // It may be just a sign or an emoji.
-  if answer.is_empty() { return sentence.text().contains(meaning.trim()) }
-
-  // The words of "40 ovejas" give it away without the number.
-  shown = terms(sentence.tokens, sentence.ending, wanted)
-  has_run(shown, answer) or has_run(shown.filter(it => it.is_word), answer.filter(it => it.is_word))
-}
-
-// A word or a number, as it's compared.
-data Term { text: Text, is_word: Bool = false, is_wanted: Bool = false }
-
-fn terms(words: [Token], ending: Str, wanted: [Int] = []) -> List<Term> {
-  var found = List<Term>()
-  for at, word in words {
-    found.append(numbers(word.gap + word.opening))
-    found.push(Term { text: text_search.fold(word.form), is_word: true, is_wanted: wanted.has(at) })
-    found.append(numbers(word.closing))
-  }
-
-  found + numbers(ending)
-}
-
-fn numbers(between: Str) -> List<Term> {
-  tokens.numbers_in(between).map(number => Term { text: text_search.fold(number) })
-}
-
-fn has_run(shown: [Term], answer: [Term]) -> Bool {
-  any start in 0..shown.size - answer.size + 1 {
-    (every at, term in answer { shown[start + at].text == term.text })
-      and shown[start..start + answer.size].any(term => not term.is_wanted)
   }
 }

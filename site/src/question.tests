@@ -2,6 +2,7 @@ import ./books { SavedText }
 import ./meanings { Meaning }
 import ./notebook { Notebook }
 import ./separations { Separation }
+import ./tokens
 
 const put_on: Subject = :phrase(["put", "on"])
 

@@ -62,29 +62,6 @@ pub fn read_typed(text: Str) -> Typed {
   :form(found[0].form)
 }
 
-// The numbers in what stands between words. Each is whole, as "3.5", "1/2" and "3rd" are, and
-// "1,000" is "1000".
-pub fn numbers_in(between: Str) -> List<Text> {
-  var spaced = "", rest = between, follows_digit = false
-  while rest.next_char() is some(c) {
-    digits_ahead = unicode.split_prefix_where(rest.first_chars(4), unicode.is_digit).0.char_count()
-    if is_in_run(c)
-        or unicode.is_digit(c)
-        or (c is '.' | '/' and follows_digit and digits_ahead > 0) {
-      spaced.push_char(c)
-    } else if unicode.category(c) is :other_number | :letter_number {
-      // Such as ½, or a footnote's ¹, which isn't part of the number before it.
-      spaced.add(" {c} ")
-    } else if not (c == ',' and follows_digit and digits_ahead == 3) {
-      spaced.push(' ')
-    }
-
-    follows_digit = unicode.is_digit(c)
-  }
-
-  spaced.words().list().map(number => unicode.nfkc(number).replace("\u{2044}", "/"))
-}
-
 fn Line.add_word(edit self, spelling: Str) {
   @close_last_word()
   (gap, opening) = unicode.split_suffix_where(@ending, c => c != ' ')
@@ -136,7 +113,8 @@ fn with_apostrophe_for(sign: Str, text: Str) -> Text {
   mended
 }
 
-fn is_in_run(c: Char) -> Bool { c is '0'..='9' or is_letter_or_accent(c) }
+// Whether it can be part of a word, or of a number such as "3rd".
+pub fn is_in_run(c: Char) -> Bool { c is '0'..='9' or is_letter_or_accent(c) }
 
 fn is_letter_or_accent(c: Char) -> Bool {
   if c <= '\u{7f}' { return c is 'a'..='z' | 'A'..='Z' }
