@@ -4,6 +4,7 @@ import ./finder { Finder }
 import ./grouping { Grouping }
 import ./items { Item }
 import ./pages { Place }
+import ./sentence_words
 import ./sentences { Sentence }
 
 const max_examples = 3
@@ -57,7 +58,7 @@ fn positions_in(
 ) -> List<Int>? {
   first = try sentence.tokens.find_where(token => forms.has(token.form))
   :phrase(pieces) = item else return [first]
-  occurrences = finder.find(sentence.tokens.map(token => grouping.word(token.form)))
+  occurrences = finder.find(sentence_words.of(sentence, grouping))
   occurrences.first_where(phrase => phrase.pieces == pieces)?.positions
 }
 

@@ -13,6 +13,7 @@ import ./pages { Page, Place }
 import ./phrases { Origin, Phrase, Phrases, Pieces }
 import ./progress { Answer, Progress }
 import ./schedule { Schedule }
+import ./sentence_words
 import ./sentences { Sentence }
 import ./separations { Separation }
 import ./words { Standing, Tick, Words }

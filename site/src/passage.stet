@@ -6,6 +6,7 @@ import ./meanings { Meaning }
 import ./notebook { Notebook }
 import ./pages { Page }
 import ./phrases { Phrases }
+import ./sentence_words
 import ./tokens { Token }
 import ./words { Standing }
 
@@ -46,7 +47,7 @@ pub fn Passage.new(
   for number, sentence in page.sentences {
     if sentence.starts_paragraph or number == 0 { passage.paragraphs.push([]) }
     start = passage.words.size
-    words = sentence.tokens.map(token => notebook.words.grouping.word(token.form))
+    words = sentence_words.of(sentence, notebook.words.grouping)
     found = finder.find(words)
 
     for at, word in words {

@@ -7,6 +7,7 @@ import ./giveaways { gives_away }
 import ./grouping { Grouping, Word }
 import ./items { Subject }
 import ./phrases { Origin }
+import ./sentence_words { WordCache }
 import ./sentences { Sentence }
 
 // The sentence where she linked it, or else the first where its pieces are closest together, or
@@ -26,7 +27,7 @@ pub fn sentence_for(
 
   var best: List<Part> = [Part { text: asked.subject.name(), is_wanted: true }]
   var best_span = Int.max_value()
-  var stemmed = Map<Text, Word>()
+  var cache = WordCache(grouping)
   for book in all {
     spellings = pieces.map(word => book.forms_of(word, grouping))
     if spellings.any(forms => forms.is_empty()) { continue }
@@ -38,9 +39,7 @@ pub fn sentence_for(
           continue
         }
 
-        words = sentence.tokens.map(
-          token => stemmed.get_or_insert_by(token.form, () => grouping.word(token.form))
-        )
+        words = cache.words_of(sentence)
         for wanted in places(asked.subject, words, finder.find(words), grouping) {
           span = wanted[wanted.size - 1] - wanted[0] + 1
           if span >= best_span or gives_away(sentence, wanted, asked.meaning) { continue }

@@ -6,6 +6,7 @@ import ./grouping { Grouping, Word }
 import ./items { Item }
 import ./pages { Page }
 import ./phrases { Pieces }
+import ./sentence_words { WordCache }
 import ./sentences { Sentence }
 
 // All that she has to know to understand one place in a text. A piece of a phrase is understood
@@ -27,13 +28,10 @@ pub type Tally {
 pub spec fn times_in(usages: Map<Item, Usage>, item: Item) -> Int { usages.get(item)?.times else 0 }
 
 pub fn Tally.new(counted: [Page], grouping: Grouping, finder: Finder) -> Tally {
-  var tally = Tally {}, words = Map<Text, Word>()
+  var tally = Tally {}, cache = WordCache(grouping)
   for page in counted {
     for sentence in page.sentences {
-      found = sentence.tokens.map(
-        token => words.get_or_insert_by(token.form, () => grouping.word(token.form))
-      )
-      tally.add_sentence(sentence, found, finder)
+      tally.add_sentence(sentence, cache.words_of(sentence), finder)
     }
   }
 

@@ -68,7 +68,7 @@ fn Notebook.forms_outside_phrases(self, page: Page) -> List<Text> {
     }
 
     spec earlier = forms
-    found = finder.find(sentence.tokens.map(token => @words.grouping.word(token.form)))
+    found = finder.find(sentence_words.of(sentence, @words.grouping))
     for at, token in sentence.tokens {
       invariant every form: Text {
         forms.has(form)
