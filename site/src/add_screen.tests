@@ -1,6 +1,6 @@
 import codec
 import test_tabs { css, open_tab, role }
-import ./helpers { FakeKeeper, notes, paste, tap }
+import ./helpers { FakeKeeper, notes, paste, write_meaning }
 import ./keeping { Keeper }
 
 with test_tabs, Keeper = FakeKeeper {}
@@ -43,8 +43,7 @@ test "a backtick or an opening quote inside a word is an apostrophe" {
     paste(tab, "One", "I don't know. I don`t know. I don‘t know. She said ‘know’.")
   }
 
-  tap(tab, 1)
-  tab.type("My meaning", "no")
+  write_meaning(tab, 1, "no")
   expect notes(tab) == ["no", "no", "no"]
   expect tab.texts(css("#word-11")) == ["know"]
   tab.click("My texts")

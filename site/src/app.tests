@@ -1,5 +1,5 @@
 import test_tabs { css, open_tab }
-import ./helpers { link, paste, tap }
+import ./helpers { link, paste, tap, write_meaning }
 
 with test_tabs
 
@@ -13,8 +13,7 @@ test "every screen fits a small phone, in both languages" {
   expect not tab.overflows_horizontally(css("html"))
   paste(tab, "Long".repeat(15), "Neighbors give up. {"long".repeat(30)} {"=".repeat(90)} ends.")
   address = tab.address()
-  tap(tab, 0)
-  tab.type("My meaning", "las personas que viven cerca de mi casa")
+  write_meaning(tab, 0, "las personas que viven cerca de mi casa")
   link(tab, [1, 2], "rendirse")
 
   for language in ["en", "es"] {

@@ -1,6 +1,8 @@
 import json
 import test_tabs { css, open_blank_tab, open_tab, wait }
-import ./helpers { FakeKeeper, drawn, link, notes, open_copy, paste, tap }
+import ./helpers {
+  FakeKeeper, drawn, link, notes, old_copy, open_copy, paste, save_copy, tap, write_meaning,
+}
 import ./keeping { Keeper }
 
 with test_tabs, Keeper = FakeKeeper {}
@@ -8,17 +10,15 @@ with test_tabs, Keeper = FakeKeeper {}
 test "a copy takes her texts, words, phrases and progress to another phone" {
   tab = open_tab("/")
   paste(tab, "One", "Goats give up.")
-  tap(tab, 0)
-  tab.type("My meaning", "cabras")
+  write_meaning(tab, 0, "cabras")
   link(tab, [1, 2], "rendirse")
   paste(tab, "Two", "Rain falls.")
   tab.click("Finish this page")
-  tab.click("My words")
-  tab.click("Save a copy")
+  file = save_copy(tab)
 
   other = open_tab("/", browser: "phone")
   paste(other, "Pasted here too", "Goats give up.")
-  for _ in 0..2 { open_copy(other, tab.downloads()[0].body) }
+  for _ in 0..2 { open_copy(other, file) }
   expect other.is_visible("The copy was added.")
   other.click("My texts")
   expect other.texts(css("#unread h3")) == ["Pasted here too"]
@@ -32,11 +32,9 @@ test "a copy brings back a meaning that she has erased, for a word or a phrase" 
   tab = open_tab("/")
   paste(tab, "One", "Goats give up.")
   address = tab.address()
-  tap(tab, 0)
-  tab.type("My meaning", "cabras")
+  write_meaning(tab, 0, "cabras")
   link(tab, [1, 2], "rendirse")
-  tab.click("My words")
-  tab.click("Save a copy")
+  file = save_copy(tab)
 
   // A space that's left in the field can't be seen.
   left = each("", " ")
@@ -46,13 +44,10 @@ test "a copy brings back a meaning that she has erased, for a word or a phrase" 
     tab.click("Close")
   }
 
-  open_copy(tab, tab.downloads()[0].body)
+  open_copy(tab, file)
   tab.visit(address)
   expect notes(tab) == ["cabras", "rendirse"]
 }
-
-// A file as the first release wrote it, which she may open years later.
-const old_copy: Str = embed "samples/old_copy.json"
 
 test "this device wins over a copy, which fills in only what's missing here" {
   tab = open_tab("/")
@@ -61,8 +56,7 @@ test "this device wins over a copy, which fills in only what's missing here" {
   tap(tab, 0)
   tap(tab, 1)
   tab.click("I know it")
-  tap(tab, 2)
-  tab.type("My meaning", "cabras")
+  write_meaning(tab, 2, "cabras")
   link(tab, [3, 4], "recoger")
 
   // The copy knows "rain", "goat" and "pick up", has "falls" marked, and has other meanings.
@@ -96,13 +90,12 @@ test "a text that was saved with backticks keeps its pages, through copies and a
   open_copy(tab, copy_with_backticks().bytes)
   paste(tab, "Again", "{backticks}\n")
   expect tab.is_visible("Page 1 of 2") and tab.count(css(".passage .word")) == 120
-  tab.click("My words")
-  tab.click("Save a copy")
+  file = save_copy(tab)
 
   // The other phone has the same text from after the change, and neither takes the other's pages.
   other = open_tab("/", browser: "phone")
   paste(other, "New", backticks)
-  open_copy(other, tab.downloads()[0].body)
+  open_copy(other, file)
   other.visit("/")
   expect other.texts(css("#started .facts")) == ["Many new words · 10 words · 1 page left"]
   expect other.texts(css("#unread .facts")) == ["Many new words · 104 words"]
@@ -118,7 +111,7 @@ test "a copy is named by the phone's own date" {
   // The clock starts at 09:00 UTC on 1 March, so this makes it 20:00 in Lima, and 2 March in UTC.
   wait(16h)
   paste(tab, "One", "Rain falls.")
-  _ = helpers.save_copy(tab)
+  _ = save_copy(tab)
   expect "{Clock.now()}".starts_with("2027-03-02T01:00")
   expect tab.downloads().map(file => file.name) == ["words-i-know-2027-03-01.json"]
 }

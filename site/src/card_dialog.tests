@@ -1,5 +1,5 @@
 import test_tabs { BrowserTab, css, open_tab }
-import ./helpers { FakeKeeper, paste, tap }
+import ./helpers { FakeKeeper, paste, saved, tap }
 import ./keeping { Keeper }
 
 with test_tabs, Keeper = FakeKeeper {}
@@ -28,6 +28,5 @@ test "a meaning that she writes or mends in any list is saved as if she had type
   tab.click(css(row))
   tab.type("My meaning", "")
   tab.type("My meaning", "right")
-  expect tab.stored(:unsent, "notebook") is some(saved) and saved.contains("right")
-  expect tab.stored(:unsent, "notebook") == careful.stored(:unsent, "notebook")
+  expect saved(tab).contains("right") and saved(tab) == saved(careful)
 }

@@ -1,7 +1,7 @@
 import test_tabs { css, open_tab }
-import ./helpers { FakeKeeper, link, paste, tap }
+import ./helpers { FakeKeeper, link, paste, tap, write_meaning }
 import ./keeping { Keeper }
-import ./practice_helpers { FakeClock, questions, write_meaning }
+import ./practice_helpers { FakeClock, questions }
 import ./today { PhoneClock }
 
 with test_tabs, Keeper = FakeKeeper {}, PhoneClock = FakeClock {}

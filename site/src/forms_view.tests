@@ -1,5 +1,5 @@
 import test_tabs { css, open_tab }
-import ./helpers { FakeKeeper, drawn, link, notes, paste, separate, tap }
+import ./helpers { FakeKeeper, delete, drawn, link, notes, paste, separate, tap, write_meaning }
 import ./keeping { Keeper }
 
 with test_tabs, Keeper = FakeKeeper {}
@@ -7,8 +7,7 @@ with test_tabs, Keeper = FakeKeeper {}
 test "a separated form keeps its own meaning, in every later text too" {
   tab = open_tab("/")
   paste(tab, "One", "He builds a building. We build.")
-  tap(tab, 3)
-  tab.type("My meaning", "edificio")
+  write_meaning(tab, 3, "edificio")
   expect tab.is_visible("build · builds · building") and notes(tab).size == 3
 
   separate(tab)
@@ -24,8 +23,7 @@ test "a separated form keeps its own meaning, in every later text too" {
 test "a meaning that replaces another stays with the form that she typed it on" {
   tab = open_tab("/")
   paste(tab, "One", "We build a building.")
-  tap(tab, 1)
-  tab.type("My meaning", "construir")
+  write_meaning(tab, 1, "construir")
   tap(tab, 3)
 
   // It makes no difference whether she erases the old one first, or types over it.
@@ -61,9 +59,7 @@ test "a form can be separated after the only text that had it is deleted" {
   tab = open_tab("/")
   paste(tab, "One", "A park.")
   tab.click("Finish this page")
-  tab.click("My texts")
-  tab.click("Delete One")
-  tab.click("Delete")
+  delete(tab, "One")
   paste(tab, "Two", "No parking.")
   tap(tab, 1)
   expect tab.is_visible("park · parking")
@@ -91,8 +87,7 @@ test "mending a meaning in My words leaves it with the form that she wrote it on
   tab.click("Finish this page")
   paste(tab, "Next", "We build a building.")
   address = tab.address()
-  tap(tab, 3)
-  tab.type("My meaning", "edifico")
+  write_meaning(tab, 3, "edifico")
   tab.click("My words")
   tab.click("build")
   tab.type("My meaning", "edificio")
@@ -108,9 +103,7 @@ test "a phrase's piece can be separated after the only text that had it is delet
   tab = open_tab("/")
   paste(tab, "One", "A parking lot.")
   link(tab, [1, 2], "estacionamiento")
-  tab.click("My texts")
-  tab.click("Delete One")
-  tab.click("Delete")
+  delete(tab, "One")
   paste(tab, "Two", "Parks, lots of parks.")
   expect notes(tab) == ["estacionamiento"]
 
@@ -138,9 +131,7 @@ test "whatever her notebook has on a form, she can separate it with no text that
     tab.click("Remove the mark")
   }
 
-  tab.click("My texts")
-  tab.click("Delete One")
-  tab.click("Delete")
+  delete(tab, "One")
   paste(tab, "Two", "A park.")
   tap(tab, 1)
   expect tab.is_visible("park · parking") and tab.is_visible("Not the same word?")

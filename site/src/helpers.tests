@@ -1,6 +1,13 @@
-// Steps that the page tests share.
+// Steps and samples that the page tests share. Those for practice are in practice_helpers.tests.
 import test_tabs { BrowserTab, css }
 import ./keeping { Keeper }
+
+// A copy as the first release wrote it, which she may open years later.
+pub const old_copy: Str = embed "samples/old_copy.json"
+
+// A copy of the hill in practice_helpers.tests, from the release before practice. It has no
+// progress, and doesn't say where she linked "picked up".
+pub const old_hill: Str = embed "samples/hill_before_practice.json"
 
 // A page test that uses the real one has to run in Chromium, which is several times slower.
 pub data FakeKeeper { is_willing: Bool = false, is_persistent: Bool = false }
@@ -16,6 +23,9 @@ pub FakeKeeper is Keeper {
   }
 }
 
+// Goes by the menu, and so without loading the page afresh.
+pub fn go_to(tab: BrowserTab, path: Str) { tab.click(css("nav a[href='{path}']")) }
+
 pub fn paste(tab: BrowserTab, title: Str, body: Str) {
   tab.visit("/add")
   tab.type("English text", body)
@@ -25,6 +35,11 @@ pub fn paste(tab: BrowserTab, title: Str, body: Str) {
 
 // Taps the word at this place on the page, counting from 0.
 pub fn tap(tab: BrowserTab, index: Int) { tab.click(css("#word-{index}")) }
+
+pub fn write_meaning(tab: BrowserTab, index: Int, meaning: Str) {
+  tap(tab, index)
+  tab.type("My meaning", meaning)
+}
 
 // The words on the page that are drawn with this class.
 pub fn drawn(tab: BrowserTab, class: Str) -> Text {
@@ -51,7 +66,7 @@ pub fn link_again(tab: BrowserTab, indexes: [Int]) {
 }
 
 pub fn delete(tab: BrowserTab, title: Str) {
-  tab.visit("/")
+  go_to(tab, "/")
   tab.click("Delete {title}")
   tab.click(css("dialog button", text: "Delete"))
 }
@@ -75,8 +90,13 @@ pub fn join(tab: BrowserTab, typed: Str) {
   tab.click(css("[role=alertdialog] button", text: "Join"))
 }
 
+// The notebook, as it's stored.
+pub fn saved(tab: BrowserTab) -> Text {
+  tab.stored(:unsent, "notebook") else panic("nothing is saved")
+}
+
 pub fn save_copy(tab: BrowserTab) -> List<u8> {
-  tab.visit("/words")
+  go_to(tab, "/words")
   tab.click("Save a copy")
   tab.downloads().last()?.body else panic("nothing was downloaded")
 }

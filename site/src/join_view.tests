@@ -1,10 +1,11 @@
 import test_tabs { BrowserTab, css, role, wait }
 import ./helpers {
-  FakeKeeper, drawn, join, link, notes, offer_join, open_copy, paste, separate, tap,
+  FakeKeeper, drawn, go_to, join, link, link_again, notes, offer_join, old_copy, open_copy, paste,
+  save_copy, saved, separate, tap, write_meaning,
 }
 import ./keeping { Keeper }
 import ./practice_helpers {
-  FakeClock, due_count, due_days, go_to, in_lima, remember_all, set_clock, write_meaning,
+  FakeClock, due_count, due_days, in_lima, remember_all, sentence, set_clock, start_round,
 }
 import ./today { PhoneClock }
 
@@ -25,10 +26,6 @@ fn with_gave_joined() -> BrowserTab {
   tap(tab, 4)
   join(tab, " Give ")
   tab
-}
-
-fn saved(tab: BrowserTab) -> Text {
-  tab.stored(:unsent, "notebook") else panic("nothing is saved")
 }
 
 test "joined forms share a note, a card, an entry, an item and a tip" {
@@ -231,13 +228,7 @@ fn entries(tab: BrowserTab, standing: Str) -> List<Text> {
 
 test "two phrases that now have the same words stay as they are, even if she links one again" {
   tab = with_both_phrases()
-  if each(false, true) {
-    tap(tab, 4)
-    tab.click(css(".segmented button:last-child"))
-    tab.click("Link it with other words")
-    tap(tab, 5)
-    tab.click("Mark this phrase")
-  }
+  if each(false, true) { link_again(tab, [4, 5]) }
 
   expect entries(tab, "known") == ["give up", "rendirse"]
   expect entries(tab, "marked") == ["gave", "gave up", "se rindió"]
@@ -265,18 +256,12 @@ test "a question passes over a sentence that has either of the joined meanings" 
   write_meaning(tab, 0, "ir")
   write_meaning(tab, 2, "fue")
   join(tab, "go")
-  practice_helpers.start_round(tab)
-  expect tab.texts(css("#question")) == ["She went home."]
-}
-
-fn copy_of(tab: BrowserTab) -> List<u8> {
-  go_to(tab, "/words")
-  tab.click("Save a copy")
-  tab.downloads()[0].body
+  start_round(tab)
+  expect sentence(tab) == "She went home."
 }
 
 test "a join travels in a copy, and opening that again changes nothing" {
-  file = copy_of(with_gave_joined())
+  file = save_copy(with_gave_joined())
   phone = in_lima("phone")
   open_copy(phone, file)
   paste(phone, "Two", "We gave. They are giving.")
@@ -297,7 +282,7 @@ test "a copy's join loses no mark and no meaning, and this device still wins for
   address = phone.address()
   write_meaning(phone, 3, "fue")
   if each(false, true) { phone.click("I know it") }
-  open_copy(phone, copy_of(tab))
+  open_copy(phone, save_copy(tab))
   phone.visit(address)
   expect notes(phone) == ["fue; ir", "fue; ir"] and drawn(phone, "marked") == "go went"
 }
@@ -307,7 +292,7 @@ test "a copy from before a join doesn't undo it, or bring back a meaning that sh
   address = tab.address()
   write_meaning(tab, 1, "ir")
   write_meaning(tab, 3, "fue")
-  file = copy_of(tab)
+  file = save_copy(tab)
   tab.visit(address)
   tap(tab, 1)
   join(tab, "went")
@@ -326,12 +311,10 @@ test "a separation on either phone outranks a join on the other" {
   separate(parted)
 
   (from, to) = if each(false, true) { (joined, parted) } else { (parted, joined) }
-  open_copy(to, copy_of(from))
+  open_copy(to, save_copy(from))
   to.visit(address)
   expect drawn(to, "has-meaning") == "give gives"
 }
-
-const old_copy: Str = embed "samples/old_copy.json"
 
 test "a separation in the first release's copy still holds against a join" {
   tab = reading("A park, a parking.")

@@ -1,19 +1,19 @@
 import test_tabs { BrowserTab, css, open_tab }
-import ./helpers { FakeKeeper, tap }
+import ./helpers { FakeKeeper, go_to, tap }
 
 const agreed = "This browser has agreed to keep your texts and words."
 const warning = "This browser may erase your texts and words, so you should save a copy."
 
 // `paste` loads the page afresh, which would hide a second question.
 fn save_and_mark_three(tab: BrowserTab) {
-  tab.click(css("nav a", text: "Add a text"))
+  go_to(tab, "/add")
   tab.type("English text", "Goats climb steep hills.")
   tab.click("Save the text")
   for index in 0..3 { tap(tab, index) }
 }
 
 fn advice(tab: BrowserTab) -> List<Text> {
-  tab.click(css("nav a[href='/words']"))
+  go_to(tab, "/words")
   tab.texts(css("section .alert"))
 }
 

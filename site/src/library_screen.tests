@@ -1,5 +1,5 @@
 import test_tabs { BrowserTab, css, open_tab, wait }
-import ./helpers { FakeKeeper, drawn, link, paste, separate, tap }
+import ./helpers { FakeKeeper, delete, drawn, link, paste, separate, tap }
 import ./keeping { Keeper }
 
 with test_tabs, Keeper = FakeKeeper {}
@@ -142,8 +142,7 @@ test "a text opens after the highest page that she has finished, and at last on 
 
 test "deleting a text keeps the words that she learned from it" {
   tab = library()
-  tab.click("Delete Read")
-  tab.click("Delete")
+  delete(tab, "Read")
   expect tab.count(css("#finished")) == 0
   expect tab.texts(css("#unread .ring")) == ["100%", "60%", "12%"]
 }
@@ -255,8 +254,7 @@ test "undoing a tick leaves a mark that she has made since" {
 
 test "a text that's deleted and pasted again is unread" {
   tab = library()
-  tab.click("Delete Read")
-  tab.click("Delete")
+  delete(tab, "Read")
   paste(tab, "Read", "The dog gives. Up it.")
   tab.click("My texts")
   expect tab.texts(css("#unread h3")).has("Read")

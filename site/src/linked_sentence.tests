@@ -2,11 +2,12 @@
 import random
 import test_tabs { BrowserTab, css, open_tab }
 import ./helpers {
-  FakeKeeper, delete, drawn, join, link, link_again, open_copy, paste, save_copy, tap,
+  FakeKeeper, delete, drawn, go_to, join, link, link_again, old_hill, open_copy, paste, save_copy,
+  tap,
 }
 import ./keeping { Keeper }
 import ./practice_helpers {
-  FakeClock, asked, due_count, first_question, go_to, in_lima, questions, remember_all, sentence,
+  FakeClock, asked, due_count, first_question, in_lima, questions, remember_all, sentence,
   set_clock, start_round,
 }
 import ./today { PhoneClock }
@@ -64,9 +65,6 @@ test "two phrases that a join gives the same words are each asked in their own s
   join(tab, "give")
   expect questions(tab) == [("Never give up.", "rendirse"), ("She gave up.", "se rindió")]
 }
-
-// The hill, as a release that didn't save where she linked "picked up" wrote it.
-const old_hill: Str = embed "samples/hill_before_practice.json"
 
 test "a phrase that was saved with no place is asked where it's closest, whatever a copy says" {
   (tab, other) = (open_tab("/"), open_tab("/", browser: "other"))

@@ -1,7 +1,7 @@
 // Steps that the tests of practice share. A file that uses them has to provide a FakeClock.
 import test_tabs { BrowserTab, css, open_blank_tab, wait }
 import time
-import ./helpers { link, paste, tap }
+import ./helpers { go_to, link, paste, tap, write_meaning }
 import ./today { PhoneClock }
 
 pub shared type FakeClock { pub moment: Moment = lima_time("2027-03-01", "12:00") }
@@ -29,11 +29,6 @@ pub fn set_clock(day: Str, hour: Str = "12:00") {
   wait(11s)
 }
 
-pub fn write_meaning(tab: BrowserTab, index: Int, meaning: Str) {
-  tap(tab, index)
-  tab.type("My meaning", meaning)
-}
-
 pub fn with_hill(browser: Str = "tab") -> BrowserTab {
   tab = in_lima(browser)
   paste(
@@ -48,8 +43,6 @@ pub fn with_hill(browser: Str = "tab") -> BrowserTab {
   tab.click("Close")
   tab
 }
-
-pub fn go_to(tab: BrowserTab, path: Str) { tab.click(css("nav a[href='{path}']")) }
 
 // The number in the menu.
 pub fn due_count(tab: BrowserTab) -> Text { tab.texts(css("nav .due-count")).join("") }

@@ -1,9 +1,8 @@
 import test_tabs { BrowserTab, css, wait }
-import ./helpers { FakeKeeper, link, paste, tap }
+import ./helpers { FakeKeeper, go_to, link, paste, tap, write_meaning }
 import ./keeping { Keeper }
 import ./practice_helpers {
-  FakeClock, answer, asked, due_count, due_days, go_to, in_lima, remember_all, set_clock,
-  start_round, with_hill, write_meaning,
+  FakeClock, asked, due_count, due_days, in_lima, remember_all, set_clock, with_hill,
 }
 import ./today { PhoneClock }
 

@@ -1,10 +1,13 @@
 // Rounds as she meets them.
 import test_tabs { BrowserTab, css }
-import ./helpers { FakeKeeper, link, open_copy, paste, separate, tap }
+import ./helpers {
+  FakeKeeper, delete, go_to, link, old_hill, open_copy, paste, save_copy, saved, separate, tap,
+  write_meaning,
+}
 import ./keeping { Keeper }
 import ./practice_helpers {
-  FakeClock, answer, asked, due_count, due_days, go_to, in_lima, remember_all, sentence, set_clock,
-  start_round, with_hill, write_meaning,
+  FakeClock, answer, asked, due_count, due_days, in_lima, remember_all, sentence, set_clock,
+  start_round, with_hill,
 }
 import ./today { PhoneClock }
 
@@ -46,9 +49,7 @@ test "a word is asked apart from its phrase, and both are asked alone once the t
   expect sentence(tab) == "Put it here." and asked(tab) == "Put"
 
   set_clock("2027-03-02")
-  go_to(tab, "/")
-  tab.click("Delete Put")
-  tab.click(css("dialog button", text: "Delete"))
+  delete(tab, "Put")
   expect due_count(tab) == "2"
   start_round(tab)
   expect sentence(tab) == "put on" and answer(tab) == "put on" and sentence(tab) == "put"
@@ -171,10 +172,6 @@ test "undoing a tip's tick brings its progress back too" {
   expect due_days(tab, [name]) == ["tomorrow"]
 }
 
-fn saved(tab: BrowserTab) -> Text {
-  tab.stored(:unsent, "notebook") else panic("nothing is saved")
-}
-
 test "an item that's open in two tabs is answered once, and is due by the phone's own date" {
   set_clock("2027-03-01", "18:00")
   (first, name) = with_one(false)
@@ -253,9 +250,6 @@ test "progress follows the meaning through retyping and a separation, but not th
   expect due_days(tab, ["building"]) == ["tomorrow"]
 }
 
-// The hill, as the release before practice saved it.
-const old_hill: Str = embed "samples/hill_before_practice.json"
-
 test "a copy brings progress just for what has none here, and an older copy brings none" {
   set_time_limit(120s)
   (first, second) = (with_hill("first"), with_hill("second"))
@@ -264,17 +258,16 @@ test "a copy brings progress just for what has none here, and an older copy brin
     expect remember_all(first).size == 3
   }
 
-  go_to(first, "/words")
-  first.click("Save a copy")
+  file = save_copy(first)
   start_round(second)
   expect answer(second, "Not yet") == "steep"
   second.click("Stop")
   expect second.is_visible("2 are due today")
 
-  open_copy(second, first.downloads()[0].body)
+  open_copy(second, file)
   expect due_days(second, hill_items) == ["tomorrow", "March 5, 2027", "March 5, 2027"]
   once = saved(second)
-  open_copy(second, first.downloads()[0].body)
+  open_copy(second, file)
   expect saved(second) == once
 
   third = in_lima("third")

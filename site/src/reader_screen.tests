@@ -1,5 +1,5 @@
 import test_tabs { css, open_tab }
-import ./helpers { FakeKeeper, drawn, notes, open_copy, paste, save_copy, tap }
+import ./helpers { FakeKeeper, drawn, notes, open_copy, paste, save_copy, tap, write_meaning }
 import ./keeping { Keeper }
 
 with test_tabs, Keeper = FakeKeeper {}
@@ -23,8 +23,7 @@ test "hiding her meanings lasts on this phone, and doesn't travel in a copy" {
   tab = open_tab("/")
   paste(tab, "One", "The hill is steep.")
   address = tab.address()
-  tap(tab, 3)
-  tab.type("My meaning", "empinado")
+  write_meaning(tab, 3, "empinado")
   tab.click("Close")
   tab.click("Show my meanings")
   tab.reload()
@@ -69,15 +68,13 @@ test "turning a page without finishing it makes nothing known" {
 test "she can say that she knows a word, change her mind, or remove a mark made by mistake" {
   tab = open_tab("/")
   paste(tab, "One", "Rain falls.")
-  tap(tab, 0)
-  tab.type("My meaning", "lluvia")
+  write_meaning(tab, 0, "lluvia")
   tab.click("I know it")
   expect drawn(tab, "known") == "Rain" and notes(tab) == []
 
   // Looking at a known word, or mending its meaning, leaves it known.
   tab.click("Close")
-  tap(tab, 0)
-  tab.type("My meaning", "la lluvia")
+  write_meaning(tab, 0, "la lluvia")
   expect drawn(tab, "known") == "Rain"
   tab.click("I'm learning it")
   expect notes(tab) == ["la lluvia"]
@@ -92,8 +89,7 @@ test "writing a first meaning for a known word marks it" {
   tab = open_tab("/")
   paste(tab, "One", "Rain falls.")
   tab.click("Finish this page")
-  tap(tab, 1)
-  tab.type("My meaning", "cae")
+  write_meaning(tab, 1, "cae")
   expect drawn(tab, "marked") == "falls" and not tab.is_visible("Undo")
 }
 
@@ -160,8 +156,7 @@ test "her notes on mean, lower, lens and menu come back on their regular forms" 
   tab = open_tab("/")
   paste(tab, "One", "Mean lower lens menu.")
   for index, meaning in ["significar", "bajar", "lente", "carta"] {
-    tap(tab, index)
-    tab.type("My meaning", meaning)
+    write_meaning(tab, index, meaning)
   }
 
   paste(tab, "Two", "Means lowered lenses menus.")
@@ -180,8 +175,7 @@ test "knowing “and” doesn't make the Andes known" {
 test "a word in styled letters is the same word, even with a capital" {
   tab = open_tab("/")
   paste(tab, "One", "Rain falls. 𝐑𝐚𝐢𝐧 𝗥𝗔𝗜𝗡𝗘𝗗.")
-  tap(tab, 0)
-  tab.type("My meaning", "lluvia")
+  write_meaning(tab, 0, "lluvia")
   expect notes(tab) == ["lluvia", "lluvia", "lluvia"]
   expect tab.is_visible("rain · rained")
 }

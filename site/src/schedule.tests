@@ -118,7 +118,7 @@ test "progress stays with the side that has the meaning, whichever side leaves" 
   expect sides(notebook) == (twice, none) and notebook.progress_of(phrase) == twice
 }
 
-test "that holds for a separation that a copy brings, in either direction" {
+test "progress stays with the meaning in a separation that a copy brings, in either direction" {
   var separated = Notebook()
   separated.separate(Separation(["building"]))
   var (here, other) = each((with_meaning_moved(), separated), (separated, with_meaning_moved()))
@@ -126,7 +126,7 @@ test "that holds for a separation that a copy brings, in either direction" {
   expect sides(here) == (twice, none)
 }
 
-test "that holds for a separation between a tick and its Undo" {
+test "progress stays with the meaning in a separation between a tick and its Undo" {
   var notebook = with_meaning_moved()
   tick = notebook.tick("build")
   notebook.separate(Separation(["building"]))

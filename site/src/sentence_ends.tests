@@ -1,9 +1,9 @@
 // Where a sentence ends, as she meets it in linking, in her phrases and in her questions.
 import json
 import test_tabs { css, open_tab }
-import ./helpers { FakeKeeper, drawn, link, notes, open_copy, paste, tap }
+import ./helpers { FakeKeeper, drawn, link, notes, open_copy, paste, tap, write_meaning }
 import ./keeping { Keeper }
-import ./practice_helpers { FakeClock, questions, write_meaning }
+import ./practice_helpers { FakeClock, questions }
 import ./today { PhoneClock }
 
 with test_tabs, Keeper = FakeKeeper {}, PhoneClock = FakeClock {}

@@ -1,5 +1,5 @@
 import test_tabs { BrowserTab, css, open_tab, wait }
-import ./helpers { FakeKeeper, link, paste, tap }
+import ./helpers { FakeKeeper, link, paste, tap, write_meaning }
 import ./keeping { Keeper }
 
 with test_tabs, Keeper = FakeKeeper {}
@@ -7,8 +7,7 @@ with test_tabs, Keeper = FakeKeeper {}
 fn after_one_page() -> BrowserTab {
   tab = open_tab("/")
   paste(tab, "One", "Dogs bark. A dog gives up. Zebras.")
-  tap(tab, 6)
-  tab.type("My meaning", "cebras")
+  write_meaning(tab, 6, "cebras")
   link(tab, [4, 5], "rendirse")
   tab.click("Finish this page")
   tab.click("My words")
