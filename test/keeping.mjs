@@ -1,10 +1,7 @@
 #!/usr/bin/env node
 // Checks what the built site asks of navigator.storage, which the page tests replace with a fake.
 import assert from "node:assert/strict";
-import { mkdtempSync, rmSync } from "node:fs";
-import { tmpdir } from "node:os";
-import { join } from "node:path";
-import { serve, withTab } from "./support/chromium.mjs";
+import { withSite } from "./support/chromium.mjs";
 
 const agreed = "This browser has agreed to keep your texts and words.";
 const warning = "This browser may erase your texts and words, so you should save a copy.";
@@ -19,14 +16,10 @@ const browsers = [
   { name: "has no navigator.storage", asks: 0, says: warning },
 ];
 
-const server = await serve(process.env.SITE);
-const origin = `http://127.0.0.1:${server.address().port}`;
-const profiles = mkdtempSync(join(tmpdir(), "words-keeping-"));
-
-try {
+await withSite(async (site) => {
   for (const { name, storage, asks, says } of browsers) {
     console.log(`A browser that ${name}`);
-    await withTab(join(profiles, name), origin, async (tab) => {
+    await site.withTab(async (tab) => {
       await tab.beforeEachLoad(`
         var asked = 0;
         delete Navigator.prototype.storage;
@@ -47,9 +40,6 @@ try {
       await tab.visit("/words");
       await tab.until("document.querySelectorAll('td .standing-marked').length === 3");
       await tab.until(`asked === ${asks}`);
-    });
+    }, name);
   }
-} finally {
-  server.close().closeAllConnections();
-  rmSync(profiles, { recursive: true, force: true, maxRetries: 5 });
-}
+});

@@ -3,10 +3,7 @@
 // and prints how long each step takes. The limits leave room for a busy machine, and are there to
 // catch work that grows with items × words.
 import assert from "node:assert/strict";
-import { mkdtempSync, rmSync } from "node:fs";
-import { tmpdir } from "node:os";
-import { join } from "node:path";
-import { serve, withTab } from "./support/chromium.mjs";
+import { withSite } from "./support/chromium.mjs";
 
 let seed = 1;
 const random = () => (seed = (seed * 48271) % 2147483647) / 2147483647;
@@ -39,11 +36,8 @@ const copy = {
   },
 };
 
-const profile = mkdtempSync(join(tmpdir(), "words-large-"));
-const server = await serve(process.env.SITE);
-
-try {
-  await withTab(profile, `http://127.0.0.1:${server.address().port}`, async (tab) => {
+await withSite(async (site) => {
+  await site.withTab(async (tab) => {
     const timed = async (name, limitMs, step) => {
       const began = performance.now();
       await step();
@@ -56,12 +50,7 @@ try {
     await tab.visit("/words?lang=en");
     await tab.until("document.querySelector('input[type=file]') !== null");
     await timed("opening the copy", 20_000, async () => {
-      await tab.evaluate(`{
-        const field = document.querySelector("input[type=file]"), chosen = new DataTransfer();
-        chosen.items.add(new File([${JSON.stringify(JSON.stringify(copy))}], "copy.json"));
-        field.files = chosen.files;
-        field.dispatchEvent(new Event("change", { bubbles: true }));
-      }`);
+      await tab.openCopy(copy);
       await tab.shows(".due-count", "2,000");
     });
 
@@ -104,7 +93,4 @@ try {
       await tab.shows(".totals .marked b", "1,999");
     });
   });
-} finally {
-  server.close().closeAllConnections();
-  rmSync(profile, { recursive: true, force: true, maxRetries: 5 });
-}
+});

@@ -1,27 +1,19 @@
 #!/usr/bin/env node
 // Checks that the built site works with no connection after one visit. A page test has no service
 // worker, so this drives Chromium itself: it visits once, stops the server, and starts Chromium again.
-import { mkdtempSync, rmSync } from "node:fs";
-import { tmpdir } from "node:os";
-import { join } from "node:path";
-import { serve, withTab } from "./support/chromium.mjs";
+import { withSite } from "./support/chromium.mjs";
 
-const profile = mkdtempSync(join(tmpdir(), "words-offline-"));
-const server = await serve(process.env.SITE);
-const origin = `http://127.0.0.1:${server.address().port}`;
-const stopServing = () => server.close().closeAllConnections();
-
-try {
+await withSite(async (site) => {
   // She sees only the first screen, in English, while she has a connection.
-  await withTab(profile, origin, async (tab) => {
+  await site.withTab(async (tab) => {
     await tab.visit("/?lang=en");
     await tab.shows("h1", "Read English, and keep every word you learn.");
     await tab.until("navigator.serviceWorker.getRegistration().then(it => it.active.state === 'activated')");
   });
-  stopServing();
+  site.stopServing();
 
   let readerPath;
-  await withTab(profile, origin, async (tab) => {
+  await site.withTab(async (tab) => {
     await tab.visit("/add");
     await tab.type("textarea", "Goats jump.");
     await tab.click("form button.primary");
@@ -32,7 +24,7 @@ try {
     readerPath = await tab.evaluate("location.pathname");
   });
 
-  await withTab(profile, origin, async (tab) => {
+  await site.withTab(async (tab) => {
     await tab.visit("/");
     await tab.shows("#finished h3", "Goats jump");
     await tab.visit(readerPath);
@@ -50,7 +42,4 @@ try {
     await tab.shows("td .meaning", "cabras");
     await tab.until("fetch('/icon.svg').then(response => response.ok)");
   });
-} finally {
-  stopServing();
-  rmSync(profile, { recursive: true, force: true, maxRetries: 5 });
-}
+});

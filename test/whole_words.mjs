@@ -2,10 +2,7 @@
 // Checks that no screen cuts a word of up to 14 letters, hides part of one, or scrolls sideways. She
 // learns spelling from what she sees. A page test can't measure one word of a line, so this does.
 import assert from "node:assert/strict";
-import { mkdtempSync, rmSync } from "node:fs";
-import { tmpdir } from "node:os";
-import { join } from "node:path";
-import { serve, withTab } from "./support/chromium.mjs";
+import { withSite } from "./support/chromium.mjs";
 
 // These are among the widest real words of their size.
 const body = "Although recommendation commonwealths, acknowledgment. Accomplishment misunderstands steep.";
@@ -62,12 +59,8 @@ function faults() {
   return [...new Set(found)].join(", ");
 }
 
-const profile = mkdtempSync(join(tmpdir(), "words-whole-"));
-const server = await serve(process.env.SITE);
-const origin = `http://127.0.0.1:${server.address().port}`;
-
-try {
-  await withTab(profile, origin, async (tab) => {
+await withSite(async (site) => {
+  await site.withTab(async (tab) => {
     const found = [];
     const check = async (screen) => {
       for (const width of [360, 412, 580, 768, 769, 1200]) {
@@ -77,18 +70,13 @@ try {
         if (here !== "") found.push(`${screen}, ${width} wide: ${here}`);
       }
     };
-    const openCopy = async (marked) => {
+    const addMarks = async (marked) => {
       await tab.visit("/words?lang=en");
-      await tab.until(`{
-        const field = document.querySelector("input[type=file]"), chosen = new DataTransfer();
-        chosen.items.add(new File([${JSON.stringify(JSON.stringify(copy(marked)))}], "copy.json"));
-        field.files = chosen.files;
-        field.dispatchEvent(new Event("change", { bubbles: true }));
-      }`);
+      await tab.openCopy(copy(marked));
       await tab.until("document.body.innerText.includes('The copy was added.')");
     };
 
-    await openCopy(["although", "steep", "recommendation", "recommendations", "commonwealths"]);
+    await addMarks(["although", "steep", "recommendation", "recommendations", "commonwealths"]);
     for (const language of ["en", "es"]) {
       if (language === "es") await tab.visit("/words?lang=es");
       await tab.click("nav a[href='/']");
@@ -122,7 +110,7 @@ try {
       await check(`A card in My words (${language})`);
     }
 
-    await openCopy(extremes);
+    await addMarks(extremes);
     for (const language of ["en", "es"]) {
       await tab.visit(`/words?lang=${language}`);
       await tab.until("document.querySelectorAll('td .name').length === 22");
@@ -131,7 +119,4 @@ try {
 
     assert.ok(found.length === 0, found.join("\n"));
   });
-} finally {
-  server.close().closeAllConnections();
-  rmSync(profile, { recursive: true, force: true, maxRetries: 5 });
-}
+});

@@ -2,8 +2,9 @@
 import assert from "node:assert/strict";
 import { spawn } from "node:child_process";
 import { once } from "node:events";
-import { readFileSync, statSync } from "node:fs";
+import { mkdtempSync, readFileSync, rmSync, statSync } from "node:fs";
 import { createServer } from "node:http";
+import { tmpdir } from "node:os";
 import { extname, join } from "node:path";
 import { setTimeout as sleep } from "node:timers/promises";
 
@@ -16,9 +17,27 @@ const types = {
   ".svg": "image/svg+xml",
 };
 
+// Serves the built site while `steps` runs, and then clears up. Each `withTab` starts a new Chromium,
+// and those that name the same profile share what's saved.
+export async function withSite(steps) {
+  const server = await serve(process.env.SITE);
+  const origin = `http://127.0.0.1:${server.address().port}`;
+  const profiles = mkdtempSync(join(tmpdir(), "words-"));
+  const stopServing = () => server.close().closeAllConnections();
+  try {
+    await steps({
+      stopServing,
+      withTab: (tabSteps, profile = "phone") => withTab(join(profiles, profile), origin, tabSteps),
+    });
+  } finally {
+    stopServing();
+    rmSync(profiles, { recursive: true, force: true, maxRetries: 5 });
+  }
+}
+
 // Answers unknown paths with index.html, as README.md asks of a host. `no-store` keeps the browser's
 // own cache from standing in for the service worker.
-export async function serve(folder) {
+async function serve(folder) {
   const server = createServer((request, response) => {
     const asked = join(folder, new URL(request.url, "http://site").pathname);
     const isFile = statSync(asked, { throwIfNoEntry: false })?.isFile();
@@ -32,7 +51,7 @@ export async function serve(folder) {
 }
 
 // Runs `steps` on a tab of a new Chromium, which it talks to by the DevTools protocol.
-export async function withTab(profile, origin, steps) {
+async function withTab(profile, origin, steps) {
   const flags = ["--headless", "--remote-debugging-pipe", `--user-data-dir=${profile}`];
   if (process.env.STET_NO_BROWSER_SANDBOX) flags.push("--no-sandbox");
   const chromium = spawn(process.env.CHROME_PATH || "chromium", flags, {
@@ -94,6 +113,14 @@ export async function withTab(profile, origin, steps) {
         await until(`${find(selector)}.focus(), true`);
         await send("Input.insertText", { text }, sessionId);
       },
+      // Gives My words a file that holds `copy`, and doesn't wait for it to be read.
+      openCopy: (copy) =>
+        until(`{
+          const field = ${find("input[type=file]")}, chosen = new DataTransfer();
+          chosen.items.add(new File([${JSON.stringify(JSON.stringify(copy))}], "copy.json"));
+          field.files = chosen.files;
+          field.dispatchEvent(new Event("change", { bubbles: true }));
+        }`),
     });
   } finally {
     send("Browser.close").catch(() => {});
